@@ -1,0 +1,62 @@
+// Measures one month's link from its groups, and chains it onto the index.
+import ./ads { Dollars }
+import ./pooling { Group }
+
+pub type Points = Decimal(4)
+pub type Index = Points where it > 0
+
+pub const base_index: Index = 100
+
+// The failure for growth so wild that the index, or a remembered figure, can't be represented.
+pub data OutOfRange {}
+
+type Cost = Dollars where it >= 0
+
+// What one basket of jobs pays at the remembered figures, and at this month's. Both sides use the
+// same weights, which is why new weights can't move the index by themselves.
+pub data Link { before: Cost, after: Cost } where before > 0
+
+pub const no_change = Link { before: 1, after: 1 }
+
+pub spec fn no_pay_fell(group: Group) -> Bool {
+  every member in group.members { member.now.pay >= member.remembered.pay }
+}
+
+pub spec fn no_pay_rose(group: Group) -> Bool {
+  every member in group.members { member.now.pay <= member.remembered.pay }
+}
+
+// Even in a pool, each cell is compared with its own figure, for the same number of ads on both
+// sides. A pool's plain average would rise whenever its best paid member advertised more.
+pub fn group_link(group: Group) -> Link {
+  claim if succeeds and no_pay_fell(group) { result.after >= result.before }
+  claim if succeeds and no_pay_rose(group) { result.after <= result.before }
+
+  was: Dollars = group.members.sum(member => member.remembered.pay * member.matched_ads())
+  now: Dollars = group.members.sum(member => member.now.pay * member.matched_ads())
+  before: Dollars = group.members.sum(member => member.remembered.pay * member.weight)
+  Link { before, after: before.mul_div_decimal(now, was, :half_even) else fail OutOfRange {} }
+}
+
+// A month with no groups has no evidence of a change.
+pub fn month_link(groups: [Group]) -> Link {
+  claim if succeeds and groups.all(no_pay_fell) { result.after >= result.before }
+  claim if succeeds and groups.all(no_pay_rose) { result.after <= result.before }
+
+  if groups.is_empty() { return no_change }
+  links = groups.map(group_link)
+  Link { before: links.sum(link => link.before), after: links.sum(link => link.after) }
+}
+
+pub fn Link.extend(self, previous: Index) -> Index {
+  claim if succeeds and @after >= @before { result >= previous }
+  claim if succeeds and @after <= @before { result <= previous }
+
+  // The result is previous × after ÷ before, to within half of its last decimal place.
+  claim if succeeds {
+    2 * (result.units * @before.units - previous.units * @after.units).abs() <= @before.units
+  }
+
+  points = previous.mul_div_decimal(@after, @before, :half_even) else fail OutOfRange {}
+  Index.of(points) else fail OutOfRange {}
+}

@@ -1,0 +1,47 @@
+import ./ads { Average, Cell, Count, Pay }
+import ./pooling { Comparison }
+
+fn moved(was: (Count, Pay), now: (Count, Pay), weight: Count) -> Comparison {
+  Comparison {
+    cell: Cell { occupation: "any", region: "any" },
+    remembered: Average { ads: was.0, pay: was.1 },
+    now: Average { ads: now.0, pay: now.1 },
+    weight,
+  }
+}
+
+fn group_of(members: [Comparison]) -> Group { Group { scope: :everywhere, members: copy members } }
+
+test "a group counts by its weight, and not by this month's ads" {
+  retail = group_of([moved((30, 50_000), (10, 55_000), weight: 30)])
+  mining = group_of([moved((10, 150_000), (900, 150_000), weight: 10)])
+  link = month_link([retail, mining])
+
+  expect link == Link { before: 3_000_000, after: 3_150_000 }
+  expect link.extend(120) == 126
+}
+
+test "a change of mix inside a pool isn't growth" {
+  pooled = group_of([
+    moved((9, 50_000), (2, 50_000), weight: 9),
+    moved((2, 150_000), (9, 150_000), weight: 2),
+  ])
+  expect month_link([pooled]).extend(100) == 100
+}
+
+test "one odd ad in a heavy cell is diluted by the rest of its pool" {
+  pooled = group_of([
+    moved((500, 50_000), (1, 100_000), weight: 6000),
+    moved((9, 50_000), (9, 50_000), weight: 1),
+  ])
+  expect month_link([pooled]).extend(100) == 110
+}
+
+test "a month with no groups leaves the index where it was" {
+  expect month_link([]).extend(103.25) == 103.25
+}
+
+test "an index that would overflow or vanish is refused" {
+  expect Link { before: 0.01, after: 100_000_000 }.extend(1_000_000) fails OutOfRange {}
+  expect Link { before: 100_000_000, after: 0.01 }.extend(100) fails OutOfRange {}
+}
