@@ -1,0 +1,114 @@
+// The figures and weights that are carried from one month to the next, and how a month is measured
+// against them.
+import time { YearMonth }
+import ./ads { Average, Cell, Count, Pay }
+import ./chain { Link, OutOfRange }
+import ./pooling { Comparison, Pooling }
+
+pub data Figure { average: Average, weight: Count, ads_this_year: Size }
+pub data Memory { figures: Map<Cell, Figure> = Map() }
+
+pub data Measurement {
+  pooling: Pooling,
+  link: Link,
+  next: Memory,  // what the following month is measured against
+}
+
+pub fn renews_weights(month: YearMonth) -> Bool { month.month == 1 }
+
+pub spec fn Memory.no_pay_fell(self, averages: Map<Cell, Average>) -> Bool {
+  every cell, now in averages {
+    if @figures.get(cell) is some(figure) { now.pay >= figure.average.pay }
+  }
+}
+
+pub spec fn Memory.no_pay_rose(self, averages: Map<Cell, Average>) -> Bool {
+  every cell, now in averages {
+    if @figures.get(cell) is some(figure) { now.pay <= figure.average.pay }
+  }
+}
+
+pub fn Memory.measure(
+  self,
+  month: YearMonth,
+  averages: Map<Cell, Average>,
+  min_count: Count,
+) -> Measurement {
+  // Only pay moves the index. This holds for any weights, old or renewed, and any mix of ads.
+  claim if succeeds and @no_pay_fell(averages) { result.link.after >= result.link.before }
+  claim if succeeds and @no_pay_rose(averages) { result.link.after <= result.link.before }
+  claim if succeeds {
+    every group in result.pooling.groups { group.meets(min_count) }
+  }
+
+  weighted = if renews_weights(month) { @renewed() } else { copy self }
+  pooled = pooling.pool(weighted.compare(averages), min_count)
+  link = chain.month_link(pooled.groups)
+  Measurement { next: weighted.updated(averages, pooled, link), pooling: pooled, link }
+}
+
+// The year's ads become the weights, and a cell that had none all year is forgotten.
+fn Memory.renewed(self) -> Memory {
+  // Renewing the weights changes no remembered pay.
+  claim every cell, figure in result.figures {
+    @figures.get(cell) is some(was)
+      and figure.average == was.average
+      and figure.weight == was.ads_this_year
+  }
+
+  var figures = Map<Cell, Figure>()
+  for cell, figure in @figures {
+    if figure.ads_this_year == 0 { continue }
+    figures[cell] = Figure { ..figure, weight: figure.ads_this_year, ads_this_year: 0 }
+  }
+
+  Memory { figures }
+}
+
+// A cell with no remembered figure has nothing to be compared with, and is left out.
+fn Memory.compare(self, averages: Map<Cell, Average>) -> List<Comparison> {
+  claim every member in result {
+    averages.get(member.cell) == member.now
+      and @figures.get(member.cell)?.average == member.remembered
+  }
+
+  averages.filter_map((cell, now) => {
+    figure = try @figures.get(cell)
+    Comparison { cell, now, remembered: figure.average, weight: figure.weight }
+  })
+}
+
+fn Memory.updated(self, averages: Map<Cell, Average>, pooled: Pooling, link: Link) -> Memory {
+  too_thin = Set.of(pooled.too_thin.map(member => member.cell))
+  var figures = copy @figures
+  for cell, edit figure in figures {
+    now = averages.get(cell) else {
+      figure.follow(link)
+      continue
+    }
+
+    figure.ads_this_year += now.ads
+
+    // A cell that was left out keeps its figure, so that its growth is measured later. But it does
+    // swap it for one that has more ads, or a thin figure could keep a busy cell out for good.
+    if too_thin.has(cell) and now.ads <= figure.average.ads {
+      figure.follow(link)
+    } else {
+      figure.average = now
+    }
+  }
+
+  for cell, now in averages {
+    if figures.has(cell) { continue }
+    figures[cell] = Figure { average: now, weight: now.ads, ads_this_year: now.ads }
+  }
+
+  Memory { figures }
+}
+
+// The index supposes that an unmeasured cell grew like the rest. Its figure has to suppose the
+// same, or that growth would be counted again when the cell is next measured.
+fn Figure.follow(edit self, link: Link) {
+  pay = @average.pay.mul_div_decimal(link.after, link.before, :half_even) else fail OutOfRange {}
+  @average.pay = Pay.of(pay) else fail OutOfRange {}
+}

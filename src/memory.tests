@@ -1,0 +1,77 @@
+import ./chain { Index }
+
+type Advertised = (Text, Count, Pay)
+
+fn cell_of(occupation: Str) -> Cell { Cell { occupation, region: "wa" } }
+
+// An index that starts in October, with a minimum count of 10.
+type Run {
+  memory: Memory = Memory {},
+  month: YearMonth = YearMonth { year: 2026, month: 10 },
+  index: Index = 100,
+}
+
+fn Run.add(edit self, advertised: [Advertised]) -> Index {
+  averages = Map.of(advertised, ((job, count, pay)) => (cell_of(job), Average { ads: count, pay }))
+  measured = @memory.measure(@month, averages, 10)
+  @index = measured.link.extend(@index)
+  @memory = measured.next
+  @month = @month.plus_months(1) else panic("the tests end before 9999")
+  @index
+}
+
+fn Run.weights(self) -> List<(Text, Int)> {
+  @memory.figures.map((cell, figure) => (cell.occupation, Int(figure.weight)))
+}
+
+test "a mining boom with no pay rise doesn't move the index, even when it becomes the weights" {
+  var run = Run {}
+  expect run.add([("miner", 10, 150_000), ("clerk", 90, 50_000)]) == 100
+  expect run.add([("miner", 400, 150_000), ("clerk", 30, 50_000)]) == 100
+  expect run.add([("miner", 40, 150_000), ("clerk", 30, 50_000)]) == 100
+  expect run.weights() == [("miner", 10), ("clerk", 90)]
+
+  expect run.add([("miner", 10, 150_000), ("clerk", 10, 50_000)]) == 100
+  expect run.weights() == [("miner", 450), ("clerk", 150)]
+
+  // Miners now have nine tenths of the basket's pay.
+  expect run.add([("miner", 10, 165_000), ("clerk", 10, 50_000)]) == 109
+}
+
+test "growth isn't counted twice when a cell comes back" {
+  var run = Run {}
+  _ = run.add([("miner", 10, 150_000), ("clerk", 10, 50_000)])
+  expect run.add([("clerk", 10, 55_000)]) == 110
+  expect run.add([("miner", 10, 165_000), ("clerk", 10, 55_000)]) == 110
+}
+
+test "growth isn't lost in a month that was too thin to measure" {
+  var run = Run {}
+  _ = run.add([("clerk", 10, 50_000)])
+  expect run.add([("clerk", 9, 55_000)]) == 100
+  expect run.add([("clerk", 10, 55_000)]) == 110
+}
+
+test "a thin first figure doesn't keep a busy cell out for good" {
+  var run = Run {}
+  _ = run.add([("clerk", 1, 90_000)])
+  expect run.add([("clerk", 50, 50_000)]) == 100
+  expect run.add([("clerk", 50, 51_000)]) == 102
+}
+
+test "a new cell enters without moving the index, and counts from its second month" {
+  var run = Run {}
+  _ = run.add([("clerk", 30, 50_000)])
+  expect run.add([("clerk", 30, 50_000), ("miner", 10, 150_000)]) == 100
+  expect run.add([("clerk", 30, 50_000), ("miner", 10, 165_000)]) == 105
+}
+
+test "a cell with no ads for a calendar year is forgotten" {
+  var run = Run { month: YearMonth { year: 2025, month: 12 } }
+  _ = run.add([("miner", 10, 150_000), ("clerk", 10, 50_000)])
+  for _ in 0..12 { _ = run.add([("clerk", 10, 50_000)]) }
+  expect run.weights() == [("miner", 10), ("clerk", 10)]
+
+  _ = run.add([("clerk", 10, 50_000)])
+  expect run.weights() == [("clerk", 120)]
+}
