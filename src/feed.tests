@@ -1,0 +1,62 @@
+const march = YearMonth { year: 2026, month: 3 }
+const header = "id,posted,occupation,region,salary,salary_max,period\n"
+
+fn content_of(line: Str) -> Content { parse("{header}{line}", march, Method {})[0].row.content }
+fn paying(salary: Str) -> Content { content_of("1,2026-03-02,nurse,wa,{salary}") }
+
+fn nurse(pay: Pay) -> Content {
+  :ad(Ad { cell: Cell { occupation: "nurse", region: "wa" }, pay })
+}
+
+test "a salary becomes a year's pay" {
+  expect paying("80000,,") == nurse(80_000)
+  expect paying("80000,90001,Year") == nurse(85_000.50)
+  expect paying("7000,,month") == nurse(84_000)
+  expect paying("3000,,fortnight") == nurse(78_000)
+  expect paying("1500,,week") == nurse(78_000)
+  expect paying("400,600,day") == nurse(130_000)
+  expect paying("40.125,,hour") == nurse(79_287)
+}
+
+test "the limits on pay are inclusive" {
+  expect paying("20000,,") == nurse(20_000)
+  expect paying("1000000,,") == nurse(1_000_000)
+  expect paying(each("19999.99,,", "1000000.01,,", "0,90000,", "-5,,", "9e14,9e14,", "4e14,,hour"))
+    == :excluded(:implausible_pay)
+}
+
+test "a row with a bad value is excluded, with the reason" {
+  expect paying(",90000,") == :excluded(:no_salary)
+  expect paying(each("lots,,", "80000,more,", "90000,80000,")) == :excluded(:bad_salary)
+  expect paying("80000,,decade") == :excluded(:bad_period)
+  expect content_of(" ,2026-03-02,nurse,wa,80000,,") == :excluded(:no_id)
+  expect content_of("1,2026-03-02, ,wa,80000,,") == :excluded(:no_occupation)
+  expect content_of("1,2026-03-02,nurse,,80000,,") == :excluded(:no_region)
+}
+
+test "a spreadsheet's export is read, whatever its case, spaces and extra columns" {
+  text = "\u{feff}Salary, Region,Title,Occupation,Posted,ID\r\n,,,,,\r\n"
+    + "80000, WA ,\"RN, nights\",Nurse,2026-02-28, A1\r\n"
+  expect parse(text, march, Method {}) == [
+    Entry {
+      posted: YearMonth { year: 2026, month: 2 },
+      row: Row { file: march, line: 3, id: "A1", content: nurse(80_000) },
+    },
+  ]
+}
+
+test "a date that doesn't exist isn't read" {
+  expect parse("{header}1,2026-02-30,nurse,wa,80000,,", march, Method {})[0].posted is none
+}
+
+test "a file with a missing column or a torn row is refused" {
+  expect parse("id,posted\n1,2026-03-02\n", march, Method {}) fails csv.RecordError { .. }
+  expect parse("{header}1,2026-03-02,nur", march, Method {}) fails csv.ParseError { line: 2, .. }
+}
+
+test "a damaged file is read or refused, and never panics" (position: u16, new_byte: u8?) {
+  var input = copy "{header}1,2026-03-02,\"nurse\",wa,40.50,4e1,hour\n".bytes
+  at = Int(position) % input.size
+  if new_byte is some(byte) { input[at] = byte } else { input.truncate(at) }
+  _ = parse(input.utf8_lossy(), march, Method {}) catch _ { return }
+}
