@@ -12,13 +12,43 @@ pub data Row {
 
 pub type Content = ad(Ad) | excluded(Exclusion)
 
-pub table Exclusion | description: Str {
+// A misdated row doesn't belong to the month that lists it, so it replaces none of that month's
+// ads.
+pub table Exclusion | description: Str                   | is_misdated: Bool = false {
+  bad_date          | "the date posted isn't YYYY-MM-DD" | true
   no_id             | "no id"
-  bad_date          | "the date posted isn't YYYY-MM-DD"
   no_occupation     | "no occupation"
   no_region         | "no region"
   no_salary         | "no salary"
   bad_salary        | "the salary isn't a number, or its range is backwards"
   bad_period        | "unknown pay period"
   implausible_pay   | "pay is outside the series' limits"
+  superseded        | "a later row has the same id"
+  no_figure         | "no remembered figure to compare with yet"
+  too_thin          | "too few ads even when pooled"
+}
+
+fn Row.has_identity(self) -> Bool {
+  not @id.is_empty() and not (@content is :excluded(reason) and reason.is_misdated)
+}
+
+// Returns each row's content. Of the rows with one id, the last stands, even if it's excluded
+// itself. That's how an ad is withdrawn.
+pub fn without_repeats(rows: [Row]) -> List<Content> {
+  claim result.size == rows.size
+  claim every at, content in result { content is :excluded(_) or content == rows[at].content }
+
+  var last_with_id = Map<Text, Int>()
+  for at, row in rows {
+    if row.has_identity() { last_with_id[row.id] = at }
+  }
+
+  List.filled_by(rows.size, at => {
+    row = rows[at]
+    if row.has_identity() and last_with_id[row.id] != at {
+      Content.excluded(:superseded)
+    } else {
+      row.content
+    }
+  })
 }
