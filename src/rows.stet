@@ -14,8 +14,10 @@ pub type Content = ad(Ad) | excluded(Exclusion)
 
 // A misdated row doesn't belong to the month that lists it, so it replaces none of that month's
 // ads.
-pub table Exclusion | description: Str                   | is_misdated: Bool = false {
-  bad_date          | "the date posted isn't YYYY-MM-DD" | true
+pub table Exclusion | description: Str                                      | is_misdated: Bool = false {
+  bad_date          | "the date posted isn't YYYY-MM-DD"                    | true
+  posted_later      | "posted after the file's month"                       | true
+  too_late          | "posted in a month that's final or before the series" | true
   no_id             | "no id"
   no_occupation     | "no occupation"
   no_region         | "no region"
@@ -27,6 +29,8 @@ pub table Exclusion | description: Str                   | is_misdated: Bool = f
   no_figure         | "no remembered figure to compare with yet"
   too_thin          | "too few ads even when pooled"
 }
+
+pub fn Row.excluded(self, reason: Exclusion) -> Row { Row { ..self, content: :excluded(reason) } }
 
 fn Row.has_identity(self) -> Bool {
   not @id.is_empty() and not (@content is :excluded(reason) and reason.is_misdated)

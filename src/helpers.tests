@@ -1,0 +1,24 @@
+import time { YearMonth }
+import ./chain { Index }
+import ./feed { Entry }
+import ./method { Method }
+import ./series { Series }
+
+pub fn in_2026(month: Int) -> YearMonth { YearMonth { year: 2026, month } }
+
+// Each line is an id, the month of 2026 that it was posted in, an occupation and a salary.
+pub fn ad_file(lines: [Str]) -> Text {
+  var text = "id,posted,occupation,region,salary\n"
+  for line in lines {
+    [id, month, occupation, salary] = line.split(' ').list() else panic("a line has four parts")
+    text += "{id},2026-{month}-15,{occupation},WA,{salary}\n"
+  }
+
+  text
+}
+
+pub fn entries(month: Int, lines: [Str]) -> List<Entry> {
+  feed.parse(ad_file(lines), in_2026(month), Method {})
+}
+
+pub fn indexes(published: Series) -> List<Index> { published.points().map(point => point.index) }

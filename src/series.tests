@@ -1,0 +1,29 @@
+import ./helpers { in_2026, indexes }
+
+// A nurse's pay rises by a tenth in February, and again in March.
+fn three_months() -> Series {
+  var series = Series(Method { min_count: 1 })
+  series.add(in_2026(1), helpers.entries(1, ["a 01 nurse 100000"]))
+  series.add(in_2026(2), helpers.entries(2, ["b 02 nurse 110000"]))
+  series.add(in_2026(3), helpers.entries(3, ["c 03 nurse 121000"]))
+  series
+}
+
+test "each link is chained onto the month before" {
+  expect indexes(three_months()) == [100, 110, 121]
+}
+
+test "a month can't be skipped, repeated or put before the base" {
+  var series = three_months()
+  expect series.add(in_2026(5), []) fails Refusal.out_of_order(_)
+  expect series.add(YearMonth { year: 2025, month: 12 }, []) fails Refusal.out_of_order(_)
+  expect series.add(in_2026(3), []) fails Refusal.already_added(_)
+  expect series == three_months()
+}
+
+test "a misdated ad is listed in the month whose file it came in" {
+  var series = Series(Method { min_count: 1 })
+  series.add(in_2026(2), helpers.entries(2, ["a 01 vet 90000", "b 03 vet 90000", "c 13 vet 90000"]))
+  expect series.outcomes()[0].fates
+    == [:excluded(:too_late), :excluded(:posted_later), :excluded(:bad_date)]
+}
