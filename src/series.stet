@@ -25,7 +25,7 @@ pub Series is Bytes { is_saved = true }
 pub type Refusal = out_of_order(next: YearMonth) | already_added(YearMonth) | calendar_ends
 
 pub Refusal is Shown {
-  fn text(self) -> LogLine {
+  fn text(self) -> Text {
     match self {
       :out_of_order(next) => "months are added in order, and the next is {next}"
       :already_added(month) => "{month} has been added already"
