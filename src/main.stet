@@ -15,7 +15,8 @@ type Command =
   | init(folder: cli.File, Method)  // start a series
   // add a month's ads, from CSV
   | add(folder: cli.File, month: YearMonth, ads: cli.File, AddOptions)
-  | series(folder: cli.File)  // print the published series, as CSV
+  | finalize(folder: cli.File, month: YearMonth)  // mark a month, and all before it, final
+  | series(folder: cli.File)                      // print the published series, as CSV
 
 data AddOptions {
   dry_run: Bool,      // print the report, but save nothing
@@ -25,6 +26,13 @@ data AddOptions {
 Command is cli.Cli
 AddOptions is cli.Cli
 
+// No command saves a series in which a final month differs from the one that it loaded.
+claim before storage.save(folder, now) {
+  last storage.load(folder) returned was and series.keeps_finals(was, now)
+}
+
+claim never uses files except [files.read, io.lock, storage.create, storage.save]
+
 // Returns what to print.
 fn run(command: Command) -> Text {
   match command {
@@ -33,6 +41,10 @@ fn run(command: Command) -> Text {
       "Started a series. The first month that you add is its base.\n"
     }
     :add(folder, month, ads, options) => add(folder.path(), month, ads.path(), options)
+    :finalize(folder, month) => {
+      _ = storage.change(folder.path(), is_dry_run: false, (edit saved) => saved.finalize(month))
+      "Every month up to {month} is final.\n"
+    }
     :series(folder) => sheets.of_series(storage.load(folder.path()))
   }
 }

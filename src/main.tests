@@ -32,8 +32,19 @@ fn expect_refusal(arguments: Str, message: Str) {
 test "the series is kept between runs, and a dry run leaves it alone" with scenarios {
   with_series(() => {
     preview = output_of("add pay 2026-03 mar --dry-run")
-    expect output_of("series pay") == "month,index\n2026-01,100.0000\n2026-02,110.0000\n"
+    expect output_of("series pay")
+      == "month,index,status\n2026-01,100.0000,provisional\n2026-02,110.0000,provisional\n"
     expect output_of("add pay 2026-03 mar") == preview
+  })
+}
+
+test "months are marked final, and the series goes on from them" with scenarios {
+  with_series(() => {
+    expect output_of("finalize pay 2026-02") == "Every month up to 2026-02 is final.\n"
+    expect_refusal("finalize pay 2026-03", "2026-03 isn't in the series")
+    _ = output_of("add pay 2026-03 mar")
+    expect output_of("series pay").lines()[1..]
+      == ["2026-01,100.0000,final", "2026-02,110.0000,final", "2026-03,121.0000,provisional"]
   })
 }
 
@@ -83,6 +94,7 @@ test "a damaged series isn't overwritten" with scenarios {
 
 table Concurrent | arguments: Str {
   add            | "add pay 2026-03 mar"
+  finalize       | "finalize pay 2026-02"
   read           | "series pay"
 }
 

@@ -10,25 +10,38 @@ import ./outcome { Outcome }
 import ./rows { Exclusion, Row }
 
 pub data Point { month: YearMonth, index: Index, plain_average: Average? }
+pub type Status = provisional | final
 
 // A month that can still be revised, and so keeps its rows.
 pub data Provisional { point: Point, rows: List<Row> }
 
 pub type Series {
   pub readonly method: Method,
+  pub readonly finals: List<Point> = [],
   pub readonly provisional: List<Provisional> = [],
   remembered: Memory = Memory {},  // as it stood before the first provisional month
+}
+  // A month marked final keeps its published value forever.
+  claim every method { keeps_finals(old self, self) }
+
+pub spec fn keeps_finals(was: Series, now: Series) -> Bool {
+  every at, point in was.finals { now.finals.get(at) == point }
 }
 
 pub Series is Bytes { is_saved = true }
 
-pub type Refusal = out_of_order(next: YearMonth) | already_added(YearMonth) | calendar_ends
+pub type Refusal =
+  | out_of_order(next: YearMonth)
+  | already_added(YearMonth)
+  | not_added(YearMonth)
+  | calendar_ends
 
 pub Refusal is Shown {
   fn text(self) -> Text {
     match self {
       :out_of_order(next) => "months are added in order, and the next is {next}"
       :already_added(month) => "{month} has been added already"
+      :not_added(month) => "{month} isn't in the series"
       :calendar_ends => "there's no month after 9999-12"
     }
   }
@@ -37,7 +50,15 @@ pub Refusal is Shown {
 pub fn Series.new(chosen: Method) -> Series { Series { method: chosen } }
 
 // Every published month, oldest first.
-pub fn Series.points(self) -> List<Point> { @provisional.map(open => open.point) }
+pub fn Series.points(self) -> List<Point> {
+  claim every at, point in @finals { result.get(at) == point }
+
+  @finals + @provisional.map(open => open.point)
+}
+
+pub fn Series.status(self, month: YearMonth) -> Status {
+  if @finals.any(point => point.month == month) { :final } else { :provisional }
+}
 
 pub fn Series.has(self, month: YearMonth) -> Bool { @points().any(point => point.month == month) }
 
@@ -73,4 +94,25 @@ pub fn Series.outcomes(self) -> List<Outcome> {
   }
 
   outcomes
+}
+
+// Marks a month final, along with all those that it's chained onto. Their rows are dropped.
+pub fn Series.finalize(edit self, through: YearMonth) {
+  if not @has(through) { fail Refusal.not_added(through) }
+  while @provisional.first() is some(oldest) and oldest.point.month <= through {
+    @finalize_oldest()
+  }
+}
+
+fn Series.finalize_oldest(edit self) {
+  require not @provisional.is_empty()
+
+  // The value that becomes final is the one that was published.
+  claim if succeeds { @finals == old @finals + [(old @provisional)[0].point] }
+  claim if succeeds { @provisional == (old @provisional)[1..] }
+
+  oldest = @provisional[0]
+  worked = outcome.work_out(oldest.point.month, oldest.rows, @remembered, @method.min_count)
+  @remembered = worked.measured.next
+  @finals.push(@provisional.remove(0).point)
 }

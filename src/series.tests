@@ -27,3 +27,12 @@ test "a misdated ad is listed in the month whose file it came in" {
   expect series.outcomes()[0].fates
     == [:excluded(:too_late), :excluded(:posted_later), :excluded(:bad_date)]
 }
+
+test "marking a month final takes in the months before it, and changes no value" {
+  var series = three_months()
+  series.finalize(in_2026(2))
+  series.finalize(in_2026(1))
+  expect series.finals.map(point => point.month) == [in_2026(1), in_2026(2)]
+  expect series.points() == three_months().points()
+  expect series.outcomes() == three_months().outcomes()[2..]
+}

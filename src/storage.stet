@@ -36,4 +36,4 @@ pub fn change<E>(folder: Path, is_dry_run: Bool, apply: fn(edit Series) fails E)
   now
 }
 
-fn save(folder: Path, now: Series) { io.save(series_file(folder), bytes.encode(now)) }
+pub fn save(folder: Path, now: Series) { io.save(series_file(folder), bytes.encode(now)) }
