@@ -19,6 +19,7 @@ type Command =
   | series(folder: cli.File)                      // print the published series, as CSV
 
 data AddOptions {
+  replace: Bool,      // swap a provisional month's file for this one
   dry_run: Bool,      // print the report, but save nothing
   allow_empty: Bool,  // accept a file that has no usable ads for its month
 }
@@ -71,7 +72,7 @@ fn add_file(edit published: Series, month: YearMonth, text: Str, options: AddOpt
     )
   }
 
-  published.add(month, entries)
+  if options.replace { published.replace(month, entries) } else { published.add(month, entries) }
 }
 
 fn is_usable_in(entry: Entry, month: YearMonth) -> Bool {

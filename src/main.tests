@@ -9,6 +9,7 @@ fn with_series(scene: fn()) {
   scenarios.run(main, autostart: false, () => {
     write_file("jan", ad_file(["a 01 nurse 100000"]))
     write_file("feb", ad_file(["b 02 nurse 110000"]))
+    write_file("feb-mended", ad_file(["b 02 nurse 105000"]))
     write_file("mar", ad_file(["c 03 nurse 121000"]))
     _ = output_of("init pay --min-count 1")
     _ = output_of("add pay 2026-01 jan")
@@ -41,6 +42,10 @@ test "the series is kept between runs, and a dry run leaves it alone" with scena
 test "months are marked final, and the series goes on from them" with scenarios {
   with_series(() => {
     expect output_of("finalize pay 2026-02") == "Every month up to 2026-02 is final.\n"
+    expect_refusal(
+      "add pay 2026-02 feb-mended --replace",
+      "2026-02 is final, so its file can't be replaced",
+    )
     expect_refusal("finalize pay 2026-03", "2026-03 isn't in the series")
     _ = output_of("add pay 2026-03 mar")
     expect output_of("series pay").lines()[1..]
@@ -54,7 +59,7 @@ test "a refused command says why, and changes nothing" with scenarios {
     write_file("narrow", "id,posted,occupation,salary\nc,2026-03-01,nurse,90000\n")
     expect_refusal("init pay", "that folder has a series already")
     expect_refusal("series other", "there's no series in that folder. Start one with init")
-    expect_refusal("add pay 2026-02 feb", "2026-02 has been added already")
+    expect_refusal("add pay 2026-02 feb", "2026-02 has been added already. See --replace")
     expect_refusal(
       "add pay 2026-04 mar --allow-empty",
       "months are added in order, and the next is 2026-03",

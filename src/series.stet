@@ -34,14 +34,16 @@ pub type Refusal =
   | out_of_order(next: YearMonth)
   | already_added(YearMonth)
   | not_added(YearMonth)
+  | is_final(YearMonth)
   | calendar_ends
 
 pub Refusal is Shown {
   fn text(self) -> Text {
     match self {
       :out_of_order(next) => "months are added in order, and the next is {next}"
-      :already_added(month) => "{month} has been added already"
+      :already_added(month) => "{month} has been added already. See --replace"
       :not_added(month) => "{month} isn't in the series"
+      :is_final(month) => "{month} is final, so its file can't be replaced"
       :calendar_ends => "there's no month after 9999-12"
     }
   }
@@ -64,25 +66,75 @@ pub fn Series.has(self, month: YearMonth) -> Bool { @points().any(point => point
 
 // Extends the series by a month. The first month is the base.
 pub fn Series.add(edit self, month: YearMonth, entries: [Entry]) {
+  claim if fails { identical(self, old self) }
+
   if @has(month) { fail Refusal.already_added(month) }
   if @points().last() is some(latest) {
     next = latest.month.plus_months(1) else fail Refusal.calendar_ends
     if month != next { fail Refusal.out_of_order(next) }
   }
 
-  filed = entries.map(entry => dated_row(entry))
-  remembered = @outcomes().last()?.measured.next else @remembered
-  worked = outcome.work_out(month, filed, remembered, @method.min_count)
-  index = worked.measured.link.extend(@points().last()?.index else chain.base_index)
-  point = Point { month, index, plain_average: worked.plain_average }
-  @provisional.push(Provisional { point, rows: filed })
+  @take_in(month, entries, @open_months() + [month])
 }
 
-fn dated_row(entry: Entry) -> Row {
-  posted = entry.posted else return entry.row.excluded(:bad_date)
-  if posted > entry.row.file { return entry.row.excluded(:posted_later) }
-  if posted < entry.row.file { return entry.row.excluded(:too_late) }
-  entry.row
+// Swaps the file of a provisional month for another, as if the old one had never come.
+pub fn Series.replace(edit self, month: YearMonth, entries: [Entry]) {
+  claim if fails { identical(self, old self) }
+
+  if not @has(month) { fail Refusal.not_added(month) }
+  if @status(month) is :final { fail Refusal.is_final(month) }
+  @take_in(month, entries, @open_months())
+}
+
+fn Series.open_months(self) -> List<YearMonth> { @provisional.map(open => open.point.month) }
+
+// Files the entries, and works out each of the open months again, since each is measured against
+// the one before.
+fn Series.take_in(edit self, file: YearMonth, entries: [Entry], open_months: [YearMonth]) {
+  claim if fails { identical(self, old self) }
+
+  arrived = file_by_month(entries, open_months)
+  var updated = List<Provisional>(), remembered = copy @remembered
+  var previous = @finals.last()?.index else chain.base_index
+  for at, month in open_months {
+    var filed = @provisional.get(at)?.rows.filter(row => row.file != file) else []
+    if arrived.get(month) is some(new_rows) { filed.extend(new_rows) }
+
+    // A later month's file has the last word on an ad, even if an earlier one is replaced after it.
+    filed.sort_by(row => row.file)
+
+    worked = outcome.work_out(month, filed, remembered, @method.min_count)
+    index = worked.measured.link.extend(previous)
+    updated.push(Provisional {
+      point: Point { month, index, plain_average: worked.plain_average },
+      rows: filed,
+    })
+
+    remembered = worked.measured.next
+    previous = index
+  }
+
+  @provisional = updated
+}
+
+// A row goes to the month that it was posted in. If that isn't open, its file's month lists it.
+fn file_by_month(entries: [Entry], open_months: [YearMonth]) -> Map<YearMonth, List<Row>> {
+  claim result.values().sum(filed => filed.size) == entries.size
+
+  var by_month = Map<YearMonth, List<Row>>()
+  for entry in entries {
+    file = entry.row.file
+    (month, row) = match entry.posted {
+      none => (file, entry.row.excluded(:bad_date))
+      some(posted) if posted > file => (file, entry.row.excluded(:posted_later))
+      some(posted) if not open_months.has(posted) => (file, entry.row.excluded(:too_late))
+      some(posted) => (posted, entry.row)
+    }
+
+    by_month.get_or_insert(month, []).push(row)
+  }
+
+  by_month
 }
 
 // How each provisional month was measured.

@@ -36,3 +36,36 @@ test "marking a month final takes in the months before it, and changes no value"
   expect series.points() == three_months().points()
   expect series.outcomes() == three_months().outcomes()[2..]
 }
+
+test "a late ad revises a provisional month, and not a final one" {
+  var series = three_months()
+  series.finalize(in_2026(2))
+  april = helpers.entries(4, ["x 02 nurse 130000", "y 03 nurse 129000", "d 04 nurse 140000"])
+  series.add(in_2026(4), april)
+
+  expect indexes(series) == [100, 110, 125, 140]
+  expect series.outcomes()[1].fates == [:excluded(:too_late), :counted(0)]
+}
+
+test "replacing a file takes back the corrections that came in it" {
+  var series = three_months()
+  series.add(in_2026(4), helpers.entries(4, ["b 02 nurse 150000", "d 04 nurse 140000"]))
+  expect indexes(series) == [100, 150, 121, 140]
+
+  series.replace(in_2026(4), helpers.entries(4, ["d 04 nurse 130000"]))
+  expect indexes(series) == [100, 110, 121, 130]
+}
+
+test "a later file's correction outlasts the replacement of an earlier file" {
+  var series = three_months()
+  series.add(in_2026(4), helpers.entries(4, ["b 02 nurse 150000", "d 04 nurse 140000"]))
+  series.replace(in_2026(2), helpers.entries(2, ["b 02 nurse 105000"]))
+  expect indexes(series) == [100, 150, 121, 140]
+}
+
+test "only a provisional month's file can be replaced" {
+  var series = three_months()
+  series.finalize(in_2026(2))
+  expect series.replace(in_2026(2), []) fails Refusal.is_final(_)
+  expect series.replace(in_2026(4), []) fails Refusal.not_added(_)
+}
