@@ -60,3 +60,9 @@ pub fn Link.extend(self, previous: Index) -> Index {
   points = previous.mul_div_decimal(@after, @before, :half_even) else fail OutOfRange {}
   Index.of(points) else fail OutOfRange {}
 }
+
+// The points by which one of this link's groups moves the index.
+pub fn Link.contribution(self, group: Group, previous: Index) -> Points {
+  part = group_link(group)
+  previous.mul_div_decimal(part.after - part.before, @before, :half_even) else fail OutOfRange {}
+}

@@ -19,6 +19,8 @@ test "a group counts by its weight, and not by this month's ads" {
 
   expect link == Link { before: 3_000_000, after: 3_150_000 }
   expect link.extend(120) == 126
+  expect link.contribution(retail, 120) == 6
+  expect link.contribution(mining, 120) == 0
 }
 
 test "a change of mix inside a pool isn't growth" {

@@ -7,7 +7,8 @@ import ./feed { Entry }
 import ./memory { Memory }
 import ./method { Method }
 import ./outcome { Outcome }
-import ./rows { Exclusion, Row }
+import ./revisions { Revision }
+import ./rows { Row }
 
 pub data Point { month: YearMonth, index: Index, plain_average: Average? }
 pub type Status = provisional | final
@@ -19,6 +20,7 @@ pub type Series {
   pub readonly method: Method,
   pub readonly finals: List<Point> = [],
   pub readonly provisional: List<Provisional> = [],
+  pub readonly revisions: List<Revision> = [],
   remembered: Memory = Memory {},  // as it stood before the first provisional month
 }
   // A month marked final keeps its published value forever.
@@ -94,27 +96,45 @@ fn Series.take_in(edit self, file: YearMonth, entries: [Entry], open_months: [Ye
   claim if fails { identical(self, old self) }
 
   arrived = file_by_month(entries, open_months)
-  var updated = List<Provisional>(), remembered = copy @remembered
-  var previous = @finals.last()?.index else chain.base_index
+  old_links = @outcomes().map(worked => worked.measured.link)
+  reported_in = open_months.last() else panic("the file's own month is open")
+  var updated = List<Provisional>(), revised = copy @revisions
+  var remembered = copy @remembered, previous = @finals.last()?.index else chain.base_index
   for at, month in open_months {
-    var filed = @provisional.get(at)?.rows.filter(row => row.file != file) else []
-    if arrived.get(month) is some(new_rows) { filed.extend(new_rows) }
-
-    // A later month's file has the last word on an ad, even if an earlier one is replaced after it.
-    filed.sort_by(row => row.file)
-
+    filed = refile(@provisional.get(at)?.rows else [], file, arrived.get(month) else [])
     worked = outcome.work_out(month, filed, remembered, @method.min_count)
     index = worked.measured.link.extend(previous)
-    updated.push(Provisional {
-      point: Point { month, index, plain_average: worked.plain_average },
-      rows: filed,
-    })
+    if @provisional.get(at) is some(was) {
+      old_ads = outcome.work_out(month, was.rows, remembered, @method.min_count).measured
+      effect = revisions.explain(was.point.index, old_links[at], previous, old_ads, worked.measured)
+      revision = Revision {
+        month,
+        file,
+        reported_in,
+        ads: revisions.ad_changes(was.rows, filed),
+        effect,
+      }
 
+      if revision.is_news() { revised.push(revision) }
+    }
+
+    point = Point { month, index, plain_average: worked.plain_average }
+    updated.push(Provisional { point, rows: filed })
     remembered = worked.measured.next
     previous = index
   }
 
   @provisional = updated
+  @revisions = revised
+}
+
+// Swaps the rows that came in one file for new ones. They're kept in the files' order, so that a
+// later month's file has the last word on an ad, even if an earlier one is replaced after it.
+fn refile(filed: [Row], file: YearMonth, arrived: [Row]) -> List<Row> {
+  var kept = filed.filter(row => row.file != file)
+  kept.extend(arrived)
+  kept.sort_by(row => row.file)
+  kept
 }
 
 // A row goes to the month that it was posted in. If that isn't open, its file's month lists it.

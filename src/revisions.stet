@@ -1,0 +1,95 @@
+// Explains why a provisional month isn't what it was.
+import time { YearMonth }
+import ./ads { Ad }
+import ./chain { Index, Link, Points }
+import ./memory { Measurement }
+import ./pooling { Scope }
+import ./rows { Row }
+
+const movers_kept = 3
+
+pub data Revision {
+  month: YearMonth,
+  file: YearMonth,         // the file that caused it
+  reported_in: YearMonth,  // the latest month at the time
+  ads: AdChanges,
+  effect: Effect,
+}
+
+pub data AdChanges { added: Int = 0, corrected: Int = 0, withdrawn: Int = 0 }
+
+pub data Effect {
+  was: Index,
+  now: Index,
+  from_level: Points,    // because the month before was revised
+  from_figures: Points,  // because the remembered figures or the weights were
+  from_ads: Points,      // because the month's own ads were
+  movers: List<Mover>,   // the groups with the largest parts of from_ads
+}
+
+pub data Mover { scope: Scope, points: Points }
+
+pub fn Revision.is_news(self) -> Bool { @effect.now != @effect.was or @ads != AdChanges {} }
+
+pub fn ad_changes(was: [Row], now: [Row]) -> AdChanges {
+  if was == now { return AdChanges {} }
+  before = standing_ads(was)
+  after = standing_ads(now)
+  AdChanges {
+    added: after.count((id, _) => not before.has(id)),
+    corrected: after.count((id, ad) => before.get(id) is some(earlier) and earlier != ad),
+    withdrawn: before.count((id, _) => not after.has(id)),
+  }
+}
+
+fn standing_ads(filed: [Row]) -> Map<Text, Ad> {
+  var by_id = Map<Text, Ad>()
+  for at, content in rows.without_repeats(filed) {
+    if content is :ad(ad) { by_id[filed[at].id] = ad }
+  }
+
+  by_id
+}
+
+// Splits a revision by changing one thing at a time: the index that the month is chained onto, then
+// the figures that it's measured against, and then its ads. So `old_ads` and `new_ads` are both
+// measured against the revised figures, and `previous` is the revised index.
+pub fn explain(
+  was: Index,
+  old_link: Link,
+  previous: Index,
+  old_ads: Measurement,
+  new_ads: Measurement,
+) -> Effect {
+  // No part of a revision goes unexplained.
+  claim if succeeds {
+    result.was == was
+      and result.now == was + result.from_level + result.from_figures + result.from_ads
+  }
+
+  with_level = old_link.extend(previous)
+  with_figures = old_ads.link.extend(previous)
+  now = new_ads.link.extend(previous)
+  Effect {
+    was,
+    now,
+    from_level: with_level - was,
+    from_figures: with_figures - with_level,
+    from_ads: now - with_figures,
+    movers: movers(old_ads, new_ads, previous),
+  }
+}
+
+fn movers(was: Measurement, now: Measurement, previous: Index) -> List<Mover> {
+  var moved = Map<Scope, Points>()
+  for group in now.pooling.groups { moved[group.scope] = now.link.contribution(group, previous) }
+  for group in was.pooling.groups {
+    moved.get_or_insert(group.scope, 0) -= was.link.contribution(group, previous)
+  }
+
+  var ranked =
+    moved.filter_map((scope, points) => if points != 0 { Mover { scope, points } } else { none })
+  ranked.sort_by(mover => -mover.points.abs())
+  ranked.truncate(movers_kept)
+  ranked
+}

@@ -1,0 +1,55 @@
+import ./ads { Cell }
+import ./helpers { entries, in_2026 }
+import ./method { Method }
+import ./series { Series }
+
+const nurses = Scope.cell(Cell { occupation: "nurse", region: "wa" })
+
+fn three_months() -> Series {
+  var published = Series(Method { min_count: 1 })
+  published.add(in_2026(1), entries(1, ["a 01 nurse 100000"]))
+  published.add(in_2026(2), entries(2, ["b 02 nurse 110000", "c 02 nurse 110000"]))
+  published.add(in_2026(3), entries(3, ["d 03 nurse 121000"]))
+  published
+}
+
+test "a month that changes nothing earlier brings no revision, even if it repeats an ad" {
+  var published = three_months()
+  published.add(in_2026(4), entries(4, ["d 03 nurse 121000", "e 04 nurse 130000"]))
+  expect published.revisions.is_empty()
+}
+
+test "a revision names the ads and the group that caused it" {
+  var published = three_months()
+  published.add(in_2026(4), entries(4, ["b 02 nurse 115000", "c 02 nurse ", "x 02 nurse 125000"]))
+  expect published.revisions == [
+    Revision {
+      month: in_2026(2),
+      file: in_2026(4),
+      reported_in: in_2026(4),
+      ads: AdChanges { added: 1, corrected: 1, withdrawn: 1 },
+      effect: Effect {
+        was: 110,
+        now: 120,
+        from_level: 0,
+        from_figures: 0,
+        from_ads: 10,
+        movers: [Mover { scope: nurses, points: 10 }],
+      },
+    },
+  ]
+}
+
+test "a month with the same ads is revised by the level and the figures that it follows" {
+  var published = Series(Method { min_count: 1 })
+  published.add(in_2026(1), entries(1, ["a 01 nurse 100000", "b 01 vet 100000"]))
+  published.add(in_2026(2), entries(2, ["c 02 nurse 100000", "d 02 vet 100000"]))
+  published.add(in_2026(3), entries(3, ["e 03 nurse 110000"]))
+  published.replace(in_2026(2), entries(2, ["c 02 nurse 110000", "d 02 vet 130000"]))
+
+  // February goes from 100 to 120, and March's rise of a tenth turns out to have come in February.
+  [_, march] = published.revisions else panic("two months are revised")
+  expect (march.file, march.reported_in, march.ads) == (in_2026(2), in_2026(3), AdChanges {})
+  expect march.effect
+    == Effect { was: 110, now: 120, from_level: 22, from_figures: -12, from_ads: 0, movers: [] }
+}
