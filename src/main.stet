@@ -6,6 +6,7 @@ import system
 import time { YearMonth }
 import ./feed { Entry }
 import ./method { Method }
+import ./report
 import ./series { Series }
 import ./sheets
 import ./storage
@@ -59,7 +60,8 @@ fn add(folder: Path, month: YearMonth, ads: Path, options: AddOptions) -> Text {
     options.dry_run,
     (edit saved) => add_file(edit saved, month, text, options),
   )
-  sheets.of_series(extended)
+  latest = extended.provisional.size - 1
+  report.of_month(extended, extended.provisional[latest].point, extended.outcomes()[latest])
 }
 
 fn add_file(edit published: Series, month: YearMonth, text: Str, options: AddOptions) {

@@ -11,8 +11,19 @@ pub fn Comparison.matched_ads(self) -> Count { min(@now.ads, @remembered.ads) }
 // What a group's members have in common.
 pub type Scope = cell(Cell) | occupation(Text) | region(Text) | everywhere
 
+pub fn Scope.title(self) -> Text {
+  match self {
+    :cell(cell) => "{cell.occupation} in {cell.region}"
+    :occupation(occupation) => "{occupation} in pooled regions"
+    :region(region) => "pooled occupations in {region}"
+    :everywhere => "all the rest, pooled"
+  }
+}
+
 pub data Group { scope: Scope, members: List<Comparison> }
 pub data Pooling { groups: List<Group>, too_thin: List<Comparison> }
+
+pub fn Group.ad_count(self) -> Int { @members.sum(member => member.now.ads) }
 
 // The steps by which a thin cell's pool is widened, narrowest first.
 type Level = cell | occupation | region | everywhere

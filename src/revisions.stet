@@ -29,7 +29,8 @@ pub data Effect {
 
 pub data Mover { scope: Scope, points: Points }
 
-pub fn Revision.is_news(self) -> Bool { @effect.now != @effect.was or @ads != AdChanges {} }
+pub fn AdChanges.is_empty(self) -> Bool { self == AdChanges {} }
+pub fn Revision.is_news(self) -> Bool { @effect.now != @effect.was or not @ads.is_empty() }
 
 pub fn ad_changes(was: [Row], now: [Row]) -> AdChanges {
   if was == now { return AdChanges {} }

@@ -64,6 +64,11 @@ pub fn Series.status(self, month: YearMonth) -> Status {
   if @finals.any(point => point.month == month) { :final } else { :provisional }
 }
 
+// Returns none if that's before the base.
+pub fn Series.point_before(self, month: YearMonth, months: Int = 1) -> Point? {
+  @points().first_where(point => point.month.months_until(month) == months)
+}
+
 pub fn Series.has(self, month: YearMonth) -> Bool { @points().any(point => point.month == month) }
 
 // Extends the series by a month. The first month is the base.
