@@ -4,9 +4,9 @@ import error
 import io
 import system
 import time { YearMonth }
+import ./documents { Document }
 import ./feed { Entry }
 import ./method { Method }
-import ./report
 import ./series { Series }
 import ./sheets
 import ./storage
@@ -18,6 +18,9 @@ type Command =
   | add(folder: cli.File, month: YearMonth, ads: cli.File, AddOptions)
   | finalize(folder: cli.File, month: YearMonth)  // mark a month, and all before it, final
   | series(folder: cli.File)                      // print the published series, as CSV
+  | report(folder: cli.File, month: YearMonth?)   // print a month's report, or the latest
+  | groups(folder: cli.File, month: YearMonth?)   // print a month's groups and weights, as CSV
+  | ads(folder: cli.File, month: YearMonth?)      // print where each ad went, as CSV
 
 data AddOptions {
   replace: Bool,      // swap a provisional month's file for this one
@@ -33,7 +36,13 @@ claim before storage.save(folder, now) {
   last storage.load(folder) returned was and series.keeps_finals(was, now)
 }
 
-claim never uses files except [files.read, io.lock, storage.create, storage.save]
+claim never uses files except [
+  files.read,
+  io.lock,
+  storage.create,
+  storage.save,
+  storage.archive_new_finals,
+]
 
 // Returns what to print.
 fn run(command: Command) -> Text {
@@ -48,6 +57,9 @@ fn run(command: Command) -> Text {
       "Every month up to {month} is final.\n"
     }
     :series(folder) => sheets.of_series(storage.load(folder.path()))
+    :report(folder, month) => show(folder.path(), month, :report)
+    :groups(folder, month) => show(folder.path(), month, :groups)
+    :ads(folder, month) => show(folder.path(), month, :ads)
   }
 }
 
@@ -60,8 +72,7 @@ fn add(folder: Path, month: YearMonth, ads: Path, options: AddOptions) -> Text {
     options.dry_run,
     (edit saved) => add_file(edit saved, month, text, options),
   )
-  latest = extended.provisional.size - 1
-  report.of_month(extended, extended.provisional[latest].point, extended.outcomes()[latest])
+  Document.report.of_provisional(extended, extended.provisional.size - 1)
 }
 
 fn add_file(edit published: Series, month: YearMonth, text: Str, options: AddOptions) {
@@ -79,6 +90,17 @@ fn add_file(edit published: Series, month: YearMonth, text: Str, options: AddOpt
 
 fn is_usable_in(entry: Entry, month: YearMonth) -> Bool {
   entry.posted == month and entry.row.content is :ad(_)
+}
+
+fn show(folder: Path, asked: YearMonth?, document: Document) -> Text {
+  published = storage.load(folder)
+  month = asked
+    else published.points().last()?.month
+    else fail error.other("the series has no months yet")
+  if published.status(month) is :final { return storage.read_archived(folder, month, document) }
+
+  at = published.open_months().find(month) else fail series.Refusal.not_added(month)
+  document.of_provisional(published, at)
 }
 
 fn report_error(exit_code: u8, message: Str) -> u8 {

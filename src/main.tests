@@ -53,11 +53,34 @@ test "months are marked final, and the series goes on from them" with scenarios 
   })
 }
 
+test "a month's documents are the same once it's final" with scenarios {
+  with_series(() => {
+    write_file("mar", ad_file(["c 03 nurse 121000", "=1+1 02 nurse "]))
+    report = output_of("add pay 2026-03 mar")
+    for status in ["provisional", "final"] {
+      expect output_of("report pay") == report.replace("provisional", status)
+      expect output_of("ads pay 2026-02").lines() == [
+        "id,file,line,group,excluded",
+        "b,2026-02,2,nurse in wa,",
+        `"'=1+1","2026-03","3","","no salary"`,
+      ]
+      expect output_of("groups pay 2026-02").lines() == [
+        "group,occupation,region,weight,remembered_ads,remembered_pay,ads,pay",
+        "nurse in wa,nurse,wa,1,1,100000.00,1,110000.00",
+      ]
+      _ = output_of("finalize pay 2026-03")
+    }
+  })
+}
+
 test "a refused command says why, and changes nothing" with scenarios {
   with_series(() => {
     write_file("torn", "id,posted,occupation,region,salary\nc,2026-03-01,nur")
     write_file("narrow", "id,posted,occupation,salary\nc,2026-03-01,nurse,90000\n")
     expect_refusal("init pay", "that folder has a series already")
+    expect_refusal("report pay 2026-03", "2026-03 isn't in the series")
+    _ = output_of("init empty")
+    expect_refusal("report empty", "the series has no months yet")
     expect_refusal("series other", "there's no series in that folder. Start one with init")
     expect_refusal("add pay 2026-02 feb", "2026-02 has been added already. See --replace")
     expect_refusal(
@@ -100,6 +123,7 @@ test "a damaged series isn't overwritten" with scenarios {
 table Concurrent | arguments: Str {
   add            | "add pay 2026-03 mar"
   finalize       | "finalize pay 2026-02"
+  report         | "report pay"
   read           | "series pay"
 }
 
@@ -112,6 +136,12 @@ test "two commands at once act as if one ran after the other" (
 
 test "whatever fails, a month is added whole or not at all" with scenarios {
   with_series(() => check_all_or_nothing("add pay 2026-03 mar", reads: ["series pay"]))
+}
+
+test "whatever fails, a month that's final still lists its ads" with scenarios {
+  with_series(() => check_all_or_nothing("finalize pay 2026-01", reads: [
+    "series pay", "ads pay 2026-01",
+  ]))
 }
 
 test "a reader that goes away ends the tool with 141" with scenarios {

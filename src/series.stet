@@ -93,7 +93,7 @@ pub fn Series.replace(edit self, month: YearMonth, entries: [Entry]) {
   @take_in(month, entries, @open_months())
 }
 
-fn Series.open_months(self) -> List<YearMonth> { @provisional.map(open => open.point.month) }
+pub fn Series.open_months(self) -> List<YearMonth> { @provisional.map(open => open.point.month) }
 
 // Files the entries, and works out each of the open months again, since each is measured against
 // the one before.

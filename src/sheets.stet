@@ -1,13 +1,58 @@
 // The tables that are printed as CSV.
 import csv
+import ./outcome { Outcome }
+import ./rows { Row }
 import ./series { Series }
 
 pub fn of_series(published: Series) -> Text {
-  var sheet = csv.Writer.for_people(',', line_ending: :lf)
-  sheet.write_row(["month", "index", "status"])
+  var sheet = with_header(["month", "index", "status"])
   for point in published.points() {
     sheet.write_row(["{point.month}", "{point.index}", published.status(point.month).name])
   }
 
   sheet.take_text()
+}
+
+// Has a line for each cell that was compared, with all that's needed to work out the link by hand.
+pub fn of_groups(worked: Outcome) -> Text {
+  var sheet = with_header([
+    "group", "occupation", "region", "weight", "remembered_ads", "remembered_pay", "ads", "pay",
+  ])
+  for group in worked.measured.pooling.groups {
+    for member in group.members {
+      sheet.write_row([
+        group.scope.title(),
+        member.cell.occupation,
+        member.cell.region,
+        "{member.weight}",
+        "{member.remembered.ads}",
+        "{member.remembered.pay}",
+        "{member.now.ads}",
+        "{member.now.pay}",
+      ])
+    }
+  }
+
+  sheet.take_text()
+}
+
+pub fn of_ads(filed: [Row], worked: Outcome) -> Text {
+  var sheet = with_header(["id", "file", "line", "group", "excluded"])
+  for at, row in filed {
+    (group, excluded): (Text, Text) = match worked.fates[at] {
+      :counted(position) => (worked.measured.pooling.groups[position].scope.title(), "")
+      :excluded(reason) => ("", reason.description)
+    }
+
+    sheet.write_row([row.id, "{row.file}", "{row.line}", group, excluded])
+  }
+
+  sheet.take_text()
+}
+
+// Advertisers write the ids and occupations, so no cell may run as a spreadsheet's formula.
+fn with_header(names: [Text]) -> csv.Writer {
+  var sheet = csv.Writer.for_people(',', line_ending: :lf)
+  sheet.write_row(names)
+  sheet
 }

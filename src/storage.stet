@@ -2,10 +2,16 @@
 import bytes
 import error
 import io
+import time { YearMonth }
+import ./documents { Document }
 import ./method { Method }
 import ./series { Series }
 
 fn series_file(folder: Path) -> Path { "{folder}/series.bin" }
+
+fn archived_file(folder: Path, month: YearMonth, document: Document) -> Path {
+  "{folder}/final/{month}-{document.file_name}"
+}
 
 pub fn create(folder: Path, chosen: Method) {
   io.make_folders(folder)
@@ -30,10 +36,37 @@ pub fn load(folder: Path) -> Series {
 // Changes the series while other runs wait, and returns the result.
 pub fn change<E>(folder: Path, is_dry_run: Bool, apply: fn(edit Series) fails E) -> Series {
   _lock = io.lock("{folder}/")
-  var now = load(folder)
+  was = load(folder)
+  var now = copy was
   apply(edit now)
-  if not is_dry_run { save(folder, now) }
+  if not is_dry_run {
+    archive_new_finals(folder, was, now)
+    save(folder, now)
+  }
+
   now
+}
+
+// A final month's rows are dropped, so its documents have to be saved before the series is. If a
+// crash comes between the two, nothing reads them, and they're written again.
+pub fn archive_new_finals(folder: Path, was: Series, now: Series) {
+  count = now.finals.size - was.finals.size
+  if count == 0 { return }
+
+  io.make_folders("{folder}/final")
+  outcomes = was.outcomes()
+  for at, closed in was.provisional[..count] {
+    for document in Document.all {
+      io.save(
+        archived_file(folder, closed.point.month, document),
+        document.write(now, closed, outcomes[at]),
+      )
+    }
+  }
+}
+
+pub fn read_archived(folder: Path, month: YearMonth, document: Document) -> Text {
+  io.read_text(archived_file(folder, month, document))
 }
 
 pub fn save(folder: Path, now: Series) { io.save(series_file(folder), bytes.encode(now)) }

@@ -1,0 +1,206 @@
+// Compares the series with a slow model of README.md's method, on generated histories. The model
+// works in whole cents, starts again from the base every time, and calls none of the real code.
+import random
+import time { YearMonth }
+import ./feed
+import ./method { Method }
+import ./series { Series }
+
+const regions = 3
+const cells = 9
+
+// Months are numbered from the base, which is November, so that month 2 renews the weights.
+data Advert { id: Int, posted: Int, file: Int, cell: Int, dollars: Int }
+data Sample { ads: Int = 0, cents: Int = 0 }
+data Expected { index: Int, counted: Int, listed: Int }
+
+type Model {
+  min_count: Int,
+  months: Int = 0,
+  finals: Int = 0,
+  adverts: List<Advert> = [],
+  refused: List<Advert> = [],
+}
+
+fn Model.deliver(edit self, file: Int, adverts: [Advert]) {
+  finals = @finals
+  @months = max(@months, file + 1)
+  @adverts.retain(advert => advert.file != file or advert.posted < finals)
+  @refused.retain(advert => advert.file != file)
+  for advert in adverts {
+    if finals <= advert.posted <= file { @adverts.push(advert) } else { @refused.push(advert) }
+  }
+}
+
+fn scaled(value: Int, by: Int, over: Int) -> Int {
+  value.mul_div(by, over, :half_even) else panic("the model's numbers are small")
+}
+
+fn Model.sample(self, month: Int, cell: Int) -> Sample {
+  posted = @adverts.filter(advert => advert.posted == month).sorted_by(advert => advert.file)
+  var ads = 0, dollars = 0
+  for at, advert in posted {
+    if advert.cell != cell or advert.dollars < 20_000 { continue }
+    if posted[at + 1..].any(later => later.id == advert.id) { continue }
+    ads += 1
+    dollars += advert.dollars
+  }
+
+  if ads == 0 { Sample {} } else { Sample { ads, cents: scaled(dollars, 100, ads) } }
+}
+
+fn Model.groups(self, matched: [Int]) -> List<List<Int>> {
+  var groups = List<List<Int>>()
+  var left = List.filled_by(cells, cell => Int(cell)).filter(cell => matched[cell] > 0)
+  for step in 0..4 {
+    for key in 0..cells {
+      members = left.filter(cell => [cell, cell / regions, cell % regions, 0][step] == key)
+      if members.sum(cell => matched[cell]) < @min_count { continue }
+      left.retain(cell => not members.has(cell))
+      groups.push(members)
+    }
+  }
+
+  groups
+}
+
+fn Model.expected(self) -> List<Expected> {
+  var was = [Sample {}; cells], weights = [0; cells], this_year = [0; cells]
+  var index = 1_000_000, expected = List<Expected>()
+  for month in 0..@months {
+    if month % 12 == 2 {
+      weights = copy this_year
+      this_year = [0; cells]
+      for cell in 0..cells {
+        if weights[cell] == 0 { was[cell] = Sample {} }
+      }
+    }
+
+    now = List.filled_by(cells, cell => @sample(month, cell))
+    matched = List.filled_by(cells, cell => min(now[cell].ads, was[cell].ads))
+    groups = @groups(matched)
+    var before = 0, after = 0
+    for group in groups {
+      cost = group.sum(cell => weights[cell] * was[cell].cents)
+      before += cost
+      after += scaled(
+        cost,
+        group.sum(cell => matched[cell] * now[cell].cents),
+        group.sum(cell => matched[cell] * was[cell].cents),
+      )
+    }
+
+    if before > 0 { index = scaled(index, after, before) }
+    for cell in 0..cells {
+      if was[cell].ads == 0 { weights[cell] = now[cell].ads }
+      this_year[cell] += now[cell].ads
+      if groups.any(group => group.has(cell)) or now[cell].ads > was[cell].ads {
+        was[cell] = now[cell]
+      } else if before > 0 {
+        was[cell].cents = scaled(was[cell].cents, after, before)
+      }
+    }
+
+    expected.push(Expected {
+      index,
+      counted: groups.sum(group => group.sum(cell => now[cell].ads)),
+      listed: @adverts.count(advert => advert.posted == month)
+        + @refused.count(advert => advert.file == month),
+    })
+  }
+
+  expected
+}
+
+fn month_at(number: Int) -> YearMonth {
+  YearMonth { year: 2025, month: 11 }.plus_months(number) else panic("histories are short")
+}
+
+// Some ads are late, early, repeated or implausible, and the later cells are rare.
+fn draw_file(edit rng: random.Rng, file: Int, pay_varies: Bool) -> List<Advert> {
+  var adverts = List<Advert>()
+  for _ in 0..rng.below(30) {
+    cell = rng.below(1 + rng.below(cells))
+    dollars = 40_000 + 15_000 * cell + if pay_varies { rng.below(20_000) } else { 0 }
+    adverts.push(Advert {
+      id: rng.below(60),
+      posted: if rng.below(4) == 0 { file + 1 - rng.below(5) } else { file },
+      file,
+      cell,
+      dollars: if rng.below(12) == 0 { 1 } else { dollars },
+    })
+  }
+
+  adverts
+}
+
+fn deliver(edit real: Series, file: Int, adverts: [Advert]) {
+  var text = "id,posted,occupation,region,salary\n"
+  for ad in adverts {
+    text += "{ad.id},{month_at(ad.posted)}-09,{ad.cell / regions},{ad.cell % regions},{ad.dollars}\n"
+  }
+
+  month = month_at(file)
+  entries = feed.parse(text, month, real.method)
+  if real.has(month) { real.replace(month, entries) } else { real.add(month, entries) }
+}
+
+// Adds, replaces and finalizes months at random, and shows `look` the series around each step.
+fn play(seed: u64, pay_varies: Bool, look: fn(Series, Series, Model)) {
+  var rng = random.new(seed)
+  var model = Model { min_count: 1 + rng.below(5) }
+  var real = Series(Method { min_count: model.min_count })
+  for _ in 0..rng.below(26) {
+    was = copy real
+    open = model.months - model.finals
+    step = if open == 0 { 2 } else { rng.below(6) }
+    month = if step < 2 { model.finals + rng.below(open) } else { model.months }
+    if step == 0 {
+      model.finals = month + 1
+      real.finalize(month_at(month))
+    } else {
+      adverts = draw_file(edit rng, month, pay_varies)
+      model.deliver(month, adverts)
+      deliver(edit real, month, adverts)
+    }
+
+    look(was, real, model)
+  }
+}
+
+test "the index and the counts of ads match the model" (seed: u64) {
+  play(seed, pay_varies: true, (_, real, model) => {
+    expected = model.expected()
+    expect real.points().map(point => point.index.units) == expected.map(month => month.index)
+    expect real.finals.size == model.finals
+    for at, worked in real.outcomes() {
+      expect worked.fates.size == expected[model.finals + at].listed
+      expect worked.fates.count(fate => fate is :counted(_)) == expected[model.finals + at].counted
+      for position, group in worked.measured.pooling.groups {
+        counted = worked.fates.count(fate => fate == :counted(position))
+        expect counted == group.ad_count() and counted >= model.min_count
+      }
+    }
+  })
+}
+
+test "while nobody's pay changes, the index stays at 100" (seed: u64) {
+  play(seed, pay_varies: false, (_, real, _) => {
+    expect real.points().all(point => point.index == 100)
+  })
+}
+
+test "each change to a published value is a revision in the latest report" (seed: u64) {
+  play(seed, pay_varies: true, (was, now, _) => {
+    points = now.points()
+    recorded = now.revisions[was.revisions.size..]
+    for at, point in was.points() {
+      if point.index == points[at].index { continue }
+      [revision] =
+        recorded.filter(each => each.month == point.month) else panic("it has no single revision")
+      expect (revision.effect.was, revision.effect.now) == (point.index, points[at].index)
+      expect revision.reported_in == points.last()?.month
+      expect revision.effect.from_ads == 0 or not revision.ads.is_empty()
+    }
+  })
+}
