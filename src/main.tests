@@ -120,6 +120,15 @@ test "a damaged series isn't overwritten" with scenarios {
   })
 }
 
+test "any changed byte of the series is noticed" (position: u16) with scenarios {
+  with_series(() => {
+    var saved = scenarios.read_file_bytes("pay/series.bin") else panic("it was just saved")
+    saved[Int(position) % saved.size] ^= 1
+    write_file("pay/series.bin", saved)
+    expect_refusal("series pay", "series.bin is damaged, or is from a newer version")
+  })
+}
+
 table Concurrent | arguments: Str {
   add            | "add pay 2026-03 mar"
   finalize       | "finalize pay 2026-02"

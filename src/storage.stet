@@ -2,10 +2,13 @@
 import bytes
 import error
 import io
+import sha256
 import time { YearMonth }
 import ./documents { Document }
 import ./method { Method }
 import ./series { Series }
+
+const checksum_size = 32
 
 fn series_file(folder: Path) -> Path { "{folder}/series.bin" }
 
@@ -15,10 +18,7 @@ fn archived_file(folder: Path, month: YearMonth, document: Document) -> Path {
 
 pub fn create(folder: Path, chosen: Method) {
   io.make_folders(folder)
-  io.save_new(
-    series_file(folder),
-    bytes.encode(Series(chosen)),
-  ) catch io.Error { reason: :exists, .. } {
+  io.save_new(series_file(folder), encode(Series(chosen))) catch io.Error { reason: :exists, .. } {
     fail error.other("that folder has a series already")
   }
 }
@@ -29,8 +29,7 @@ pub fn load(folder: Path) -> Series {
     fail error.other("there's no series in that folder. Start one with init")
   }
 
-  bytes.try_decode<Series>(saved)
-    else fail error.other("series.bin is damaged, or is from a newer version")
+  decode(saved) else fail error.other("series.bin is damaged, or is from a newer version")
 }
 
 // Changes the series while other runs wait, and returns the result.
@@ -69,4 +68,16 @@ pub fn read_archived(folder: Path, month: YearMonth, document: Document) -> Text
   io.read_text(archived_file(folder, month, document))
 }
 
-pub fn save(folder: Path, now: Series) { io.save(series_file(folder), bytes.encode(now)) }
+pub fn save(folder: Path, now: Series) { io.save(series_file(folder), encode(now)) }
+
+// The file starts with a checksum, so that a damaged byte can't pass for a final month's value.
+fn encode(published: Series) -> List<u8> {
+  body = bytes.encode(published)
+  concat([sha256.sha256(body), body])
+}
+
+fn decode(saved: [u8]) -> Series? {
+  body = try saved.slice(checksum_size, saved.size)
+  if not saved.starts_with(sha256.sha256(body)) { return none }
+  bytes.try_decode<Series>(body)
+}
