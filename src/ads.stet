@@ -19,6 +19,8 @@ pub data Average { ads: Count, pay: Pay }
 
 // Returns none if there are no ads.
 pub fn average(pays: [Pay]) -> Average? {
+  claim if result is some(mean) { mean.ads == pays.size } else { pays.is_empty() }
+
   if pays.is_empty() { return none }
   total: Dollars = pays.sum()
   Average { ads: pays.size, pay: total.div(pays.size, :half_even) }
@@ -26,8 +28,17 @@ pub fn average(pays: [Pay]) -> Average? {
 
 // The cells are sorted, so that the order of a file's rows doesn't affect a report.
 pub fn average_by_cell(ads: [Ad]) -> Map<Cell, Average> {
+  // The count that has to reach the minimum is the real number of ads.
+  claim every cell, mean in result { mean.ads == ads.count(ad => ad.cell == cell) }
+
   var pays = Map<Cell, List<Pay>>()
-  for ad in ads { pays.get_or_insert(ad.cell, []).push(ad.pay) }
+  for at, ad in ads {
+    invariant every cell: Cell {
+      (pays.get(cell)?.size else 0) == ads[..at].count(each => each.cell == cell)
+    }
+
+    pays.get_or_insert(ad.cell, []).push(ad.pay)
+  }
 
   Map.of(pays.keys().sorted(), cell => (cell, average(pays[cell]) else panic("a cell has an ad")))
 }

@@ -10,6 +10,12 @@ pub const base_index: Index = 100
 // The failure for growth so wild that the index, or a remembered figure, can't be represented.
 pub data OutOfRange {}
 
+pub OutOfRange is Shown {
+  fn text(self) -> LogLine {
+    "pay changes too much in these ads for the index to be worked out"
+  }
+}
+
 type Cost = Dollars where it >= 0
 
 // What one basket of jobs pays at the remembered figures, and at this month's. Both sides use the
@@ -44,8 +50,14 @@ pub fn month_link(groups: [Group]) -> Link {
   claim if succeeds and groups.all(no_pay_rose) { result.after <= result.before }
 
   if groups.is_empty() { return no_change }
-  links = groups.map(group_link)
-  Link { before: links.sum(link => link.before), after: links.sum(link => link.after) }
+  var before: Dollars = 0, after: Dollars = 0
+  for group in groups {
+    link = group_link(group)
+    before = before.checked_add(link.before) else fail OutOfRange {}
+    after = after.checked_add(link.after) else fail OutOfRange {}
+  }
+
+  Link { before, after }
 }
 
 pub fn Link.extend(self, previous: Index) -> Index {

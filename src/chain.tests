@@ -47,3 +47,8 @@ test "an index that would overflow or vanish is refused" {
   expect Link { before: 0.01, after: 100_000_000 }.extend(1_000_000) fails OutOfRange {}
   expect Link { before: 100_000_000, after: 0.01 }.extend(100) fails OutOfRange {}
 }
+
+test "groups that only overflow when they're added up are refused too" {
+  wild = group_of([moved((1, 1), (1, 100_000_000), weight: 500_000_000)])
+  expect month_link([wild, wild]) fails OutOfRange {}
+}

@@ -2,7 +2,7 @@
 // against them.
 import time { YearMonth }
 import ./ads { Average, Cell, Count, Pay }
-import ./chain { Link, OutOfRange }
+import ./chain { Index, Link, OutOfRange }
 import ./pooling { Comparison, Pooling }
 
 pub data Figure { average: Average, weight: Count, ads_this_year: Size }
@@ -45,6 +45,24 @@ pub fn Memory.measure(
   pooled = pooling.pool(weighted.compare(averages), min_count)
   link = chain.month_link(pooled.groups)
   Measurement { next: weighted.updated(averages, pooled, link), pooling: pooled, link }
+}
+
+// Changing the weights alone never makes the index jump, and nor does a change in the mix of ads.
+// `remembered` has any weights at all, and `month` may be one that renews them.
+pub fn same_pay_keeps_the_index(
+  remembered: Memory,
+  month: YearMonth,
+  averages: Map<Cell, Average>,
+  min_count: Count,
+  previous: Index,
+) -> Bool {
+  require every cell, now in averages {
+    if remembered.figures.get(cell) is some(figure) { now.pay == figure.average.pay }
+  }
+
+  claim if succeeds { result }
+
+  remembered.measure(month, averages, min_count).link.extend(previous) == previous
 }
 
 // The year's ads become the weights, and a cell that had none all year is forgotten.

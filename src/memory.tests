@@ -1,5 +1,3 @@
-import ./chain { Index }
-
 type Advertised = (Text, Count, Pay)
 
 fn cell_of(occupation: Str) -> Cell { Cell { occupation, region: "wa" } }
