@@ -1,0 +1,38 @@
+#!/bin/sh
+# Runs a national board's volume through the built program: 300,000 ads a month in 50,000 cells.
+# Every job's pay rises by 1% a month, while the ads crowd into the best paid jobs.
+set -eu
+
+ads=${ADS:-300000}
+
+write_ads() {
+  awk -v month="$1" -v growth="$2" -v cells="$3" -v ads="$ads" 'BEGIN {
+    print "id,posted,occupation,region,salary"
+    for (id = 0; id < ads; id++) {
+      occupation = int(id % cells / 50)
+      pay = (200000 - 100 * occupation) * growth
+      printf "%d,%s-15,job %d,region %d,%.2f\n", id, month, occupation, id % 50, pay
+    }
+  }' > "$1.csv"
+}
+
+write_ads 2026-11 1 50000
+write_ads 2026-12 1.01 20000
+write_ads 2027-01 1.0201 5000
+
+"$PROGRAM" init pay > /dev/null
+for month in 2026-11 2026-12 2027-01; do
+  "$PROGRAM" add pay "$month" "$month.csv" > /dev/null
+done
+"$PROGRAM" finalize pay 2026-12 > /dev/null
+
+"$PROGRAM" series pay > series.csv
+diff - series.csv <<END
+month,index,status
+2026-11,100.0000,final
+2026-12,101.0000,final
+2027-01,102.0100,provisional
+END
+
+"$PROGRAM" ads pay 2026-12 > listed.csv
+[ "$(wc -l < listed.csv)" -eq $((ads + 1)) ]
