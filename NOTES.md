@@ -17,3 +17,20 @@
 5. If nobody's pay has changed, the index doesn't move, whichever jobs are advertised.
 6. A published value never changes without the report saying by how much, and why.
 7. A command that's refused or interrupted never leaves the series half changed.
+
+## Other rules that a user would notice
+- Months are added in order, with no gaps. None becomes final until someone marks it.
+- A month in which no group reaches the minimum count carries the index forward, and its report says so.
+- The base month's ads are listed as excluded, since they have nothing to be compared with.
+- A cell that was absent is supposed to have grown like the rest. If it comes back at its old pay, that
+  counts as a fall from its remembered figure, which takes the supposed growth back out.
+- A row with a bad value is excluded, but a file with a torn row or a missing column is refused whole.
+- A row that's dated after its file's month is excluded, and has to come again in its own month's file.
+  It's listed under its file's month, as is one with a bad date or one that's too late.
+- Replacing a file takes back the late ads and corrections that came in it, except from final months.
+- Occupations and regions are compared without regard to case, and are printed in lower case.
+- A report's mix is the change in the plain average of all usable ads, less the change in the index.
+- A report shows the ten groups that contribute most, and a revision the three that moved most. Each
+  group's points are rounded by themselves, so they may not add up in the last place.
+- A final month's report, groups and ads are kept as plain files in the series' final/ folder.
+- In printed CSV, a cell that a spreadsheet would run as a formula gets a ' in front.
