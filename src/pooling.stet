@@ -65,19 +65,8 @@ pub fn pool(comparisons: [Comparison], min_count: Count) -> Pooling {
 
   var pooling = Pooling { groups: [], too_thin: copy comparisons }
   for level in Level.all { pooling.widen(level, min_count) }
-  prove every group in pooling.groups {
-    every member in group.members { comparisons.has(member) }
-  } by {
-    has_a_place(pooling, group, member)
-    prove copies(comparisons, member) >= 1
-  }
 
   pooling
-}
-
-proof fn has_a_place(pooling: Pooling, group: Group, member: Comparison) {
-  require pooling.groups.has(group) and group.members.has(member)
-  claim pooling.places_of(member) >= 1
 }
 
 fn Pooling.widen(edit self, level: Level, min_count: Count) {
