@@ -58,7 +58,8 @@ It's CSV in UTF-8, with a header. Other columns are ignored.
 
 ## How far it's checked
 Proved, for every input:
-- No command saves a series in which a final month's value has changed or gone.
+- No change to a series alters or drops a final month's value. That `init` refuses to overwrite a series
+  is only tested.
 - If each cell's pay equals its remembered figure, the month's link leaves the index exactly where it
   was, whatever the weights, their renewal and the mix of ads. The link can't rise unless some cell's
   pay rose, or fall unless some cell's fell. Keeping the figures up to date is only tested.
