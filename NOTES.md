@@ -32,5 +32,7 @@
 - A report's mix is the change in the plain average of all usable ads, less the change in the index.
 - A report shows the ten groups that contribute most, and a revision the three that moved most. Each
   group's points are rounded by themselves, so they may not add up in the last place.
-- A final month's report, groups and ads are kept as plain files in the series' final/ folder.
+- A final month's report, groups and ads are kept as plain files in the series' final/ folder. One
+  that has changed since is refused until it's put back, and the other commands go on working. Months
+  that the first release marked final have no checksums, so only their report's value is checked.
 - In printed CSV, a cell that a spreadsheet would run as a formula gets a ' in front.

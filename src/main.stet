@@ -97,7 +97,9 @@ fn show(folder: Path, asked: YearMonth?, document: Document) -> Text {
   month = asked
     else published.points().last()?.month
     else fail error.other("the series has no months yet")
-  if published.status(month) is :final { return storage.read_archived(folder, month, document) }
+  if published.finals.first_where(point => point.month == month) is some(point) {
+    return storage.read_archived(folder, published, point, document)
+  }
 
   at = published.open_months().find(month) else fail series.Refusal.not_added(month)
   document.of_provisional(published, at)

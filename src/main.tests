@@ -129,6 +129,57 @@ test "any changed byte of the series is noticed" (position: u16) with scenarios 
   })
 }
 
+test "a final month's report isn't printed with another value" with scenarios {
+  with_series(() => {
+    _ = output_of("finalize pay 2026-02")
+    write_file("pay/final/2026-02-report.txt", output_of("report pay").replace("110.0", "150.0"))
+    expect_refusal("report pay", has_changed("2026-02-report.txt"))
+  })
+}
+
+fn has_changed(name: Str) -> Text { "final/{name} has changed since that month was marked final" }
+
+test "a final document that's edited, cut or swapped is refused until it's put back" (
+  document: Document,
+  position: u16,
+) with scenarios {
+  with_series(() => {
+    _ = output_of("finalize pay 2026-02")
+    _ = output_of("add pay 2026-03 mar")
+    command = "{document.name} pay 2026-02"
+    name = "2026-02-{document.file_name}"
+    original = output_of(command)
+    at = Int(position) % original.size
+    var edited = copy original.bytes
+    edited[at] ^= 1
+    january = output_of("{document.name} pay 2026-01")
+    for changed in [edited[..], original.bytes[..at], january.bytes] {
+      write_file("pay/final/{name}", changed)
+      expect_refusal(command, has_changed(name))
+    }
+
+    write_file("pay/final/{name}", original)
+    expect output_of(command) == original
+  })
+}
+
+// January and February of with_series, both final, as the first release saved them.
+const first_release_series: [u8] = embed "first_release/series.bin"
+const first_release_report: [u8] = embed "first_release/2026-02-report.txt"
+
+test "a series from the first release goes on, and its final values are checked" with scenarios {
+  with_series(() => {
+    write_file("pay/series.bin", first_release_series)
+    write_file("pay/final/2026-02-report.txt", first_release_report)
+    expect output_of("add pay 2026-03 mar").contains("2026-03: 121.0000")
+    _ = output_of("finalize pay 2026-03")
+    expect output_of("report pay 2026-02").bytes == first_release_report
+
+    write_file("pay/final/2026-02-report.txt", first_release_report.replace("110.0", "150.0"))
+    expect_refusal("report pay 2026-02", has_changed("2026-02-report.txt"))
+  })
+}
+
 table Concurrent | arguments: Str {
   add            | "add pay 2026-03 mar"
   finalize       | "finalize pay 2026-02"

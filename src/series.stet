@@ -3,6 +3,7 @@ import bytes { Bytes }
 import time { YearMonth }
 import ./ads { Average }
 import ./chain { Index }
+import ./documents { Document }
 import ./feed { Entry }
 import ./memory { Memory }
 import ./method { Method }
@@ -16,18 +17,23 @@ pub type Status = provisional | final
 // A month that can still be revised, and so keeps its rows.
 pub data Provisional { point: Point, rows: List<Row> }
 
+// The checksum of a final month's document, which is kept as a plain file that anyone could edit.
+pub data Seal { month: YearMonth, document: Document, checksum: [u8; 32] }
+
 pub type Series {
   pub readonly method: Method,
   pub readonly finals: List<Point> = [],
   pub readonly provisional: List<Provisional> = [],
   pub readonly revisions: List<Revision> = [],
   remembered: Memory = Memory {},  // as it stood before the first provisional month
+  pub readonly seals: List<Seal> = [],
 }
   // A month marked final keeps its published value forever.
   claim every method { keeps_finals(old self, self) }
 
 pub spec fn keeps_finals(was: Series, now: Series) -> Bool {
-  every at, point in was.finals { now.finals.get(at) == point }
+  (every at, point in was.finals { now.finals.get(at) == point })
+    and was.seals.is_prefix_of(now.seals)
 }
 
 pub Series is Bytes { is_saved = true }
@@ -192,4 +198,11 @@ fn Series.finalize_oldest(edit self) {
   worked = outcome.work_out(oldest.point.month, oldest.rows, @remembered, @method.min_count)
   @remembered = worked.measured.next
   @finals.push(@provisional.remove(0).point)
+}
+
+pub fn Series.seal(edit self, seal: Seal) { @seals.push(seal) }
+
+// Returns none for a month that was marked final by the first release, which kept no checksums.
+pub fn Series.checksum_of(self, month: YearMonth, document: Document) -> [u8; 32]? {
+  @seals.first_where(seal => seal.month == month and seal.document == document)?.checksum
 }

@@ -6,7 +6,7 @@ import sha256
 import time { YearMonth }
 import ./documents { Document }
 import ./method { Method }
-import ./series { Series }
+import ./series { Point, Seal, Series }
 
 const checksum_size = 32
 
@@ -39,7 +39,7 @@ pub fn change<E>(folder: Path, is_dry_run: Bool, apply: fn(edit Series) fails E)
   var now = copy was
   apply(edit now)
   if not is_dry_run {
-    archive_new_finals(folder, was, now)
+    for seal in archive_new_finals(folder, was, now) { now.seal(seal) }
     save(folder, now)
   }
 
@@ -48,24 +48,44 @@ pub fn change<E>(folder: Path, is_dry_run: Bool, apply: fn(edit Series) fails E)
 
 // A final month's rows are dropped, so its documents have to be saved before the series is. If a
 // crash comes between the two, nothing reads them, and they're written again.
-pub fn archive_new_finals(folder: Path, was: Series, now: Series) {
+pub fn archive_new_finals(folder: Path, was: Series, now: Series) -> List<Seal> {
   count = now.finals.size - was.finals.size
-  if count == 0 { return }
+  if count == 0 { return [] }
 
   io.make_folders("{folder}/final")
   outcomes = was.outcomes()
+  var seals = List<Seal>()
   for at, closed in was.provisional[..count] {
+    month = closed.point.month
     for document in Document.all {
-      io.save(
-        archived_file(folder, closed.point.month, document),
-        document.write(now, closed, outcomes[at]),
-      )
+      text = document.write(now, closed, outcomes[at])
+      io.save(archived_file(folder, month, document), text)
+      seals.push(Seal { month, document, checksum: sha256.sha256(text) })
     }
   }
+
+  seals
 }
 
-pub fn read_archived(folder: Path, month: YearMonth, document: Document) -> Text {
-  io.read_text(archived_file(folder, month, document))
+pub fn read_archived(folder: Path, published: Series, point: Point, document: Document) -> Text {
+  text = io.read_text(archived_file(folder, point.month, document))
+  if not is_intact(text, published, point, document) {
+    fail error.other(
+      "final/{point.month}-{document.file_name} has changed since that month was marked final"
+    )
+  }
+
+  text
+}
+
+fn is_intact(text: Str, published: Series, point: Point, document: Document) -> Bool {
+  if published.checksum_of(point.month, document) is some(checksum) {
+    return sha256.sha256(text) == checksum
+  }
+
+  // The first release kept no checksums, so all that can be checked is the value, in its wording.
+  document is not :report
+    or text.starts_with("Advertised pay index for {point.month}: {point.index} (final")
 }
 
 pub fn save(folder: Path, now: Series) { io.save(series_file(folder), encode(now)) }
