@@ -28,6 +28,9 @@
 - A row that's dated after its file's month is excluded, and has to come again in its own month's file.
   It's listed under its file's month, as is one with a bad date or one that's too late.
 - Replacing a file takes back the late ads and corrections that came in it, except from final months.
+  If the new file repeats a row that a final month took from the old one, only that month lists it.
+- Listings are by row. Any other row for a final month is listed as too late, even if that month has
+  an ad with its id, so that a correction which can't be made isn't lost in silence.
 - Occupations and regions are compared without regard to case, and are printed in lower case.
 - A report's mix is the change in the plain average of all usable ads, less the change in the index.
 - A report shows the ten groups that contribute most, and a revision the three that moved most. Each

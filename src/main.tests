@@ -73,6 +73,18 @@ test "a month's documents are the same once it's final" with scenarios {
   })
 }
 
+test "a late ad is in one month's listing, even if its file is replaced later" with scenarios {
+  with_series(() => {
+    write_file("mar", ad_file(["late 02 nurse 110000", "c 03 nurse 121000"]))
+    _ = output_of("add pay 2026-03 mar")
+    _ = output_of("finalize pay 2026-02")
+    _ = output_of("add pay 2026-03 mar --replace")
+    expect output_of("ads pay 2026-02").lines()[1..]
+      == ["b,2026-02,2,nurse in wa,", "late,2026-03,2,nurse in wa,"]
+    expect output_of("ads pay 2026-03").lines()[1..] == ["c,2026-03,3,nurse in wa,"]
+  })
+}
+
 test "a refused command says why, and changes nothing" with scenarios {
   with_series(() => {
     write_file("torn", "id,posted,occupation,region,salary\nc,2026-03-01,nur")

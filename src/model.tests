@@ -20,16 +20,31 @@ type Model {
   finals: Int = 0,
   adverts: List<Advert> = [],
   refused: List<Advert> = [],
+  files: Map<Int, List<Advert>> = Map(),
 }
 
 fn Model.deliver(edit self, file: Int, adverts: [Advert]) {
   finals = @finals
+  @files[file] = copy adverts
   @months = max(@months, file + 1)
   @adverts.retain(advert => advert.file != file or advert.posted < finals)
   @refused.retain(advert => advert.file != file)
+  var in_final_months = @adverts.filter(advert => advert.file == file)
   for advert in adverts {
-    if finals <= advert.posted <= file { @adverts.push(advert) } else { @refused.push(advert) }
+    if finals <= advert.posted <= file {
+      @adverts.push(advert)
+    } else if in_final_months.find_where(kept => kept.says_the_same_as(advert)) is some(at) {
+      in_final_months.remove(at)
+    } else {
+      @refused.push(advert)
+    }
   }
+}
+
+// All that's kept of an implausible ad is its id and its month.
+fn Advert.says_the_same_as(self, other: Advert) -> Bool {
+  (@id, @posted, @dollars) == (other.id, other.posted, other.dollars)
+    and (@cell == other.cell or @dollars < 20_000)
 }
 
 fn scaled(value: Int, by: Int, over: Int) -> Int {
@@ -159,7 +174,9 @@ fn play(seed: u64, pay_varies: Bool, look: fn(Series, Series, Model)) {
       model.finals = month + 1
       real.finalize(month_at(month))
     } else {
-      adverts = draw_file(edit rng, month, pay_varies)
+      // A replacement repeats much of the file that it replaces.
+      adverts = model.adverts.filter(advert => advert.file == month and rng.below(3) > 0)
+        + draw_file(edit rng, month, pay_varies)
       model.deliver(month, adverts)
       deliver(edit real, month, adverts)
     }
@@ -202,5 +219,18 @@ test "each change to a published value is a revision in the latest report" (seed
       expect revision.reported_in == points.last()?.month
       expect revision.effect.from_ads == 0 or not revision.ads.is_empty()
     }
+  })
+}
+
+test "replacing a file with itself changes no value, and lists no more or fewer ads" (seed: u64) {
+  play(seed, pay_varies: true, (_, real, model) => {
+    if model.finals == model.months { return }
+
+    var again = copy real
+    deliver(edit again, model.finals, model.files[model.finals])
+    expect again.points() == real.points()
+    expect again.revisions == real.revisions
+    expect again.provisional.map(open => open.rows.size)
+      == real.provisional.map(open => open.rows.size)
   })
 }

@@ -9,7 +9,7 @@ import ./memory { Memory }
 import ./method { Method }
 import ./outcome { Outcome }
 import ./revisions { Revision }
-import ./rows { Row }
+import ./rows { Content, Row }
 
 pub data Point { month: YearMonth, index: Index, plain_average: Average? }
 pub type Status = provisional | final
@@ -27,6 +27,8 @@ pub type Series {
   pub readonly revisions: List<Revision> = [],
   remembered: Memory = Memory {},  // as it stood before the first provisional month
   pub readonly seals: List<Seal> = [],
+  // The late rows that final months list, while the file that they came in can still be replaced.
+  settled: List<Entry> = [],
 }
   // A month marked final keeps its published value forever.
   claim every method { keeps_finals(old self, self) }
@@ -96,7 +98,52 @@ pub fn Series.replace(edit self, month: YearMonth, entries: [Entry]) {
 
   if not @has(month) { fail Refusal.not_added(month) }
   if @status(month) is :final { fail Refusal.is_final(month) }
-  @take_in(month, entries, @open_months())
+  settled = @settled.filter(entry => entry.row.file == month)
+  @take_in(month, without_settled(entries, settled), @open_months())
+}
+
+// A final month can't give back a late row, so the new file's copy of it mustn't be listed as well.
+// Each settled row stands for just one copy, on any line.
+fn without_settled(entries: [Entry], settled: [Entry]) -> List<Entry> {
+  // A row is only left out if a final month lists one that says the same.
+  claim every sought: Statement {
+    times_said(result, sought) == max(times_said(entries, sought) - times_said(settled, sought), 0)
+  }
+
+  var unmatched = Map<Statement, Int>(), kept = List<Entry>()
+  for at, entry in settled {
+    invariant every sought: Statement {
+      (unmatched.get(sought) else 0) == times_said(settled[..at], sought)
+    }
+
+    unmatched.increment(statement_of(entry))
+  }
+
+  for at, entry in entries {
+    invariant every sought: Statement {
+      spare = times_said(settled, sought) - times_said(entries[..at], sought)
+      (unmatched.get(sought) else 0) == max(spare, 0) and times_said(kept, sought) == max(-spare, 0)
+    }
+
+    if edit unmatched.get(statement_of(entry)) is some(left) and left > 0 {
+      left -= 1
+    } else {
+      kept.push(entry)
+    }
+  }
+
+  kept
+}
+
+// What a row says, wherever it stands in its file.
+data Statement { posted: YearMonth?, id: Text, content: Content }
+
+spec fn times_said(entries: [Entry], sought: Statement) -> Int {
+  entries.count(entry => statement_of(entry) == sought)
+}
+
+fn statement_of(entry: Entry) -> Statement {
+  Statement { posted: entry.posted, id: entry.row.id, content: entry.row.content }
 }
 
 pub fn Series.open_months(self) -> List<YearMonth> { @provisional.map(open => open.point.month) }
@@ -197,6 +244,12 @@ fn Series.finalize_oldest(edit self) {
   oldest = @provisional[0]
   worked = outcome.work_out(oldest.point.month, oldest.rows, @remembered, @method.min_count)
   @remembered = worked.measured.next
+  month = oldest.point.month
+  @settled.retain(entry => entry.row.file > month)
+  for row in oldest.rows {
+    if row.file > month { @settled.push(Entry { posted: month, row }) }
+  }
+
   @finals.push(@provisional.remove(0).point)
 }
 

@@ -63,6 +63,35 @@ test "a later file's correction outlasts the replacement of an earlier file" {
   expect indexes(series) == [100, 150, 121, 140]
 }
 
+// February's file has a late ad for January, and then January is marked final.
+fn with_late_ad(late: [Str]) -> Series {
+  var series = Series(Method { min_count: 1 })
+  series.add(in_2026(1), helpers.entries(1, ["a 01 nurse 100000"]))
+  series.add(in_2026(2), helpers.entries(2, late + ["b 02 nurse 110000"]))
+  series.finalize(in_2026(1))
+  series
+}
+
+fn listed_ids(series: Series) -> List<Text> { series.provisional[0].rows.map(row => row.id) }
+
+test "a late ad that a final month lists isn't listed again when its file is replaced" {
+  var series = with_late_ad(["x 01 nurse 100000"])
+  series.replace(in_2026(2), helpers.entries(2, ["x 01 nurse 100000", "b 02 nurse 110000"]))
+  expect series == with_late_ad(["x 01 nurse 100000"])
+
+  // Nor is it if a file without it comes in between, and it comes back on another line.
+  series.replace(in_2026(2), helpers.entries(2, ["b 02 nurse 110000"]))
+  series.replace(in_2026(2), helpers.entries(2, ["b 02 nurse 110000", "x 01 nurse 100000"]))
+  expect listed_ids(series) == ["b"]
+}
+
+test "a replacement's row that the final month doesn't list is listed as too late" {
+  var series = with_late_ad(["x 01 nurse 100000"])
+  extra = each("x 01 nurse 100000", "x 01 nurse 90000", "y 01 nurse 100000", "a 01 nurse 100000")
+  series.replace(in_2026(2), helpers.entries(2, [extra, "x 01 nurse 100000", "b 02 nurse 110000"]))
+  expect series.outcomes()[0].fates == [:excluded(:too_late), :counted(0)]
+}
+
 test "only a provisional month's file can be replaced" {
   var series = three_months()
   series.finalize(in_2026(2))
