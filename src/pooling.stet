@@ -42,6 +42,30 @@ pub spec fn Group.meets(self, min_count: Int) -> Bool {
     and @members.sum(member => member.remembered.ads) >= min_count
 }
 
+// The ads of these cells that have an ad to be compared with.
+pub spec fn comparable_ads(members: [Comparison]) -> Int {
+  members.sum(member => min(member.now.ads, member.remembered.ads))
+}
+
+pub spec fn Scope.covers(self, cell: Cell) -> Bool {
+  match self {
+    :cell(own) => cell == own
+    :occupation(occupation) => cell.occupation == occupation
+    :region(region) => cell.region == region
+    :everywhere => true
+  }
+}
+
+pub spec fn Group.is_well_named(self) -> Bool {
+  every member in @members { @scope.covers(member.cell) }
+}
+
+pub spec fn Pooling.stands_alone(self, member: Comparison) -> Bool {
+  any group in @groups {
+    group.scope == :cell(member.cell) and group.members.has(member)
+  }
+}
+
 // In how many places a cell is, among the groups and the cells that are left out.
 pub spec fn Pooling.places_of(self, sought: Comparison) -> Int {
   @groups.sum(group => copies(group.members, sought)) + copies(@too_thin, sought)
@@ -63,8 +87,28 @@ pub fn pool(comparisons: [Comparison], min_count: Count) -> Pooling {
     every member in group.members { comparisons.has(member) }
   }
 
+  // Cells are only left out if they'd be too thin even all together.
+  claim comparable_ads(result.too_thin) < min_count
+  claim every member in result.too_thin { comparisons.has(member) }
+
+  // A cell that's thick enough is a group by itself, and a pool only has the cells that it names.
+  claim every member in comparisons {
+    if min(member.now.ads, member.remembered.ads) >= min_count { result.stands_alone(member) }
+  }
+
+  claim every group in result.groups { group.is_well_named() }
+
   var pooling = Pooling { groups: [], too_thin: copy comparisons }
-  for level in Level.all { pooling.widen(level, min_count) }
+  for at, level in Level.all {
+    invariant if at == 0 { pooling.too_thin == comparisons }
+    invariant every member in comparisons {
+      if at > 0 and min(member.now.ads, member.remembered.ads) >= min_count {
+        pooling.stands_alone(member)
+      }
+    }
+
+    pooling.widen(level, min_count)
+  }
 
   pooling
 }
@@ -75,6 +119,14 @@ fn Pooling.widen(edit self, level: Level, min_count: Count) {
   }
 
   claim every sought: Comparison { @places_of(sought) == (old self).places_of(sought) }
+  claim if level is :everywhere { comparable_ads(@too_thin) < min_count }
+  claim (old @groups).is_prefix_of(@groups)
+  claim every group in @groups { (old @groups).has(group) or group.is_well_named() }
+  claim every member in old @too_thin {
+    if level is :cell and min(member.now.ads, member.remembered.ads) >= min_count {
+      @stands_alone(member)
+    }
+  }
 
   candidates = gather(@too_thin, level)
   @too_thin = []
@@ -85,12 +137,23 @@ fn Pooling.widen(edit self, level: Level, min_count: Count) {
           + candidates[..at].sum(placed => copies(placed.members, sought))
     }
 
+    invariant every placed in candidates[..at] {
+      if comparable_ads(placed.members) >= min_count { @groups.has(placed) }
+    }
+
     if group.is_thick(min_count) { @groups.push(group) } else { @too_thin.extend(group.members) }
+  }
+
+  prove every group in candidates {
+    every member in group.members {
+      min(member.now.ads, member.remembered.ads) <= comparable_ads(group.members)
+    }
   }
 }
 
 fn Group.is_thick(self, min_count: Count) -> Bool {
   claim if result { @meets(min_count) }
+  claim result == (comparable_ads(@members) >= min_count)
 
   @members.sum(member => member.matched_ads()) >= min_count
 }
@@ -99,6 +162,15 @@ fn gather(comparisons: [Comparison], level: Level) -> List<Group> {
   claim every sought: Comparison {
     result.sum(group => copies(group.members, sought)) == copies(comparisons, sought)
   }
+
+  claim every group in result { group.is_well_named() }
+  claim every member in comparisons {
+    any group in result {
+      group.scope == level.scope_of(member.cell) and group.members.has(member)
+    }
+  }
+
+  claim if level is :everywhere { result.size <= 1 }
 
   by_scope = comparisons.group_by(member => level.scope_of(member.cell))
   prove every sought: Comparison {

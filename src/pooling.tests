@@ -21,6 +21,12 @@ test "thin cells pool by occupation, then by region, then all together" {
     Group { scope: :region("wa"), members: west },
     Group { scope: :everywhere, members: rest },
   ]
+  expect pooling.groups.map(group => group.scope.title()) == [
+    "nurse in nsw",
+    "nurse in pooled regions",
+    "pooled occupations in wa",
+    "all the rest, pooled",
+  ]
 }
 
 test "what's still too thin in the widest pool is left out" {
