@@ -32,11 +32,31 @@ pub spec fn no_pay_rose(group: Group) -> Bool {
   every member in group.members { member.now.pay <= member.remembered.pay }
 }
 
+// Whether `now` is was × numerator ÷ denominator, to within half a unit.
+pub spec fn is_scaled(now: Int, was: Int, numerator: Int, denominator: Int) -> Bool {
+  2 * (now * denominator - was * numerator).abs() <= denominator
+}
+
 // Even in a pool, each cell is compared with its own figure, for the same number of ads on both
 // sides. A pool's plain average would rise whenever its best paid member advertised more.
 pub fn group_link(group: Group) -> Link {
   claim if succeeds and no_pay_fell(group) { result.after >= result.before }
   claim if succeeds and no_pay_rose(group) { result.after <= result.before }
+
+  // The basket is priced by the weights, and grows as the matched ads' pay does.
+  claim if succeeds {
+    result.before.units == group.members.sum(member => member.remembered.pay.units * member.weight)
+      and is_scaled(
+        result.after.units,
+        result.before.units,
+        group.members.sum(
+          member => member.now.pay.units * min(member.now.ads, member.remembered.ads)
+        ),
+        group.members.sum(
+          member => member.remembered.pay.units * min(member.now.ads, member.remembered.ads)
+        ),
+      )
+  }
 
   was: Dollars = group.members.sum(member => member.remembered.pay * member.matched_ads())
   now: Dollars = group.members.sum(member => member.now.pay * member.matched_ads())
@@ -44,10 +64,21 @@ pub fn group_link(group: Group) -> Link {
   Link { before, after: before.mul_div_decimal(now, was, :half_even) else fail OutOfRange {} }
 }
 
+// For claims, which can't add up calls that may fail.
+pub fn known_link(group: Group) -> Link? {
+  group_link(group) catch _ { return none }
+}
+
 // A month with no groups has no evidence of a change.
 pub fn month_link(groups: [Group]) -> Link {
   claim if succeeds and groups.all(no_pay_fell) { result.after >= result.before }
   claim if succeeds and groups.all(no_pay_rose) { result.after <= result.before }
+
+  // Every group is added in, once.
+  claim if succeeds and not groups.is_empty() {
+    result.before.units == groups.sum(group => known_link(group)?.before.units else 0)
+      and result.after.units == groups.sum(group => known_link(group)?.after.units else 0)
+  }
 
   if groups.is_empty() { return no_change }
   var before: Dollars = 0, after: Dollars = 0
@@ -66,7 +97,7 @@ pub fn Link.extend(self, previous: Index) -> Index {
 
   // The result is previous × after ÷ before, to within half of its last decimal place.
   claim if succeeds {
-    2 * (result.units * @before.units - previous.units * @after.units).abs() <= @before.units
+    is_scaled(result.units, previous.units, @after.units, @before.units)
   }
 
   points = previous.mul_div_decimal(@after, @before, :half_even) else fail OutOfRange {}

@@ -28,6 +28,19 @@ pub spec fn Memory.no_pay_rose(self, averages: Map<Cell, Average>) -> Bool {
   }
 }
 
+// A figure lasts until a January that follows a year with no ads for it.
+pub spec fn Memory.remembers(self, cell: Cell, month: YearMonth) -> Bool {
+  @figures.get(cell) is some(figure) and (month.month != 1 or figure.ads_this_year > 0)
+}
+
+// Whether a comparison has the cell's own figure, and the weight that's in force that month.
+pub spec fn Memory.is_source_of(self, member: Comparison, month: YearMonth) -> Bool {
+  @remembers(member.cell, month)
+    and @figures.get(member.cell) is some(figure)
+    and member.remembered == figure.average
+    and member.weight == if month.month == 1 { figure.ads_this_year } else { figure.weight }
+}
+
 pub fn Memory.measure(
   self,
   month: YearMonth,
@@ -40,6 +53,25 @@ pub fn Memory.measure(
   claim if succeeds {
     every group in result.pooling.groups { group.meets(min_count) }
   }
+
+  // The cells that are compared are just those that have both ads and a figure.
+  claim if succeeds {
+    every member: Comparison {
+      (result.pooling.is_counted(member) or result.pooling.too_thin.has(member))
+        == (averages.get(member.cell) == member.now and @is_source_of(member, month))
+    }
+  }
+
+  claim if succeeds {
+    every cell, _ in averages {
+      if @remembers(cell, month) {
+        result.pooling.counts(cell) or result.pooling.leaves_out(cell)
+      }
+    }
+  }
+
+  claim if succeeds { pooling.comparable_ads(result.pooling.too_thin) < min_count }
+  claim if succeeds { result.link == chain.month_link(result.pooling.groups) }
 
   weighted = if renews_weights(month) { @renewed() } else { copy self }
   pooled = pooling.pool(weighted.compare(averages), min_count)
@@ -74,6 +106,8 @@ fn Memory.renewed(self) -> Memory {
       and figure.weight == was.ads_this_year
   }
 
+  claim every cell, was in @figures { result.figures.has(cell) == (was.ads_this_year > 0) }
+
   var figures = Map<Cell, Figure>()
   for cell, figure in @figures {
     if figure.ads_this_year == 0 { continue }
@@ -88,6 +122,13 @@ fn Memory.compare(self, averages: Map<Cell, Average>) -> List<Comparison> {
   claim every member in result {
     averages.get(member.cell) == member.now
       and @figures.get(member.cell)?.average == member.remembered
+      and @figures.get(member.cell)?.weight == member.weight
+  }
+
+  claim every cell, now in averages {
+    if @figures.get(cell) is some(figure) {
+      result.has(Comparison { cell, now, remembered: figure.average, weight: figure.weight })
+    }
   }
 
   averages.filter_map((cell, now) => {

@@ -66,6 +66,18 @@ pub spec fn Pooling.stands_alone(self, member: Comparison) -> Bool {
   }
 }
 
+pub spec fn Pooling.is_counted(self, member: Comparison) -> Bool {
+  any group in @groups { group.members.has(member) }
+}
+
+pub spec fn Pooling.counts(self, cell: Cell) -> Bool {
+  any group in @groups { group.members.any(member => member.cell == cell) }
+}
+
+pub spec fn Pooling.leaves_out(self, cell: Cell) -> Bool {
+  @too_thin.any(member => member.cell == cell)
+}
+
 // In how many places a cell is, among the groups and the cells that are left out.
 pub spec fn Pooling.places_of(self, sought: Comparison) -> Int {
   @groups.sum(group => copies(group.members, sought)) + copies(@too_thin, sought)
@@ -86,6 +98,8 @@ pub fn pool(comparisons: [Comparison], min_count: Count) -> Pooling {
   claim every group in result.groups {
     every member in group.members { comparisons.has(member) }
   }
+
+  claim every member in comparisons { result.is_counted(member) or result.too_thin.has(member) }
 
   // Cells are only left out if they'd be too thin even all together.
   claim comparable_ads(result.too_thin) < min_count
