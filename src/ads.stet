@@ -17,9 +17,18 @@ pub data Ad { cell: Cell, pay: Pay }
 // The mean pay of some ads, to the nearest cent.
 pub data Average { ads: Count, pay: Pay }
 
+// Whether this is the mean of these pays, to within half a cent.
+pub spec fn Average.is_mean_of(self, pays: [Pay]) -> Bool {
+  @ads == pays.size and 2 * (@pay.units * @ads - pays.sum(pay => pay.units)).abs() <= @ads
+}
+
+pub spec fn pays_in(ads: [Ad], cell: Cell) -> [Pay] {
+  ads.filter(ad => ad.cell == cell).map(ad => ad.pay)
+}
+
 // Returns none if there are no ads.
 pub fn average(pays: [Pay]) -> Average? {
-  claim if result is some(mean) { mean.ads == pays.size } else { pays.is_empty() }
+  claim if result is some(mean) { mean.is_mean_of(pays) } else { pays.is_empty() }
 
   if pays.is_empty() { return none }
   total: Dollars = pays.sum()
@@ -30,11 +39,21 @@ pub fn average(pays: [Pay]) -> Average? {
 pub fn average_by_cell(ads: [Ad]) -> Map<Cell, Average> {
   // The count that has to reach the minimum is the real number of ads.
   claim every cell, mean in result { mean.ads == ads.count(ad => ad.cell == cell) }
+  claim every cell, mean in result { mean.is_mean_of(pays_in(ads, cell)) }
+  claim every ad in ads { result.has(ad.cell) }
 
   var pays = Map<Cell, List<Pay>>()
   for at, ad in ads {
     invariant every cell: Cell {
       (pays.get(cell)?.size else 0) == ads[..at].count(each => each.cell == cell)
+    }
+
+    invariant every cell: Cell {
+      if pays.get(cell) is some(found) {
+        found == pays_in(ads[..at], cell)
+      } else {
+        pays_in(ads[..at], cell).is_empty()
+      }
     }
 
     pays.get_or_insert(ad.cell, []).push(ad.pay)

@@ -1,8 +1,8 @@
 // Measures a month from its rows, and accounts for every one of them.
 import time { YearMonth }
-import ./ads { Average, Cell, Count }
+import ./ads { Ad, Average, Cell, Count }
 import ./memory { Measurement, Memory }
-import ./pooling { Group }
+import ./pooling { Comparison, Group, Pooling }
 import ./rows { Content, Exclusion, Row }
 
 pub type Fate = counted(group: Size) | excluded(Exclusion)
@@ -19,6 +19,28 @@ pub spec fn is_in_group(content: Content, groups: [Group], at: Int) -> Bool {
     and group.members.any(member => member.cell == ad.cell)
 }
 
+// Whether a row was excluded for a reason that's true of it, or else counted.
+pub spec fn is_deserved(
+  fate: Fate,
+  content: Content,
+  month: YearMonth,
+  remembered: Memory,
+  pooled: Pooling,
+) -> Bool {
+  match content {
+    :excluded(reason) => fate == :excluded(reason)
+    :ad(ad) if not remembered.remembers(ad.cell, month) => fate == :excluded(:no_figure)
+    :ad(ad) if pooled.counts(ad.cell) => fate is :counted(_)
+    :ad(ad) => fate == :excluded(:too_thin) and pooled.leaves_out(ad.cell)
+  }
+}
+
+pub spec fn standing_ads(filed: [Row]) -> [Ad] {
+  range_list(0, filed.size)
+    .map(at => rows.standing(filed, at))
+    .filter_map(content => if content is :ad(ad) { ad } else { none })
+}
+
 pub fn work_out(month: YearMonth, filed: [Row], remembered: Memory, min_count: Count) -> Outcome {
   // Every row has exactly one fate, and one that's counted is in a group that has its cell.
   claim if succeeds { result.fates.size == filed.size }
@@ -30,11 +52,56 @@ pub fn work_out(month: YearMonth, filed: [Row], remembered: Memory, min_count: C
     }
   }
 
+  // No row is excluded without cause, and those called too thin are so even all together.
+  claim if succeeds {
+    every at, fate in result.fates {
+      is_deserved(fate, rows.standing(filed, at), month, remembered, result.measured.pooling)
+    }
+  }
+
+  claim if succeeds {
+    pooling.comparable_ads(result.measured.pooling.too_thin) < min_count
+  }
+
+  // Each cell is measured by its own rows, against its own figure.
+  claim if succeeds {
+    every member: Comparison {
+      if result.measured.pooling.is_counted(member)
+          or result.measured.pooling.too_thin.has(member) {
+        member.now.is_mean_of(ads.pays_in(standing_ads(filed), member.cell))
+          and remembered.is_source_of(member, month)
+      }
+    }
+  }
+
+  claim if succeeds {
+    every group in result.measured.pooling.groups { group.meets(min_count) }
+  }
+
   contents = rows.without_repeats(filed)
   usable = contents.filter_map(content => if content is :ad(ad) { ad } else { none })
+  prove contents == range_list(0, filed.size).map(at => rows.standing(filed, at))
+  prove usable == standing_ads(filed)
   measured = remembered.measure(month, ads.average_by_cell(usable), min_count)
   group_of = group_by_cell(measured.pooling.groups)
   too_thin = Set.of(measured.pooling.too_thin.map(member => member.cell))
+  prove every ad in usable { group_of.has(ad.cell) == measured.pooling.counts(ad.cell) }
+  prove every ad in usable {
+    too_thin.has(ad.cell) == measured.pooling.leaves_out(ad.cell)
+  }
+
+  prove every ad in usable {
+    remembered.remembers(ad.cell, month) == (group_of.has(ad.cell) or too_thin.has(ad.cell))
+  }
+
+  prove every content in contents {
+    if content is :ad(ad) { usable.has(ad) }
+  }
+
+  prove every content in contents {
+    is_deserved(fate_of(content, group_of, too_thin), content, month, remembered, measured.pooling)
+  }
+
   fates = contents.map(content => fate_of(content, group_of, too_thin))
   Outcome { measured, fates, plain_average: ads.average(usable.map(ad => ad.pay)) }
 }
@@ -42,6 +109,10 @@ pub fn work_out(month: YearMonth, filed: [Row], remembered: Memory, min_count: C
 fn group_by_cell(groups: [Group]) -> Map<Cell, Size> {
   claim every cell, at in result {
     at < groups.size and groups[at].members.any(member => member.cell == cell)
+  }
+
+  claim every group in groups {
+    every member in group.members { result.has(member.cell) }
   }
 
   var group_of = Map<Cell, Size>()

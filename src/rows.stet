@@ -36,14 +36,39 @@ fn Row.has_identity(self) -> Bool {
   not @id.is_empty() and not (@content is :excluded(reason) and reason.is_misdated)
 }
 
+spec fn names_an_ad(row: Row) -> Bool {
+  row.id != "" and row.content is not :excluded(:bad_date | :posted_later | :too_late)
+}
+
+// What a row comes to, once the later rows of its month have had their say.
+pub spec fn standing(rows: [Row], at: Int) -> Content {
+  row = rows.get(at) else return :excluded(:superseded)
+  is_repeated = any later in at + 1..rows.size {
+    names_an_ad(rows[later]) and rows[later].id == row.id
+  }
+
+  if names_an_ad(row) and is_repeated { :excluded(:superseded) } else { row.content }
+}
+
 // Returns each row's content. Of the rows with one id, the last stands, even if it's excluded
 // itself. That's how an ad is withdrawn.
 pub fn without_repeats(rows: [Row]) -> List<Content> {
   claim result.size == rows.size
   claim every at, content in result { content is :excluded(_) or content == rows[at].content }
+  claim every at, content in result { content == standing(rows, at) }
 
   var last_with_id = Map<Text, Int>()
   for at, row in rows {
+    invariant every id, last in last_with_id {
+      0 <= last < at and names_an_ad(rows[last]) and rows[last].id == id
+    }
+
+    invariant every earlier in 0..at {
+      if names_an_ad(rows[earlier]) {
+        last_with_id.get(rows[earlier].id) is some(last) and last >= earlier
+      }
+    }
+
     if row.has_identity() { last_with_id[row.id] = at }
   }
 
