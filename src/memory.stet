@@ -41,6 +41,43 @@ pub spec fn Memory.is_source_of(self, member: Comparison, month: YearMonth) -> B
     and member.weight == if month.month == 1 { figure.ads_this_year } else { figure.weight }
 }
 
+// Whether `next` holds what README.md's steps 5 and 6 say that it should for one cell.
+pub spec fn Memory.carries_over(
+  self,
+  cell: Cell,
+  month: YearMonth,
+  now: Average?,
+  measured: Measurement,
+) -> Bool {
+  next = measured.next.figures.get(cell)
+  if @remembers(cell, month) and @figures.get(cell) is some(was) {
+    next is some(figure)
+      and figure.weight == (if month.month == 1 { was.ads_this_year } else { was.weight })
+      and figure.ads_this_year
+        == (if month.month == 1 { 0 } else { was.ads_this_year }) + (now?.ads else 0)
+      and if measured.pooling.counts(cell) or (now?.ads else 0) > was.average.ads {
+        figure.average == now
+      } else {
+        has_followed(figure.average, was.average, measured.link)
+      }
+  } else {
+    is_first_figure(next, now)
+  }
+}
+
+pub spec fn is_first_figure(next: Figure?, now: Average?) -> Bool {
+  first = now else return next is none
+  next is some(figure)
+    and figure.average == first
+    and figure.weight == first.ads
+    and figure.ads_this_year == first.ads
+}
+
+pub spec fn has_followed(now: Average, was: Average, link: Link) -> Bool {
+  now.ads == was.ads
+    and chain.is_scaled(now.pay.units, was.pay.units, link.after.units, link.before.units)
+}
+
 pub fn Memory.measure(
   self,
   month: YearMonth,
@@ -73,8 +110,33 @@ pub fn Memory.measure(
   claim if succeeds { pooling.comparable_ads(result.pooling.too_thin) < min_count }
   claim if succeeds { result.link == chain.month_link(result.pooling.groups) }
 
+  // No cell is in two groups, or both counted and left out.
+  claim if succeeds {
+    every member: Comparison { result.pooling.places_of(member) <= 1 }
+  }
+
+  claim if succeeds {
+    every cell: Cell {
+      not (result.pooling.counts(cell) and result.pooling.leaves_out(cell))
+    }
+  }
+
+  claim if succeeds {
+    every cell: Cell { @carries_over(cell, month, averages.get(cell), result) }
+  }
+
   weighted = if renews_weights(month) { @renewed() } else { copy self }
-  pooled = pooling.pool(weighted.compare(averages), min_count)
+  compared = weighted.compare(averages)
+  pooled = pooling.pool(compared, min_count)
+  prove every member: Comparison { pooled.places_of(member) <= 1 } by {
+    pooling.at_most_one_copy(compared, member)
+  }
+
+  prove every member in pooled.too_thin { not pooled.is_counted(member) } by {
+    pooling.counted_has_a_place(pooled, member)
+  }
+
+  prove every member in pooled.too_thin { not pooled.counts(member.cell) }
   link = chain.month_link(pooled.groups)
   Measurement { next: weighted.updated(averages, pooled, link), pooling: pooled, link }
 }
@@ -104,6 +166,7 @@ fn Memory.renewed(self) -> Memory {
     @figures.get(cell) is some(was)
       and figure.average == was.average
       and figure.weight == was.ads_this_year
+      and figure.ads_this_year == 0
   }
 
   claim every cell, was in @figures { result.figures.has(cell) == (was.ads_this_year > 0) }
@@ -131,16 +194,62 @@ fn Memory.compare(self, averages: Map<Cell, Average>) -> List<Comparison> {
     }
   }
 
+  claim every i in 0..result.size {
+    every j in 0..i { result[i].cell != result[j].cell }
+  }
+
   averages.filter_map((cell, now) => {
     figure = try @figures.get(cell)
     Comparison { cell, now, remembered: figure.average, weight: figure.weight }
   })
 }
 
+spec fn is_update_of(
+  figure: Figure,
+  was: Figure,
+  now: Average?,
+  is_left_out: Bool,
+  link: Link,
+) -> Bool {
+  figure.weight == was.weight
+    and figure.ads_this_year == was.ads_this_year + (now?.ads else 0)
+    and if now is some(mean) and (not is_left_out or mean.ads > was.average.ads) {
+      figure.average == mean
+    } else {
+      has_followed(figure.average, was.average, link)
+    }
+}
+
 fn Memory.updated(self, averages: Map<Cell, Average>, pooled: Pooling, link: Link) -> Memory {
+  claim if succeeds {
+    every cell, was in @figures {
+      result.figures.get(cell) is some(figure)
+        and is_update_of(figure, was, averages.get(cell), pooled.leaves_out(cell), link)
+    }
+  }
+
+  claim if succeeds {
+    every cell: Cell {
+      if not @figures.has(cell) {
+        is_first_figure(result.figures.get(cell), averages.get(cell))
+      }
+    }
+  }
+
   too_thin = Set.of(pooled.too_thin.map(member => member.cell))
   var figures = copy @figures
+  prove every cell: Cell { too_thin.has(cell) == pooled.leaves_out(cell) }
   for cell, edit figure in figures {
+    invariant every other: Cell { figures.has(other) == @figures.has(other) }
+    invariant every other, was in @figures {
+      figures.get(other) is some(held)
+        and if _rest.has(other) {
+          held == was
+        } else {
+          is_update_of(held, was, averages.get(other), too_thin.has(other), link)
+        }
+    }
+
     now = averages.get(cell) else {
       figure.follow(link)
       continue
@@ -157,7 +266,19 @@ fn Memory.updated(self, averages: Map<Cell, Average>, pooled: Pooling, link: Lin
     }
   }
 
+  spec known = figures
   for cell, now in averages {
+    invariant every other, figure in known { figures.get(other) == figure }
+    invariant every other: Cell {
+      if not known.has(other) {
+        if _rest.has(other) {
+          not figures.has(other)
+        } else {
+          is_first_figure(figures.get(other), averages.get(other))
+        }
+      }
+    }
+
     if figures.has(cell) { continue }
     figures[cell] = Figure { average: now, weight: now.ads, ads_this_year: now.ads }
   }
@@ -168,6 +289,9 @@ fn Memory.updated(self, averages: Map<Cell, Average>, pooled: Pooling, link: Lin
 // The index supposes that an unmeasured cell grew like the rest. Its figure has to suppose the
 // same, or that growth would be counted again when the cell is next measured.
 fn Figure.follow(edit self, link: Link) {
+  claim @weight == old @weight and @ads_this_year == old @ads_this_year
+  claim if succeeds { has_followed(@average, old @average, link) }
+
   pay = @average.pay.mul_div_decimal(link.after, link.before, :half_even) else fail OutOfRange {}
   @average.pay = Pay.of(pay) else fail OutOfRange {}
 }

@@ -87,6 +87,20 @@ pub spec fn copies(members: [Comparison], sought: Comparison) -> Int {
   members.sum(member => if member == sought { 1 } else { 0 })
 }
 
+pub proof fn at_most_one_copy(members: [Comparison], sought: Comparison) {
+  require every i in 0..members.size {
+    every j in 0..i { members[i].cell != members[j].cell }
+  }
+
+  claim copies(members, sought) == if members.has(sought) { 1 } else { 0 }
+}
+
+pub proof fn counted_has_a_place(pooled: Pooling, sought: Comparison) {
+  claim if pooled.is_counted(sought) and pooled.too_thin.has(sought) {
+    pooled.places_of(sought) >= 2
+  }
+}
+
 // Puts each cell in the narrowest group that reaches the minimum count. A cell that's thick enough
 // is never drawn into a pool, so what's still too thin after the widest step is left out.
 pub fn pool(comparisons: [Comparison], min_count: Count) -> Pooling {
