@@ -7,6 +7,10 @@
   file that's replaced.
 - Is an id that's posted again in a later month the same ad? Taken to be a new one. So a correction
   that moves an ad to another month has to withdraw it from the first.
+- Should a cell with no ads be supposed to grow like the rest? Taken to, so that absences don't hold
+  the index down. The price is that the index can move in a month when no pay does. With a nurse and a
+  driller at 100,000, then only the nurse at 110,000, then the driller back at 100,000 beside her, it
+  goes 100, 110, 105.
 - What's the minimum count? The spec gives none, so it's chosen for each series, and is 30 by default.
 
 ## Rules that must always hold
@@ -14,7 +18,9 @@
 2. Changing the weights alone never makes the index jump.
 3. Every ad is counted in exactly one group or listed as excluded.
 4. A group below the minimum count never stands alone.
-5. If nobody's pay has changed, the index doesn't move, whichever jobs are advertised.
+5. If nobody's pay has changed, the index doesn't move, whichever jobs are advertised. A change is
+   measured from the cell's remembered figure. A cell that was absent or too thin while the index moved
+   is supposed to have moved with it, so the month that next counts it may make up the difference, once.
 6. A published value never changes without the report saying by how much, and why.
 7. A command that's refused or interrupted never leaves the series half changed.
 
@@ -22,8 +28,6 @@
 - Months are added in order, with no gaps. None becomes final until someone marks it.
 - A month in which no group reaches the minimum count carries the index forward, and its report says so.
 - The base month's ads are listed as excluded, since they have nothing to be compared with.
-- A cell that was absent is supposed to have grown like the rest. If it comes back at its old pay, that
-  counts as a fall from its remembered figure, which takes the supposed growth back out.
 - A row with a bad value is excluded, but a file with a torn row or a missing column is refused whole.
 - A row that's dated after its file's month is excluded, and has to come again in its own month's file.
   It's listed under its file's month, as is one with a bad date or one that's too late.

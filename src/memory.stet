@@ -159,6 +159,62 @@ pub fn same_pay_keeps_the_index(
   remembered.measure(month, averages, min_count).link.extend(previous) == previous
 }
 
+// Whether the figures of these cells, where they have any, are at this pay.
+pub spec fn Memory.agrees_with(self, steady: Map<Cell, Pay>) -> Bool {
+  every cell, pay in steady {
+    if @figures.get(cell) is some(figure) { figure.average.pay == pay }
+  }
+}
+
+// Whatever growth came before, a cell that's counted, or has enough ads, is remembered at its pay.
+pub proof fn figures_catch_up(
+  remembered: Memory,
+  month: YearMonth,
+  averages: Map<Cell, Average>,
+  min_count: Count,
+) {
+  claim if remembered.measure(month, averages, min_count) returns measured {
+    every cell, now in averages {
+      if measured.pooling.counts(cell) or now.ads >= min_count {
+        measured.next.figures.get(cell)?.average == now
+      }
+    }
+  }
+}
+
+// From then on, the index stands still for as long as those cells' pay does, however many months go
+// by, whichever of them advertise, and however often the weights are renewed.
+pub fn steady_pay_keeps_the_index(
+  remembered: Memory,
+  steady: Map<Cell, Pay>,
+  months: [(YearMonth, Map<Cell, Average>)],
+  min_count: Count,
+  start: Index,
+) -> Bool {
+  proved require remembered.agrees_with(steady)
+  proved require every (_, averages) in months {
+    every cell, now in averages { steady.get(cell) == now.pay }
+  }
+
+  claim if succeeds { result }
+
+  var carried = copy remembered, index = start
+  for (month, averages) in months {
+    invariant index == start and carried.agrees_with(steady)
+
+    measured = carried.measure(month, averages, min_count)
+    prove measured.link.after == measured.link.before
+    prove every cell, _ in steady {
+      carried.carries_over(cell, month, averages.get(cell), measured)
+    }
+
+    index = measured.link.extend(index)
+    carried = measured.next
+  }
+
+  index == start
+}
+
 // The year's ads become the weights, and a cell that had none all year is forgotten.
 fn Memory.renewed(self) -> Memory {
   // Renewing the weights changes no remembered pay.

@@ -43,6 +43,14 @@ test "growth isn't counted twice when a cell comes back" {
   expect run.add([("miner", 10, 165_000), ("clerk", 10, 55_000)]) == 110
 }
 
+test "a cell that comes back at its old pay takes back the growth that was supposed of it" {
+  var run = Run {}
+  _ = run.add([("nurse", 10, 100_000), ("driller", 10, 100_000)])
+  expect run.add([("nurse", 10, 110_000)]) == 110
+  expect run.add([("nurse", 10, 110_000), ("driller", 10, 100_000)]) == 105
+  expect run.add([("nurse", 10, 110_000), ("driller", 90, 100_000)]) == 105
+}
+
 test "growth isn't lost in a month that was too thin to measure" {
   var run = Run {}
   _ = run.add([("clerk", 10, 50_000)])

@@ -2,6 +2,7 @@
 // works in whole cents, starts again from the base every time, and calls none of the real code.
 import random
 import time { YearMonth }
+import ./ads { Cell }
 import ./feed
 import ./method { Method }
 import ./series { Series }
@@ -131,12 +132,14 @@ fn month_at(number: Int) -> YearMonth {
   YearMonth { year: 2025, month: 11 }.plus_months(number) else panic("histories are short")
 }
 
+fn usual_pay(cell: Int) -> Int { 40_000 + 15_000 * cell }
+
 // Some ads are late, early, repeated or implausible, and the later cells are rare.
 fn draw_file(edit rng: random.Rng, file: Int, pay_varies: Bool) -> List<Advert> {
   var adverts = List<Advert>()
   for _ in 0..rng.below(30) {
     cell = rng.below(1 + rng.below(cells))
-    dollars = 40_000 + 15_000 * cell + if pay_varies { rng.below(20_000) } else { 0 }
+    dollars = usual_pay(cell) + if pay_varies { rng.below(20_000) } else { 0 }
     adverts.push(Advert {
       id: rng.below(60),
       posted: if rng.below(4) == 0 { file + 1 - rng.below(5) } else { file },
@@ -205,6 +208,53 @@ test "while nobody's pay changes, the index stays at 100" (seed: u64) {
   play(seed, pay_varies: false, (_, real, _) => {
     expect real.points().all(point => point.index == 100)
   })
+}
+
+test "after any growth, steady pay only moves the index until each cell has been seen again" (
+  seed: u64,
+) {
+  var rng = random.new(seed)
+  var real = Series(Method { min_count: 1 + rng.below(5) })
+  stop = 2 + rng.below(6)
+  for month in 0..stop {
+    deliver(edit real, month, draw_file(edit rng, month, pay_varies: true))
+  }
+
+  // The cells that have been counted since the index last moved.
+  var caught_up = Set<Cell>()
+  for month in stop..stop + 15 {
+    real.finalize(month_at(month - 1))
+    deliver(edit real, month, draw_file(edit rng, month, pay_varies: false))
+    measured = real.outcomes()[0].measured
+    counted = measured.pooling.groups.flat_map(group => group.members.map(member => member.cell))
+    if counted.all(cell => caught_up.has(cell)) {
+      expect real.points()[month].index == real.points()[month - 1].index
+    }
+
+    if measured.link.after != measured.link.before { caught_up = Set() }
+    caught_up.extend(counted)
+  }
+}
+
+test "after any growth and one full month, steady pay never moves the index" (seed: u64) {
+  var rng = random.new(seed)
+  min_count = 1 + rng.below(5)
+  var real = Series(Method { min_count })
+  full = 2 + rng.below(6)
+  for month in 0..full {
+    deliver(edit real, month, draw_file(edit rng, month, pay_varies: true))
+  }
+
+  deliver(edit real, full, List.filled_by(cells * min_count, id => {
+    Advert { id, posted: full, file: full, cell: id % cells, dollars: usual_pay(id % cells) }
+  }))
+
+  real.finalize(month_at(full))
+  for month in full + 1..full + 15 {
+    deliver(edit real, month, draw_file(edit rng, month, pay_varies: false))
+  }
+
+  expect real.provisional.all(open => open.point.index == real.finals[full].index)
 }
 
 test "each change to a published value is a revision in the latest report" (seed: u64) {
