@@ -91,14 +91,15 @@ pub fn month_link(groups: [Group]) -> Link {
   Link { before, after }
 }
 
+// Whether `now` is previous × after ÷ before, to within half of its last decimal place.
+pub spec fn Link.takes(self, previous: Index, now: Index) -> Bool {
+  is_scaled(now.units, previous.units, @after.units, @before.units)
+}
+
 pub fn Link.extend(self, previous: Index) -> Index {
   claim if succeeds and @after >= @before { result >= previous }
   claim if succeeds and @after <= @before { result <= previous }
-
-  // The result is previous × after ÷ before, to within half of its last decimal place.
-  claim if succeeds {
-    is_scaled(result.units, previous.units, @after.units, @before.units)
-  }
+  claim if succeeds { @takes(previous, result) }
 
   points = previous.mul_div_decimal(@after, @before, :half_even) else fail OutOfRange {}
   Index.of(points) else fail OutOfRange {}

@@ -36,6 +36,13 @@ claim before storage.save(folder, now) {
   last storage.load(folder) returned was and series.keeps_finals(was, now)
 }
 
+// Nor does one change the series' method, or save a value that isn't chained from the one before.
+claim before storage.save(folder, now) {
+  last storage.load(folder) returned was
+    and now.method == was.method
+    and if was.is_chained() { now.is_chained() }
+}
+
 claim never uses files except [
   files.read,
   io.lock,

@@ -78,6 +78,14 @@ pub fn work_out(month: YearMonth, filed: [Row], remembered: Memory, min_count: C
     every group in result.measured.pooling.groups { group.meets(min_count) }
   }
 
+  // So all that's claimed of `measure` holds for a month's rows.
+  claim if succeeds {
+    identical(
+      result.measured,
+      remembered.measure(month, ads.average_by_cell(standing_ads(filed)), min_count),
+    )
+  }
+
   contents = rows.without_repeats(filed)
   usable = contents.filter_map(content => if content is :ad(ad) { ad } else { none })
   prove contents == range_list(0, filed.size).map(at => rows.standing(filed, at))

@@ -1,7 +1,9 @@
 // The published series, and all that's needed to extend it. Only this module can change one.
+part proofs/series
+
 import bytes { Bytes }
 import time { YearMonth }
-import ./ads { Average }
+import ./ads { Average, Count }
 import ./chain { Index }
 import ./documents { Document }
 import ./feed { Entry }
@@ -32,10 +34,59 @@ pub type Series {
 }
   // A month marked final keeps its published value forever.
   claim every method { keeps_finals(old self, self) }
+  claim every method { @method == old @method }
+  claim every method {
+    if (old self).is_chained() { @is_chained() }
+  }
 
 pub spec fn keeps_finals(was: Series, now: Series) -> Bool {
   (every at, point in was.finals { now.finals.get(at) == point })
     and was.seals.is_prefix_of(now.seals)
+}
+
+// Each provisional value is the one before it times its month's link. That link is measured from
+// the month's own rows, against the figures that the month before left, by the series' own minimum
+// count.
+pub spec fn Series.is_chained(self) -> Bool {
+  are_chained(@provisional, @finals.last()?.index else 100, @remembered, @method.min_count)
+}
+
+spec fn are_chained(
+  months: [Provisional],
+  start: Index,
+  remembered: Memory,
+  min_count: Count,
+) -> Bool {
+  every at, open in months {
+    outcome_at(months, at, remembered, min_count) is some(worked)
+      and worked.measured.link.takes(
+        if at == 0 { start } else { months[at - 1].point.index },
+        open.point.index,
+      )
+  }
+}
+
+spec fn outcome_at(
+  months: [Provisional],
+  at: Int,
+  remembered: Memory,
+  min_count: Count,
+) -> Outcome? {
+  decreases at
+
+  open = try months.get(at)
+  figures = if at == 0 {
+    remembered
+  } else {
+    (try outcome_at(months, at - 1, remembered, min_count)).measured.next
+  }
+
+  known_outcome(open.point.month, open.rows, figures, min_count)
+}
+
+// For claims, whose recursions can't make a call that may fail.
+fn known_outcome(month: YearMonth, filed: [Row], remembered: Memory, min_count: Count) -> Outcome? {
+  outcome.work_out(month, filed, remembered, min_count) catch _ { return none }
 }
 
 pub Series is Bytes { is_saved = true }
@@ -59,7 +110,11 @@ pub Refusal is Shown {
   }
 }
 
-pub fn Series.new(chosen: Method) -> Series { Series { method: chosen } }
+pub fn Series.new(chosen: Method) -> Series {
+  claim result.method == chosen and result.is_chained()
+
+  Series { method: chosen }
+}
 
 // Every published month, oldest first.
 pub fn Series.points(self) -> List<Point> {
@@ -152,6 +207,7 @@ pub fn Series.open_months(self) -> List<YearMonth> { @provisional.map(open => op
 // the one before.
 fn Series.take_in(edit self, file: YearMonth, entries: [Entry], open_months: [YearMonth]) {
   claim if fails { identical(self, old self) }
+  claim if succeeds { @is_chained() }
 
   arrived = file_by_month(entries, open_months)
   old_links = @outcomes().map(worked => worked.measured.link)
@@ -159,8 +215,19 @@ fn Series.take_in(edit self, file: YearMonth, entries: [Entry], open_months: [Ye
   var updated = List<Provisional>(), revised = copy @revisions
   var remembered = copy @remembered, previous = @finals.last()?.index else chain.base_index
   for at, month in open_months {
+    invariant updated.size == at
+    invariant are_chained(updated, @finals.last()?.index else 100, @remembered, @method.min_count)
+    invariant if at == 0 {
+      identical(remembered, @remembered) and previous == (@finals.last()?.index else 100)
+    } else {
+      outcome_at(updated, at - 1, @remembered, @method.min_count) is some(last)
+        and identical(last.measured.next, remembered)
+        and previous == updated[at - 1].point.index
+    }
+
     filed = refile(@provisional.get(at)?.rows else [], file, arrived.get(month) else [])
     worked = outcome.work_out(month, filed, remembered, @method.min_count)
+    prove identical(known_outcome(month, filed, remembered, @method.min_count), some(worked))
     index = worked.measured.link.extend(previous)
     if @provisional.get(at) is some(was) {
       old_ads = outcome.work_out(month, was.rows, remembered, @method.min_count).measured
@@ -177,7 +244,18 @@ fn Series.take_in(edit self, file: YearMonth, entries: [Entry], open_months: [Ye
     }
 
     point = Point { month, index, plain_average: worked.plain_average }
+    spec done = updated
     updated.push(Provisional { point, rows: filed })
+    prove every earlier in 0..at {
+      identical(
+        outcome_at(updated, earlier, @remembered, @method.min_count),
+        outcome_at(done, earlier, @remembered, @method.min_count),
+      )
+    } by {
+      later_months_change_nothing(done, updated[at], earlier, @remembered, @method.min_count)
+    }
+
+    prove identical(outcome_at(updated, at, @remembered, @method.min_count), some(worked))
     remembered = worked.measured.next
     previous = index
   }
@@ -217,6 +295,19 @@ fn file_by_month(entries: [Entry], open_months: [YearMonth]) -> Map<YearMonth, L
 
 // How each provisional month was measured.
 pub fn Series.outcomes(self) -> List<Outcome> {
+  // So the groups that are printed are those behind the published values.
+  claim if succeeds {
+    result.size == @provisional.size and every at, worked in result {
+      identical(outcome_at(@provisional, at, @remembered, @method.min_count), some(worked))
+    }
+  }
+
+  claim if succeeds {
+    every worked in result {
+      every group in worked.measured.pooling.groups { group.meets(@method.min_count) }
+    }
+  }
+
   var outcomes = List<Outcome>()
   for open in @provisional {
     remembered = outcomes.last()?.measured.next else @remembered
@@ -228,6 +319,9 @@ pub fn Series.outcomes(self) -> List<Outcome> {
 
 // Marks a month final, along with all those that it's chained onto. Their rows are dropped.
 pub fn Series.finalize(edit self, through: YearMonth) {
+  // No value changes on becoming final.
+  claim @points() == (old self).points()
+
   if not @has(through) { fail Refusal.not_added(through) }
   while @provisional.first() is some(oldest) and oldest.point.month <= through {
     @finalize_oldest()
@@ -243,6 +337,16 @@ fn Series.finalize_oldest(edit self) {
 
   oldest = @provisional[0]
   worked = outcome.work_out(oldest.point.month, oldest.rows, @remembered, @method.min_count)
+  prove identical(outcome_at(@provisional, 0, @remembered, @method.min_count), some(worked))
+  prove every at in 0..@provisional.size - 1 {
+    identical(
+      outcome_at(@provisional[1..], at, worked.measured.next, @method.min_count),
+      outcome_at(@provisional, at + 1, @remembered, @method.min_count),
+    )
+  } by {
+    first_month_drops_out(@provisional, at, @remembered, worked, @method.min_count)
+  }
+
   @remembered = worked.measured.next
   month = oldest.point.month
   @settled.retain(entry => entry.row.file > month)

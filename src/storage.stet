@@ -17,6 +17,9 @@ fn archived_file(folder: Path, month: YearMonth, document: Document) -> Path {
 }
 
 pub fn create(folder: Path, chosen: Method) {
+  // It can't overwrite a series.
+  claim never uses files except [io.make_folders, io.save_new]
+
   io.make_folders(folder)
   io.save_new(series_file(folder), encode(Series(chosen))) catch io.Error { reason: :exists, .. } {
     fail error.other("that folder has a series already")
@@ -100,4 +103,8 @@ fn decode(saved: [u8]) -> Series? {
   body = try saved.slice(checksum_size, saved.size)
   if not saved.starts_with(sha256.sha256(body)) { return none }
   bytes.try_decode<Series>(body)
+}
+
+pub proof fn a_saved_series_reads_back(published: Series) {
+  claim decode(encode(published)) == published
 }

@@ -1,0 +1,41 @@
+// Lemmas on how a month's outcome depends on the months around it.
+part of series
+
+proof fn later_months_change_nothing(
+  months: [Provisional],
+  next: Provisional,
+  at: Int,
+  remembered: Memory,
+  min_count: Count,
+) {
+  require 0 <= at < months.size
+  claim identical(
+    outcome_at(months + [next], at, remembered, min_count),
+    outcome_at(months, at, remembered, min_count),
+  )
+  decreases at
+
+  if at > 0 {
+    later_months_change_nothing(months, next, at - 1, remembered, min_count)
+  }
+}
+
+proof fn first_month_drops_out(
+  months: [Provisional],
+  at: Int,
+  remembered: Memory,
+  first: Outcome,
+  min_count: Count,
+) {
+  require 0 <= at < months.size - 1
+  require identical(outcome_at(months, 0, remembered, min_count), some(first))
+  claim identical(
+    outcome_at(months[1..], at, first.measured.next, min_count),
+    outcome_at(months, at + 1, remembered, min_count),
+  )
+  decreases at
+
+  if at > 0 {
+    first_month_drops_out(months, at - 1, remembered, first, min_count)
+  }
+}
