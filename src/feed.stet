@@ -35,6 +35,10 @@ table Period | in_a_year: Int {
 type Rate = Decimal(4)
 
 pub fn parse(text: Str, file: YearMonth, limits: Method) -> List<Entry> {
+  claim if succeeds {
+    every entry in result { entry.row.file == file }
+  }
+
   options = csv.RecordOptions { allow_missing: ["salary_max", "period"], trim_cells: true }
   var reader = csv.named_reader(text, ','), entries = List<Entry>()
   reader.rename_columns(name => name.trim().lower_ascii())

@@ -134,9 +134,51 @@ pub fn Series.point_before(self, month: YearMonth, months: Int = 1) -> Point? {
 
 pub fn Series.has(self, month: YearMonth) -> Bool { @points().any(point => point.month == month) }
 
+// The month that should list an entry, and the row that it should list.
+pub spec fn place_of(entry: Entry, open_months: [YearMonth]) -> (YearMonth, Row) {
+  row = entry.row
+  posted = entry.posted else return (row.file, Row { ..row, content: :excluded(:bad_date) })
+  if posted <= row.file and open_months.has(posted) { return (posted, row) }
+  (
+    row.file,
+    Row { ..row, content: :excluded(if posted > row.file { :posted_later } else { :too_late }) },
+  )
+}
+
+pub spec fn Series.has_filed(
+  self,
+  was: Series,
+  file: YearMonth,
+  entries: [Entry],
+  open_months: [YearMonth],
+) -> Bool {
+  @provisional.size == open_months.size and every at, open in @provisional {
+    open.point.month == open_months[at]
+      and is_refiled(open, was.provisional.get(at), file, entries, open_months)
+  }
+}
+
+// The month has the rows that it had from other files, and this file's rows for it, once each.
+pub spec fn is_refiled(
+  now: Provisional,
+  was: Provisional?,
+  file: YearMonth,
+  entries: [Entry],
+  open_months: [YearMonth],
+) -> Bool {
+  every row: Row {
+    kept = if row.file != file and was is some(earlier) { earlier.rows.count_of(row) } else { 0 }
+    now.rows.count_of(row)
+      == kept + entries.count(entry => place_of(entry, open_months) == (now.point.month, row))
+  }
+}
+
 // Extends the series by a month. The first month is the base.
 pub fn Series.add(edit self, month: YearMonth, entries: [Entry]) {
   claim if fails { identical(self, old self) }
+  claim if succeeds {
+    @has_filed(old self, month, entries, (old self).open_months() + [month])
+  }
 
   if @has(month) { fail Refusal.already_added(month) }
   if @points().last() is some(latest) {
@@ -150,11 +192,22 @@ pub fn Series.add(edit self, month: YearMonth, entries: [Entry]) {
 // Swaps the file of a provisional month for another, as if the old one had never come.
 pub fn Series.replace(edit self, month: YearMonth, entries: [Entry]) {
   claim if fails { identical(self, old self) }
+  claim if succeeds {
+    @has_filed(
+      old self,
+      month,
+      without_settled(entries, (old self).settled_from(month)),
+      (old self).open_months(),
+    )
+  }
 
   if not @has(month) { fail Refusal.not_added(month) }
   if @status(month) is :final { fail Refusal.is_final(month) }
-  settled = @settled.filter(entry => entry.row.file == month)
-  @take_in(month, without_settled(entries, settled), @open_months())
+  @take_in(month, without_settled(entries, @settled_from(month)), @open_months())
+}
+
+fn Series.settled_from(self, file: YearMonth) -> List<Entry> {
+  @settled.filter(entry => entry.row.file == file)
 }
 
 // A final month can't give back a late row, so the new file's copy of it mustn't be listed as well.
@@ -208,6 +261,7 @@ pub fn Series.open_months(self) -> List<YearMonth> { @provisional.map(open => op
 fn Series.take_in(edit self, file: YearMonth, entries: [Entry], open_months: [YearMonth]) {
   claim if fails { identical(self, old self) }
   claim if succeeds { @is_chained() }
+  claim if succeeds { @has_filed(old self, file, entries, open_months) }
 
   arrived = file_by_month(entries, open_months)
   old_links = @outcomes().map(worked => worked.measured.link)
@@ -216,6 +270,11 @@ fn Series.take_in(edit self, file: YearMonth, entries: [Entry], open_months: [Ye
   var remembered = copy @remembered, previous = @finals.last()?.index else chain.base_index
   for at, month in open_months {
     invariant updated.size == at
+    invariant every earlier, open in updated {
+      open.point.month == open_months[earlier]
+        and is_refiled(open, @provisional.get(earlier), file, entries, open_months)
+    }
+
     invariant are_chained(updated, @finals.last()?.index else 100, @remembered, @method.min_count)
     invariant if at == 0 {
       identical(remembered, @remembered) and previous == (@finals.last()?.index else 100)
@@ -267,6 +326,11 @@ fn Series.take_in(edit self, file: YearMonth, entries: [Entry], open_months: [Ye
 // Swaps the rows that came in one file for new ones. They're kept in the files' order, so that a
 // later month's file has the last word on an ad, even if an earlier one is replaced after it.
 fn refile(filed: [Row], file: YearMonth, arrived: [Row]) -> List<Row> {
+  claim every row: Row {
+    result.count_of(row)
+      == (if row.file != file { filed.count_of(row) } else { 0 }) + arrived.count_of(row)
+  }
+
   var kept = filed.filter(row => row.file != file)
   kept.extend(arrived)
   kept.sort_by(row => row.file)
@@ -276,9 +340,22 @@ fn refile(filed: [Row], file: YearMonth, arrived: [Row]) -> List<Row> {
 // A row goes to the month that it was posted in. If that isn't open, its file's month lists it.
 fn file_by_month(entries: [Entry], open_months: [YearMonth]) -> Map<YearMonth, List<Row>> {
   claim result.values().sum(filed => filed.size) == entries.size
+  claim every month: YearMonth {
+    every row: Row {
+      (result.get(month)?.count_of(row) else 0)
+        == entries.count(entry => place_of(entry, open_months) == (month, row))
+    }
+  }
 
   var by_month = Map<YearMonth, List<Row>>()
-  for entry in entries {
+  for at, entry in entries {
+    invariant every sought: YearMonth {
+      every listed: Row {
+        (by_month.get(sought)?.count_of(listed) else 0)
+          == entries[..at].count(done => place_of(done, open_months) == (sought, listed))
+      }
+    }
+
     file = entry.row.file
     (month, row) = match entry.posted {
       none => (file, entry.row.excluded(:bad_date))
