@@ -52,6 +52,22 @@ fn standing_ads(filed: [Row]) -> Map<Text, Ad> {
   by_id
 }
 
+// The links are the month's as it was, with its old ads against the revised figures, and as it is.
+pub spec fn Effect.is_split_by(
+  self,
+  previous: Index,
+  was: Link,
+  refigured: Link,
+  now: Link,
+) -> Bool {
+  with_level = @was.units + @from_level.units
+  with_figures = with_level + @from_figures.units
+  chain.is_scaled(with_level, previous.units, was.after.units, was.before.units)
+    and chain.is_scaled(with_figures, previous.units, refigured.after.units, refigured.before.units)
+    and now.takes(previous, @now)
+    and @now.units == with_figures + @from_ads.units
+}
+
 // Splits a revision by changing one thing at a time: the index that the month is chained onto, then
 // the figures that it's measured against, and then its ads. So `old_ads` and `new_ads` are both
 // measured against the revised figures, and `previous` is the revised index.
@@ -66,6 +82,23 @@ pub fn explain(
   claim if succeeds {
     result.was == was
       and result.now == was + result.from_level + result.from_figures + result.from_ads
+  }
+
+  // Each cause takes the index to where it would be if nothing further had changed.
+  claim if succeeds {
+    result.is_split_by(previous, old_link, old_ads.link, new_ads.link)
+  }
+
+  // Nothing is blamed that didn't change, and the month before never pulls the wrong way.
+  claim if succeeds and old_ads.link == old_link { result.from_figures == 0 }
+  claim if succeeds and new_ads.link == old_ads.link { result.from_ads == 0 }
+  claim every earlier: Index {
+    if succeeds and old_link.extend(earlier) returns published {
+      if published == was {
+        (previous < earlier or result.from_level >= 0)
+          and (previous > earlier or result.from_level <= 0)
+      }
+    }
   }
 
   with_level = old_link.extend(previous)

@@ -35,9 +35,12 @@ pub type Series {
   // A month marked final keeps its published value forever.
   claim every method { keeps_finals(old self, self) }
   claim every method { @method == old @method }
+  claim every method { reports_changes(old self, self) }
   claim every method {
     if (old self).is_chained() { @is_chained() }
   }
+
+pub spec fn Series.history(self) -> [Point] { @finals + @provisional.map(open => open.point) }
 
 pub spec fn keeps_finals(was: Series, now: Series) -> Bool {
   (every at, point in was.finals { now.finals.get(at) == point })
@@ -84,6 +87,47 @@ spec fn outcome_at(
   known_outcome(open.point.month, open.rows, figures, min_count)
 }
 
+// Every value that differs from what it was has a new revision, which the latest report will show.
+pub spec fn reports_changes(was: Series, now: Series) -> Bool {
+  was.revisions.is_prefix_of(now.revisions) and every at, point in was.history() {
+    now.history().get(at) is some(revised)
+      and is_reported(
+        point,
+        revised,
+        now.revisions[was.revisions.size..],
+        now.history().last()?.month,
+      )
+  }
+}
+
+pub spec fn is_reported(was: Point, now: Point, recorded: [Revision], latest: YearMonth?) -> Bool {
+  now.month == was.month
+    and (now.index == was.index or any revision in recorded {
+      revision.month == was.month
+        and revision.reported_in == latest
+        and revision.effect.was == was.index
+        and revision.effect.now == now.index
+    })
+}
+
+// Whether a revision's causes are those by which the open month at `at` comes to be as in `now`.
+spec fn Series.is_split_rightly(self, revision: Revision, at: Int, now: [Provisional]) -> Bool {
+  min_count = @method.min_count
+  earlier = @provisional.get(at) else return false
+  old_outcome = outcome_at(@provisional, at, @remembered, min_count) else return false
+  new_outcome = outcome_at(now, at, @remembered, min_count) else return false
+  new_month = now.get(at) else return false
+  figures = outcome_at(now, at - 1, @remembered, min_count)?.measured.next else @remembered
+  refigured = known_outcome(revision.month, earlier.rows, figures, min_count) else return false
+  previous = now.get(at - 1)?.point.index else @finals.last()?.index else 100
+  revision.month == earlier.point.month
+    and revision.effect.was == earlier.point.index
+    and revision.effect.now == new_month.point.index
+    and revision.effect.is_split_by(
+      previous, old_outcome.measured.link, refigured.measured.link, new_outcome.measured.link,
+    )
+}
+
 // For claims, whose recursions can't make a call that may fail.
 fn known_outcome(month: YearMonth, filed: [Row], remembered: Memory, min_count: Count) -> Outcome? {
   outcome.work_out(month, filed, remembered, min_count) catch _ { return none }
@@ -119,6 +163,7 @@ pub fn Series.new(chosen: Method) -> Series {
 // Every published month, oldest first.
 pub fn Series.points(self) -> List<Point> {
   claim every at, point in @finals { result.get(at) == point }
+  claim result == @history()
 
   @finals + @provisional.map(open => open.point)
 }
@@ -259,8 +304,17 @@ pub fn Series.open_months(self) -> List<YearMonth> { @provisional.map(open => op
 // Files the entries, and works out each of the open months again, since each is measured against
 // the one before.
 fn Series.take_in(edit self, file: YearMonth, entries: [Entry], open_months: [YearMonth]) {
+  proved require @open_months().is_prefix_of(open_months)
   claim if fails { identical(self, old self) }
   claim if succeeds { @is_chained() }
+  claim if succeeds {
+    every revision in @revisions[(old @revisions).size..] {
+      any at in 0..(old @provisional).size {
+        (old self).is_split_rightly(revision, at, @provisional)
+      }
+    }
+  }
+
   claim if succeeds { @has_filed(old self, file, entries, open_months) }
 
   arrived = file_by_month(entries, open_months)
@@ -269,7 +323,17 @@ fn Series.take_in(edit self, file: YearMonth, entries: [Entry], open_months: [Ye
   var updated = List<Provisional>(), revised = copy @revisions
   var remembered = copy @remembered, previous = @finals.last()?.index else chain.base_index
   for at, month in open_months {
-    invariant updated.size == at
+    invariant updated.size == at and @revisions.is_prefix_of(revised)
+    invariant every earlier, open in updated {
+      if @provisional.get(earlier) is some(was) {
+        is_reported(was.point, open.point, revised[@revisions.size..], reported_in)
+      }
+    }
+
+    invariant every revision in revised[@revisions.size..] {
+      any earlier in 0..at { @is_split_rightly(revision, earlier, updated) }
+    }
+
     invariant every earlier, open in updated {
       open.point.month == open_months[earlier]
         and is_refiled(open, @provisional.get(earlier), file, entries, open_months)
@@ -288,8 +352,13 @@ fn Series.take_in(edit self, file: YearMonth, entries: [Entry], open_months: [Ye
     worked = outcome.work_out(month, filed, remembered, @method.min_count)
     prove identical(known_outcome(month, filed, remembered, @method.min_count), some(worked))
     index = worked.measured.link.extend(previous)
+    spec recorded = revised
     if @provisional.get(at) is some(was) {
       old_ads = outcome.work_out(month, was.rows, remembered, @method.min_count).measured
+      prove known_outcome(month, was.rows, remembered, @method.min_count)?.measured.link
+        == old_ads.link
+      prove outcome_at(@provisional, at, @remembered, @method.min_count)?.measured.link
+        == old_links[at]
       effect = revisions.explain(was.point.index, old_links[at], previous, old_ads, worked.measured)
       revision = Revision {
         month,
@@ -315,6 +384,13 @@ fn Series.take_in(edit self, file: YearMonth, entries: [Entry], open_months: [Ye
     }
 
     prove identical(outcome_at(updated, at, @remembered, @method.min_count), some(worked))
+    prove every revision in recorded[@revisions.size..] {
+      any earlier in 0..at { @is_split_rightly(revision, earlier, updated) }
+    } by {
+      split_stays_right(self, revision, done, updated[at])
+    }
+
+    prove if revised.size > recorded.size { @is_split_rightly(revised[recorded.size], at, updated) }
     remembered = worked.measured.next
     previous = index
   }
@@ -397,7 +473,7 @@ pub fn Series.outcomes(self) -> List<Outcome> {
 // Marks a month final, along with all those that it's chained onto. Their rows are dropped.
 pub fn Series.finalize(edit self, through: YearMonth) {
   // No value changes on becoming final.
-  claim @points() == (old self).points()
+  claim @history() == (old self).history()
 
   if not @has(through) { fail Refusal.not_added(through) }
   while @provisional.first() is some(oldest) and oldest.point.month <= through {

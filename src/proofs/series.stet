@@ -39,3 +39,21 @@ proof fn first_month_drops_out(
     first_month_drops_out(months, at - 1, remembered, first, min_count)
   }
 }
+
+proof fn split_stays_right(
+  was: Series,
+  revision: Revision,
+  months: [Provisional],
+  next: Provisional,
+) {
+  claim every at in 0..months.size {
+    if was.is_split_rightly(revision, at, months) {
+      was.is_split_rightly(revision, at, months + [next])
+    }
+  } by {
+    later_months_change_nothing(months, next, at, was.remembered, was.method.min_count)
+    if at > 0 {
+      later_months_change_nothing(months, next, at - 1, was.remembered, was.method.min_count)
+    }
+  }
+}
