@@ -3,6 +3,7 @@
 import random
 import time { YearMonth }
 import ./ads { Cell }
+import ./documents { Document }
 import ./feed
 import ./method { Method }
 import ./series { Series }
@@ -13,7 +14,7 @@ const cells = 9
 // Months are numbered from the base, which is November, so that month 2 renews the weights.
 data Advert { id: Int, posted: Int, file: Int, cell: Int, dollars: Int }
 data Sample { ads: Int = 0, cents: Int = 0 }
-data Expected { index: Int, counted: Int, listed: Int }
+data Expected { index: Int, link: (Int, Int), counted: Int, listed: Int }
 
 type Model {
   min_count: Int,
@@ -52,16 +53,20 @@ fn scaled(value: Int, by: Int, over: Int) -> Int {
   value.mul_div(by, over, :half_even) else panic("the model's numbers are small")
 }
 
-fn Model.sample(self, month: Int, cell: Int) -> Sample {
+fn Model.standing(self, month: Int) -> List<Advert> {
   posted = @adverts.filter(advert => advert.posted == month).sorted_by(advert => advert.file)
-  var ads = 0, dollars = 0
+  var standing = List<Advert>()
   for at, advert in posted {
-    if advert.cell != cell or advert.dollars < 20_000 { continue }
-    if posted[at + 1..].any(later => later.id == advert.id) { continue }
-    ads += 1
-    dollars += advert.dollars
+    if advert.dollars < 20_000 or posted[at + 1..].any(later => later.id == advert.id) { continue }
+    standing.push(advert)
   }
 
+  standing
+}
+
+fn sample_of(standing: [Advert], cell: Int) -> Sample {
+  ads = standing.count(advert => advert.cell == cell)
+  dollars = standing.filter(advert => advert.cell == cell).sum(advert => advert.dollars)
   if ads == 0 { Sample {} } else { Sample { ads, cents: scaled(dollars, 100, ads) } }
 }
 
@@ -92,7 +97,8 @@ fn Model.expected(self) -> List<Expected> {
       }
     }
 
-    now = List.filled_by(cells, cell => @sample(month, cell))
+    standing = @standing(month)
+    now = List.filled_by(cells, cell => sample_of(standing, cell))
     matched = List.filled_by(cells, cell => min(now[cell].ads, was[cell].ads))
     groups = @groups(matched)
     var before = 0, after = 0
@@ -119,6 +125,7 @@ fn Model.expected(self) -> List<Expected> {
 
     expected.push(Expected {
       index,
+      link: if before > 0 { (after, before) } else { (1, 1) },
       counted: groups.sum(group => group.sum(cell => now[cell].ads)),
       listed: @adverts.count(advert => advert.posted == month)
         + @refused.count(advert => advert.file == month),
@@ -126,6 +133,27 @@ fn Model.expected(self) -> List<Expected> {
   }
 
   expected
+}
+
+// The points that a month's revision owes to the month before, to its figures and to its own ads.
+fn causes(was: Model, now: Model, month: Int) -> List<Int> {
+  published = was.expected()[month]
+  revised = now.expected()
+  previous = revised.get(month - 1)?.index else 1_000_000
+  with_level = scaled(previous, published.link.0, published.link.1)
+  adverts = now.adverts.filter(advert => advert.posted < month)
+    + was.adverts.filter(advert => advert.posted == month)
+  with_figures = Model { ..now, adverts }.expected()[month].index
+  [with_level - published.index, with_figures - with_level, revised[month].index - with_figures]
+}
+
+// How many of a month's ads were added, corrected and withdrawn.
+fn changed_ads(was: Model, now: Model, month: Int) -> List<Int> {
+  before = was.standing(month)
+  after = now.standing(month)
+  kept = after.count(ad => before.any(earlier => earlier.id == ad.id))
+  same = after.count(ad => before.any(earlier => earlier.says_the_same_as(ad)))
+  [after.size - kept, kept - same, before.size - kept]
 }
 
 fn month_at(number: Int) -> YearMonth {
@@ -283,4 +311,57 @@ test "replacing a file with itself changes no value, and lists no more or fewer 
     expect again.provisional.map(open => open.rows.size)
       == real.provisional.map(open => open.rows.size)
   })
+}
+
+test "each revision's causes and counts of ads match the model" (seed: u64) {
+  var earlier = Model { min_count: 1 }
+  play(seed, pay_varies: true, (was, now, model) => {
+    recorded = now.revisions[was.revisions.size..]
+    for month in model.finals..earlier.months {
+      changes = changed_ads(earlier, model, month)
+      revision = recorded.first_where(each => each.month == month_at(month)) else {
+        expect changes == [0, 0, 0]
+        continue
+      }
+
+      effect = revision.effect
+      expect [revision.ads.added, revision.ads.corrected, revision.ads.withdrawn] == changes
+      expect [effect.from_level.units, effect.from_figures.units, effect.from_ads.units]
+        == causes(earlier, model, month)
+
+      // If no group was cut from the list, they make up the ads' part. Each is rounded, twice.
+      if effect.movers.size < 3 {
+        expect (effect.movers.sum(mover => mover.points.units) - effect.from_ads.units).abs()
+          <= cells + 1
+      }
+    }
+
+    earlier = copy model
+  })
+}
+
+test "the latest report prints each change to a value, with causes that add up to it" (seed: u64) {
+  play(seed, pay_varies: true, (was, now, _) => {
+    if now.provisional.is_empty() { return }
+
+    report = Document.report.of_provisional(now, now.provisional.size - 1)
+    points = now.points()
+    for at, point in was.points() {
+      if point.index == points[at].index { continue }
+      section = report.split_text("\n\n")
+          .last_where(text => text.starts_with("Revision of {point.month} "))
+        else panic("it isn't in the report")
+      lines = section.lines()
+      expect lines[0].ends_with(": {point.index} to {points[at].index}")
+
+      change = points[at].index.units - point.index.units
+      printed = lines[1..].filter(line => not line.contains("of which")).map(last_number)
+      expect printed.last() == change and printed[..printed.size - 1].sum() == change
+    }
+  })
+}
+
+// In ten-thousandths of a point.
+fn last_number(line: Str) -> Int {
+  line.words().last()?.replace(".", "").to_int() else panic("the line ends in a number")
 }

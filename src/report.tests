@@ -56,6 +56,26 @@ test "a revision is explained in the new month's report, and in the revised mont
     """)
 }
 
+test "a revision's causes are each printed by their own name" {
+  var published = Series(Method { min_count: 1 })
+  published.add(in_2026(1), entries(1, ["a 01 nurse 100000", "b 01 vet 100000"]))
+  published.add(in_2026(2), entries(2, ["c 02 nurse 100000", "d 02 vet 100000"]))
+  published.add(in_2026(3), entries(3, ["e 03 nurse 110000"]))
+  published.add(
+    in_2026(4),
+    entries(4, ["c 02 nurse 110000", "d 02 vet 130000", "e 03 nurse 115500"]),
+  )
+  expect report_at(published, 2).ends_with("""
+    Revision of 2026-03 by the file for 2026-04: 110.0000 to 126.0000
+      The month before was revised                    +22.0000
+      Its remembered figures or weights were revised  -12.0000
+      Its ads: 0 added, 1 corrected, 0 withdrawn       +6.0000
+        of which nurse in wa                           +6.0000
+      Total                                           +16.0000
+
+    """)
+}
+
 test "the report says when a month is the base, is carried forward or renews the weights" {
   var published = mining_boom()
   for month in 3..=12 { published.add(in_2026(month), []) }
