@@ -85,6 +85,40 @@ test "a late ad is in one month's listing, even if its file is replaced later" w
   })
 }
 
+test "the limits that init was given decide which ads count, in every later run" with scenarios {
+  with_series(() => {
+    _ = output_of("init own --min-count 2 --min-pay 50000 --max-pay 60000")
+    write_file("jan", ad_file(["a 01 vet 50000", "b 01 vet 50000", "c 01 chef 50000"]))
+    write_file("feb", ad_file([
+      "d 02 vet 50000", "e 02 vet 60000", "f 02 vet 49999", "g 02 vet 60001", "h 02 chef 60000",
+    ]))
+    _ = output_of("add own 2026-01 jan")
+    _ = output_of("finalize own 2026-01")
+    expect output_of("add own 2026-02 feb").contains("2026-02: 110.0000")
+    expect output_of("ads own").lines()[1..] == [
+      "d,2026-02,2,vet in wa,",
+      "e,2026-02,3,vet in wa,",
+      "f,2026-02,4,,pay is outside the series' limits",
+      "g,2026-02,5,,pay is outside the series' limits",
+      "h,2026-02,6,,too few ads even when pooled",
+    ]
+  })
+}
+
+test "a month whose index can't be represented is refused" with scenarios {
+  with_series(() => {
+    _ = output_of("init wild --min-count 1 --min-pay 0.01 --max-pay 100000000")
+    write_file("jan", ad_file(["a 01 vet 100000000"]))
+    write_file("feb", ad_file(["b 02 vet 0.01"]))
+    _ = output_of("add wild 2026-01 jan")
+    expect_refusal(
+      "add wild 2026-02 feb",
+      "pay changes too much in these ads for the index to be worked out",
+    )
+    expect output_of("series wild") == "month,index,status\n2026-01,100.0000,provisional\n"
+  })
+}
+
 test "a refused command says why, and changes nothing" with scenarios {
   with_series(() => {
     write_file("torn", "id,posted,occupation,region,salary\nc,2026-03-01,nur")
@@ -194,6 +228,7 @@ test "a series from the first release goes on, and its final values are checked"
 
 table Concurrent | arguments: Str {
   add            | "add pay 2026-03 mar"
+  replace        | "add pay 2026-02 feb-mended --replace"
   finalize       | "finalize pay 2026-02"
   report         | "report pay"
   read           | "series pay"
@@ -210,9 +245,23 @@ test "whatever fails, a month is added whole or not at all" with scenarios {
   with_series(() => check_all_or_nothing("add pay 2026-03 mar", reads: ["series pay"]))
 }
 
-test "whatever fails, a month that's final still lists its ads" with scenarios {
+test "of two runs that start one series at once, only one does" with scenarios {
+  with_series(() => check_concurrent("init new --min-count 1", "init new --min-count 2"))
+}
+
+test "whatever fails, a file is replaced whole, with its revision, or not at all" with scenarios {
+  with_series(() => check_all_or_nothing("add pay 2026-02 feb-mended --replace", reads: [
+    "series pay", "report pay", "ads pay",
+  ]))
+}
+
+test "whatever fails, a series is started whole or not at all" with scenarios {
+  with_series(() => check_all_or_nothing("init new", reads: ["series new"]))
+}
+
+test "whatever fails, a month that's final still has its documents" with scenarios {
   with_series(() => check_all_or_nothing("finalize pay 2026-01", reads: [
-    "series pay", "ads pay 2026-01",
+    "series pay", "ads pay 2026-01", "groups pay 2026-01", "report pay 2026-01",
   ]))
 }
 

@@ -1,5 +1,6 @@
 // Compares the series with a slow model of README.md's method, on generated histories. The model
 // works in whole cents, starts again from the base every time, and calls none of the real code.
+import csv
 import random
 import time { YearMonth }
 import ./ads { Cell }
@@ -365,3 +366,22 @@ test "the latest report prints each change to a value, with causes that add up t
 fn last_number(line: Str) -> Int {
   line.words().last()?.replace(".", "").to_int() else panic("the line ends in a number")
 }
+
+test "the printed listing has every row once, and agrees with the printed groups" (seed: u64) {
+  play(seed, pay_varies: true, (_, real, model) => {
+    if real.provisional.is_empty() { return }
+
+    listed = cells_of(Document.ads.of_provisional(real, 0))
+    members = cells_of(Document.groups.of_provisional(real, 0))
+    expect listed.size == model.expected()[model.finals].listed
+    expect Set.of(listed.map(row => "{row[1]} {row[2]}")).size == listed.size
+    expect listed.all(row => row[3].is_empty() != row[4].is_empty())
+    expect listed.all(row => row[3].is_empty() or members.any(member => member[0] == row[3]))
+    for title, group in members.group_by(member => member[0]) {
+      counted = listed.count(row => row[3] == title)
+      expect counted == group.sum(member => last_number(member[6])) and counted >= model.min_count
+    }
+  })
+}
+
+fn cells_of(sheet: Str) -> List<List<Text>> { csv.rows(sheet, ',')[1..] }
