@@ -20,11 +20,16 @@ write_ads 2026-11 1 50000
 write_ads 2026-12 1.01 20000
 write_ads 2027-01 1.0201 5000
 
+# January's file also repeats a tenth of December's ads, late.
+late=$((ads / 10))
+sed -n "2,$((late + 1))p" 2026-12.csv >> 2027-01.csv
+
 "$PROGRAM" init pay > /dev/null
 for month in 2026-11 2026-12 2027-01; do
   "$PROGRAM" add pay "$month" "$month.csv" > /dev/null
 done
 "$PROGRAM" finalize pay 2026-12 > /dev/null
+"$PROGRAM" add pay 2027-01 2027-01.csv --replace > /dev/null
 
 "$PROGRAM" series pay > series.csv
 diff - series.csv <<END
@@ -35,4 +40,6 @@ month,index,status
 END
 
 "$PROGRAM" ads pay 2026-12 > listed.csv
+[ "$(wc -l < listed.csv)" -eq $((ads + late + 1)) ]
+"$PROGRAM" ads pay 2027-01 > listed.csv
 [ "$(wc -l < listed.csv)" -eq $((ads + 1)) ]
