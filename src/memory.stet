@@ -121,6 +121,7 @@ pub fn Memory.measure(
     }
   }
 
+  // Every figure and weight is carried into the next month as the method says.
   claim if succeeds {
     every cell: Cell { @carries_over(cell, month, averages.get(cell), result) }
   }

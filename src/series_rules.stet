@@ -1,0 +1,134 @@
+// The terms in which the series' claims are stated. None of this runs.
+part of series
+
+pub spec fn Series.history(self) -> [Point] { @finals + @provisional.map(open => open.point) }
+
+pub spec fn keeps_finals(was: Series, now: Series) -> Bool {
+  (every at, point in was.finals { now.finals.get(at) == point })
+    and was.seals.is_prefix_of(now.seals)
+}
+
+// Each provisional value is the one before it times its month's link. That link is measured from
+// the month's own rows, against the figures that the month before left, by the series' own minimum
+// count.
+pub spec fn Series.is_chained(self) -> Bool {
+  are_chained(@provisional, @finals.last()?.index else 100, @remembered, @method.min_count)
+}
+
+spec fn are_chained(
+  months: [Provisional],
+  start: Index,
+  remembered: Memory,
+  min_count: Count,
+) -> Bool {
+  every at, open in months {
+    outcome_at(months, at, remembered, min_count) is some(worked)
+      and worked.measured.link.takes(
+        if at == 0 { start } else { months[at - 1].point.index },
+        open.point.index,
+      )
+  }
+}
+
+spec fn outcome_at(
+  months: [Provisional],
+  at: Int,
+  remembered: Memory,
+  min_count: Count,
+) -> Outcome? {
+  decreases at
+
+  open = try months.get(at)
+  figures = if at == 0 {
+    remembered
+  } else {
+    (try outcome_at(months, at - 1, remembered, min_count)).measured.next
+  }
+
+  known_outcome(open.point.month, open.rows, figures, min_count)
+}
+
+// Every value that differs from what it was has a new revision, which the latest report will show.
+pub spec fn reports_changes(was: Series, now: Series) -> Bool {
+  was.revisions.is_prefix_of(now.revisions) and every at, point in was.history() {
+    now.history().get(at) is some(revised)
+      and is_reported(
+        point,
+        revised,
+        now.revisions[was.revisions.size..],
+        now.history().last()?.month,
+      )
+  }
+}
+
+pub spec fn is_reported(was: Point, now: Point, recorded: [Revision], latest: YearMonth?) -> Bool {
+  now.month == was.month
+    and (now.index == was.index or any revision in recorded {
+      revision.month == was.month
+        and revision.reported_in == latest
+        and revision.effect.was == was.index
+        and revision.effect.now == now.index
+    })
+}
+
+// Whether a revision's causes are those by which the open month at `at` comes to be as in `now`.
+spec fn Series.is_split_rightly(self, revision: Revision, at: Int, now: [Provisional]) -> Bool {
+  min_count = @method.min_count
+  earlier = @provisional.get(at) else return false
+  old_outcome = outcome_at(@provisional, at, @remembered, min_count) else return false
+  new_outcome = outcome_at(now, at, @remembered, min_count) else return false
+  new_month = now.get(at) else return false
+  figures = outcome_at(now, at - 1, @remembered, min_count)?.measured.next else @remembered
+  refigured = known_outcome(revision.month, earlier.rows, figures, min_count) else return false
+  previous = now.get(at - 1)?.point.index else @finals.last()?.index else 100
+  revision.month == earlier.point.month
+    and revision.effect.was == earlier.point.index
+    and revision.effect.now == new_month.point.index
+    and revision.effect.is_split_by(
+      previous, old_outcome.measured.link, refigured.measured.link, new_outcome.measured.link,
+    )
+}
+
+// For claims, whose recursions can't make a call that may fail.
+fn known_outcome(month: YearMonth, filed: [Row], remembered: Memory, min_count: Count) -> Outcome? {
+  outcome.work_out(month, filed, remembered, min_count) catch _ { return none }
+}
+
+// The month that should list an entry, and the row that it should list.
+pub spec fn place_of(entry: Entry, open_months: [YearMonth]) -> (YearMonth, Row) {
+  row = entry.row
+  posted = entry.posted else return (row.file, Row { ..row, content: :excluded(:bad_date) })
+  if posted <= row.file and open_months.has(posted) { return (posted, row) }
+  (
+    row.file,
+    Row { ..row, content: :excluded(if posted > row.file { :posted_later } else { :too_late }) },
+  )
+}
+
+pub spec fn Series.has_filed(
+  self,
+  was: Series,
+  file: YearMonth,
+  entries: [Entry],
+  open_months: [YearMonth],
+) -> Bool {
+  @provisional.size == open_months.size and every at, open in @provisional {
+    open.point.month == open_months[at]
+      and is_refiled(open, was.provisional.get(at), file, entries, open_months)
+  }
+}
+
+// The month has the rows that it had from other files, and this file's rows for it, once each.
+pub spec fn is_refiled(
+  now: Provisional,
+  was: Provisional?,
+  file: YearMonth,
+  entries: [Entry],
+  open_months: [YearMonth],
+) -> Bool {
+  every row: Row {
+    kept = if row.file != file and was is some(earlier) { earlier.rows.count_of(row) } else { 0 }
+    now.rows.count_of(row)
+      == kept + entries.count(entry => place_of(entry, open_months) == (now.point.month, row))
+  }
+}
