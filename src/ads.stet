@@ -45,10 +45,6 @@ pub fn average_by_cell(ads: [Ad]) -> Map<Cell, Average> {
   var pays = Map<Cell, List<Pay>>()
   for at, ad in ads {
     invariant every cell: Cell {
-      (pays.get(cell)?.size else 0) == ads[..at].count(each => each.cell == cell)
-    }
-
-    invariant every cell: Cell {
       if pays.get(cell) is some(found) {
         found == pays_in(ads[..at], cell)
       } else {

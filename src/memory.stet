@@ -137,7 +137,6 @@ pub fn Memory.measure(
     pooling.counted_has_a_place(pooled, member)
   }
 
-  prove every member in pooled.too_thin { not pooled.counts(member.cell) }
   link = chain.month_link(pooled.groups)
   Measurement { next: weighted.updated(averages, pooled, link), pooling: pooled, link }
 }
@@ -205,9 +204,6 @@ pub fn steady_pay_keeps_the_index(
 
     measured = carried.measure(month, averages, min_count)
     prove measured.link.after == measured.link.before
-    prove every cell, _ in steady {
-      carried.carries_over(cell, month, averages.get(cell), measured)
-    }
 
     index = measured.link.extend(index)
     carried = measured.next

@@ -98,6 +98,8 @@ pub fn work_out(month: YearMonth, filed: [Row], remembered: Memory, min_count: C
     too_thin.has(ad.cell) == measured.pooling.leaves_out(ad.cell)
   }
 
+  // The next step needs a long search without this one.
+  prove every member in measured.pooling.too_thin { remembered.remembers(member.cell, month) }
   prove every ad in usable {
     remembered.remembers(ad.cell, month) == (group_of.has(ad.cell) or too_thin.has(ad.cell))
   }

@@ -171,12 +171,6 @@ fn Pooling.widen(edit self, level: Level, min_count: Count) {
 
     if group.is_thick(min_count) { @groups.push(group) } else { @too_thin.extend(group.members) }
   }
-
-  prove every group in candidates {
-    every member in group.members {
-      min(member.now.ads, member.remembered.ads) <= comparable_ads(group.members)
-    }
-  }
 }
 
 fn Group.is_thick(self, min_count: Count) -> Bool {

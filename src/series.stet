@@ -360,14 +360,13 @@ fn Series.finalize_oldest(edit self) {
 
   oldest = @provisional[0]
   worked = outcome.work_out(oldest.point.month, oldest.rows, @remembered, @method.min_count)
-  prove identical(outcome_at(@provisional, 0, @remembered, @method.min_count), some(worked))
+
+  // The months that stay open come out the same from the figures that this one leaves.
   prove every at in 0..@provisional.size - 1 {
     identical(
       outcome_at(@provisional[1..], at, worked.measured.next, @method.min_count),
       outcome_at(@provisional, at + 1, @remembered, @method.min_count),
     )
-  } by {
-    first_month_drops_out(@provisional, at, @remembered, worked, @method.min_count)
   }
 
   @remembered = worked.measured.next

@@ -20,26 +20,6 @@ proof fn later_months_change_nothing(
   }
 }
 
-proof fn first_month_drops_out(
-  months: [Provisional],
-  at: Int,
-  remembered: Memory,
-  first: Outcome,
-  min_count: Count,
-) {
-  require 0 <= at < months.size - 1
-  require identical(outcome_at(months, 0, remembered, min_count), some(first))
-  claim identical(
-    outcome_at(months[1..], at, first.measured.next, min_count),
-    outcome_at(months, at + 1, remembered, min_count),
-  )
-  decreases at
-
-  if at > 0 {
-    first_month_drops_out(months, at - 1, remembered, first, min_count)
-  }
-}
-
 proof fn split_stays_right(
   was: Series,
   revision: Revision,
@@ -49,11 +29,6 @@ proof fn split_stays_right(
   claim every at in 0..months.size {
     if was.is_split_rightly(revision, at, months) {
       was.is_split_rightly(revision, at, months + [next])
-    }
-  } by {
-    later_months_change_nothing(months, next, at, was.remembered, was.method.min_count)
-    if at > 0 {
-      later_months_change_nothing(months, next, at - 1, was.remembered, was.method.min_count)
     }
   }
 }
