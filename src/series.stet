@@ -345,6 +345,10 @@ pub fn Series.finalize(edit self, through: YearMonth) {
   // No value changes on becoming final.
   claim @history() == (old self).history()
 
+  // It can't be undone, so it goes as far as it was asked to, and no further.
+  claim every at, point in @finals { at < (old @finals).size or point.month <= through }
+  claim if succeeds and @provisional.first() is some(open) { open.point.month > through }
+
   if not @has(through) { fail Refusal.not_added(through) }
   while @provisional.first() is some(oldest) and oldest.point.month <= through {
     @finalize_oldest()
