@@ -73,6 +73,19 @@ test "a month's documents are the same once it's final" with scenarios {
   })
 }
 
+test "the groups' sheet has each figure in its own column" with scenarios {
+  with_series(() => {
+    write_file("mar", ad_file(["c 03 nurse 120000", "d 03 nurse 122000"]))
+    write_file("apr", ad_file(["e 04 nurse 130000", "f 04 nurse 131000", "g 04 nurse 132000"]))
+    _ = output_of("add pay 2026-03 mar")
+    _ = output_of("add pay 2026-04 apr")
+    expect output_of("groups pay").lines() == [
+      "group,occupation,region,weight,remembered_ads,remembered_pay,ads,pay",
+      "nurse in wa,nurse,wa,1,2,121000.00,3,131000.00",
+    ]
+  })
+}
+
 test "a late ad is in one month's listing, even if its file is replaced later" with scenarios {
   with_series(() => {
     write_file("mar", ad_file(["late 02 nurse 110000", "c 03 nurse 121000"]))

@@ -53,3 +53,21 @@ test "a month with the same ads is revised by the level and the figures that it 
   expect march.effect
     == Effect { was: 110, now: 120, from_level: 22, from_figures: -12, from_ads: 0, movers: [] }
 }
+
+test "a revision names the three groups that moved most, up or down" {
+  var published = Series(Method { min_count: 1 })
+  published.add(
+    in_2026(1),
+    entries(1, ["a 01 chef 50000", "b 01 nurse 50000", "c 01 pilot 50000", "d 01 vet 50000"]),
+  )
+  published.add(
+    in_2026(2),
+    entries(2, ["a 02 chef 50000", "b 02 nurse 50000", "c 02 pilot 50000", "d 02 vet 50000"]),
+  )
+  published.replace(
+    in_2026(2),
+    entries(2, ["a 02 chef 52000", "b 02 nurse 54000", "c 02 pilot 42000", "d 02 vet 56000"]),
+  )
+  expect published.revisions[0].effect.movers.map(mover => "{mover.scope.title()} {mover.points}")
+    == ["pilot in wa -4.0000", "vet in wa 3.0000", "nurse in wa 2.0000"]
+}

@@ -92,6 +92,14 @@ test "a replacement's row that the final month doesn't list is listed as too lat
   expect series.outcomes()[0].fates == [:excluded(:too_late), :counted(0)]
 }
 
+test "a final month's late row only stands for a copy in the file that it came in" {
+  var series = three_months()
+  series.add(in_2026(4), helpers.entries(4, ["x 01 nurse 100000", "d 04 nurse 140000"]))
+  series.finalize(in_2026(1))
+  series.replace(in_2026(2), helpers.entries(2, ["x 01 nurse 100000", "b 02 nurse 110000"]))
+  expect series.outcomes()[0].fates == [:excluded(:too_late), :counted(0)]
+}
+
 test "only a provisional month's file can be replaced" {
   var series = three_months()
   series.finalize(in_2026(2))
