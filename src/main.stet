@@ -36,10 +36,12 @@ claim before storage.save(folder, now) {
   last storage.load(folder) returned was and series.keeps_finals(was, now)
 }
 
-// Nor does one change the series' method, or save a value that isn't chained from the one before.
+// Nor does one change the series' method, change a value without recording a revision, or save one
+// that isn't chained from the one before.
 claim before storage.save(folder, now) {
   last storage.load(folder) returned was
     and now.method == was.method
+    and series.reports_changes(was, now)
     and if was.is_chained() { now.is_chained() }
 }
 

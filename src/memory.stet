@@ -110,6 +110,16 @@ pub fn Memory.measure(
   claim if succeeds { pooling.comparable_ads(result.pooling.too_thin) < min_count }
   claim if succeeds { result.link == chain.month_link(result.pooling.groups) }
 
+  // A thick cell isn't pooled, and a pool only has the cells that it names.
+  claim if succeeds {
+    every group in result.pooling.groups {
+      group.is_well_named() and every member in group.members {
+        min(member.now.ads, member.remembered.ads) < min_count
+          or result.pooling.stands_alone(member)
+      }
+    }
+  }
+
   // No cell is in two groups, or both counted and left out.
   claim if succeeds {
     every member: Comparison { result.pooling.places_of(member) <= 1 }
