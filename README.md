@@ -57,22 +57,43 @@ It's CSV in UTF-8, with a header. Other columns are ignored.
    is forgotten. A new cell's first ads only set its figure, and its weight until January.
 
 ## How far it's checked
-Proved, for every input:
-- No change to a series alters or drops a final month's value. That `init` refuses to overwrite a series
-  is only tested.
-- If each cell's pay equals its remembered figure, the month's link leaves the index exactly where it
-  was, whatever the weights, their renewal and the mix of ads. The link can't rise unless some cell's
-  pay rose, or fall unless some cell's fell. Keeping the figures up to date is only tested.
-- Every group has at least the minimum count of ads, both this month and behind its figures.
-- Pooling puts each compared cell in exactly one group, or among those that are too thin. Each row of a
-  month is either counted in one group, which has its cell, or is excluded with a reason. That the right
-  rows are excluded, and for the right reason, is only tested.
-- A revision's three causes add up to it exactly.
+These are proved for every input. The proofs start where a file's rows are handed to the series, and
+stop before anything is printed. That a good file or command is accepted is only tested.
+- **Final months.** No command alters or drops a final month's value, or the checksums of its documents.
+  `finalize` changes no value, and takes in no month after the one it's given. `init` can't overwrite a
+  series, and a saved series reads back as it was.
+- **The chain.** Each value that's saved is the one before times that month's link, to four places. The
+  link comes from the month's own rows and the figures that the month before left, by the minimum count
+  that `init` saved. The cells' means, the link's arithmetic, and the next month's figures and weights
+  are as in the method above, to within their rounding.
+- **Weights and mix.** If each cell's pay equals its remembered figure, the index stays exactly where it
+  was, whatever the weights, their renewal and the mix of ads. It can't rise unless some cell's pay is
+  above its figure, or fall unless some cell's is below.
+- **Steady pay.** A cell that's counted, or has the minimum count of ads, is remembered at that month's
+  pay. While only such cells advertise, at that pay, the index stands still, for any number of months.
+  A cell that was absent or too thin while the index moved can move it when it's next counted, even at
+  its old pay (step 5).
+- **Groups.** Every group has at least the series' minimum count of ads, both this month and behind its
+  figures. A cell that has that many stands by itself, and a pool only has the cells that it names. No
+  cell is in two groups, and cells are only left out if they're too thin even all together. The order
+  in which pools are tried is only tested.
+- **Ads.** Each row of a file is filed once: in the month it was posted in if that's open, or else as
+  excluded in its file's month. Each is then counted in one group, which has its cell, or is excluded for
+  a reason that's true of it. A replacement's row is only skipped if it repeats one that the series
+  remembers a final month listing. Remembering those, that a later file has the last word on an ad, and
+  spotting a bad value in a row are only tested.
+- **Revisions.** Every change to a published value is recorded as a revision, with the old value and
+  the new. Its three causes add up to it, and each is the step made by changing one more thing: the
+  month before, then the figures, then the month's ads. Its counts of ads, the groups that it names
+  and its appearing in the report are only tested.
 
-Only tested: reading the files, the index's value and the counts of ads (against a slow model, on
-generated histories), that every change to a value is reported as a revision, all that's printed, and
-that crashes and simultaneous runs leave the series whole. Damage to the saved series is checked for on
-every run.
+Checked on every run that reads them: series.bin and a final month's documents have to match their
+checksums. That catches damage and edits, but not someone who also works out new checksums. For a month
+that the first release marked final, only the value at the top of its report is checked.
+
+Also only tested: reading the files, that each month is added once and in order, all that's printed, and
+that crashes and simultaneous runs leave the series whole. The index, the counts of ads and each
+revision's causes are compared with a slow model, on generated histories.
 
 Provisional months keep their ads, and are all worked out again by each `add`, so mark old ones final.
 Three open months of 300,000 ads take a few seconds and about 550 MB.
