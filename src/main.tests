@@ -222,6 +222,29 @@ test "a final document that's edited, cut or swapped is refused until it's put b
   })
 }
 
+fn has_other_documents(month: Str) -> Text {
+  "final/ has other documents for {month}. If it was marked final, put back the series.bin that "
+    + "says so. If a finalize was interrupted, move them away"
+}
+
+test "a final month's documents outlast a series.bin that has forgotten it" with scenarios {
+  with_series(() => {
+    backup = scenarios.read_file_bytes("pay/series.bin") else panic("it was just saved")
+    _ = output_of("finalize pay 2026-02")
+    published = output_of("report pay")
+
+    write_file("pay/series.bin", backup)
+    _ = output_of("add pay 2026-02 feb-mended --replace")
+    expect_refusal("finalize pay 2026-02", has_other_documents("2026-02"))
+    expect read_file("pay/final/2026-02-report.txt") == published
+
+    // From the same ads, the series can be made again.
+    write_file("pay/series.bin", backup)
+    _ = output_of("finalize pay 2026-02")
+    expect output_of("report pay") == published
+  })
+}
+
 // January and February of with_series, both final, as the first release saved them.
 const first_release_series: [u8] = embed "first_release/series.bin"
 const first_release_report: [u8] = embed "first_release/2026-02-report.txt"
