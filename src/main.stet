@@ -45,12 +45,14 @@ claim before storage.save(folder, now) {
     and if was.is_chained() { now.is_chained() }
 }
 
+// Apart from that save, nothing writes over a file or removes one.
 claim never uses files except [
   files.read,
   io.lock,
-  storage.create,
+  io.make_folders,
+  io.save_new,
+  io.sync_parent,
   storage.save,
-  storage.archive_new_finals,
 ]
 
 // Returns what to print.
