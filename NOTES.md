@@ -42,4 +42,7 @@
 - A final month's report, groups and ads are kept as plain files in the series' final/ folder. One
   that has changed since is refused until it's put back, and the other commands go on working. Months
   that the first release marked final have no checksums, so only their report's value is checked.
+- Nothing in final/ is ever written over. `finalize` is refused if it finds other documents there for
+  a month, as it does if series.bin was rolled back, or a `finalize` was interrupted, and the month has
+  changed since.
 - In printed CSV, a cell that a spreadsheet would run as a formula gets a ' in front.

@@ -75,7 +75,7 @@ fn run(command: Command) -> Text {
 }
 
 fn add(folder: Path, month: YearMonth, ads: Path, options: AddOptions) -> Text {
-  claim if options.dry_run { io.save never called }
+  claim if options.dry_run { io.save never called and io.save_new never called }
 
   text = io.read_text(ads)
   extended = storage.change(

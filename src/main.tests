@@ -245,6 +245,20 @@ test "a final month's documents outlast a series.bin that has forgotten it" with
   })
 }
 
+test "a finalize that was interrupted after its documents can be run again" with scenarios {
+  with_series(() => {
+    _ = output_of("finalize pay 2026-01")
+    unsaved = scenarios.read_file_bytes("pay/series.bin") else panic("it was just saved")
+    _ = output_of("finalize pay 2026-02")
+    write_file("pay/series.bin", unsaved)
+
+    // A new month that doesn't revise February leaves its documents as they were.
+    _ = output_of("add pay 2026-03 mar")
+    _ = output_of("finalize pay 2026-03")
+    expect output_of("report pay 2026-02").contains("110.0000 (final")
+  })
+}
+
 // January and February of with_series, both final, as the first release saved them.
 const first_release_series: [u8] = embed "first_release/series.bin"
 const first_release_report: [u8] = embed "first_release/2026-02-report.txt"

@@ -50,8 +50,8 @@ pub fn change<E>(folder: Path, is_dry_run: Bool, apply: fn(edit Series) fails E)
 }
 
 // A final month's rows are dropped, so its documents have to be saved before the series is. If a
-// crash comes between the two, nothing reads them, and they're written again.
-pub fn archive_new_finals(folder: Path, was: Series, now: Series) -> List<Seal> {
+// crash comes between the two, nothing reads them until the month is marked final again.
+fn archive_new_finals(folder: Path, was: Series, now: Series) -> List<Seal> {
   count = now.finals.size - was.finals.size
   if count == 0 { return [] }
 
@@ -62,12 +62,27 @@ pub fn archive_new_finals(folder: Path, was: Series, now: Series) -> List<Seal> 
     month = closed.point.month
     for document in Document.all {
       text = document.write(now, closed, outcomes[at])
-      io.save(archived_file(folder, month, document), text)
+      archive(folder, month, document, text)
       seals.push(Seal { month, document, checksum: sha256.sha256(text) })
     }
   }
 
   seals
+}
+
+// A document that's there already is from an interrupted run, or is of a final month that
+// series.bin has forgotten. The two look alike, so it's never replaced.
+fn archive(folder: Path, month: YearMonth, document: Document, text: Str) {
+  file = archived_file(folder, month, document)
+  io.save_new(file, text) catch io.Error { reason: :exists, .. } {
+    if io.read(file) != text.bytes {
+      fail error.other(
+        "final/ has other documents for {month}. If it was marked final, put back the series.bin that says so. If a finalize was interrupted, move them away"
+      )
+    }
+
+    io.sync_parent(file)  // An interrupted run may not have got this far.
+  }
 }
 
 pub fn read_archived(folder: Path, published: Series, point: Point, document: Document) -> Text {
