@@ -18,6 +18,16 @@ test "a salary becomes a year's pay" {
   expect paying("40.125,,hour") == nurse(79_287)
 }
 
+test "a salary may have as many decimal places as a spreadsheet gives it" {
+  expect paying("40.48582995951417,,hour") == nurse(80_000)
+  expect paying("7083.333333,,month") == nurse(85_000)
+  expect paying("88000.00000000001,89999.99999999999,") == nurse(89_000)
+}
+
+test "a number that's far too large is implausible, and isn't said not to be a number" {
+  expect paying(each("1e15,,", "80000,9999999999999999,")) == :excluded(:implausible_pay)
+}
+
 test "the limits on pay are inclusive" {
   expect paying("20000,,") == nurse(20_000)
   expect paying("1000000,,") == nurse(1_000_000)
