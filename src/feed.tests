@@ -24,6 +24,21 @@ test "a salary may have as many decimal places as a spreadsheet gives it" {
   expect paying("88000.00000000001,89999.99999999999,") == nurse(89_000)
 }
 
+test "a year's pay that's divided into any period comes back to the cent" (
+  drawn: u32,
+  period: Period,
+  extra_places: u8,
+) {
+  cents = 2_000_000 + Int(drawn) % 98_000_001
+  rate = F64(cents) / 100.0 / F64(period.in_a_year)
+  expect paying("{rate.to_fixed(6 + Int(extra_places) % 20)},,{period.name}")
+    == nurse(ads.Dollars.units(cents))
+}
+
+test "a plain number is only ever excluded for being implausible" (whole: u64, fraction: u64) {
+  expect paying("{whole}.{fraction},,") is :ad(_) | :excluded(:implausible_pay)
+}
+
 test "a number that's far too large is implausible, and isn't said not to be a number" {
   expect paying(each("1e15,,", "80000,9999999999999999,")) == :excluded(:implausible_pay)
 }
