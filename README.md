@@ -38,7 +38,7 @@ It's CSV in UTF-8, with a header. Other columns are ignored.
 | `id` | The ad's id. A later row with the same id and month corrects the ad, or withdraws it if it has no salary |
 | `posted` | A date, as 2027-01-31. An ad posted in an earlier month revises that month, unless it's final |
 | `occupation`, `region` | Any names or codes |
-| `salary` | A plain number, with no $ or commas |
+| `salary` | A plain number, with any number of decimal places, and no $ or commas |
 | `salary_max` (optional) | The top of a range, which counts as its midpoint |
 | `period` (optional) | `year` (the default), `month`, `fortnight`, `week`, `day` (260 a year) or `hour` (1,976) |
 

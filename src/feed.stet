@@ -31,8 +31,8 @@ table Period | in_a_year: Int {
   hour       | 1976
 }
 
-// Hourly rates are often given to fractions of a cent.
-type Rate = Decimal(4)
+// With this many places, rounding an hourly rate costs a year's pay far less than a cent.
+type Rate = Decimal(8)
 
 pub fn parse(text: Str, file: YearMonth, limits: Method) -> List<Entry> {
   claim if succeeds {
@@ -69,13 +69,8 @@ fn Fields.ad(self, limits: Method) -> Ad {
 // A range counts as its midpoint.
 fn Fields.yearly_pay(self) -> Pay {
   if @salary.is_empty() { fail Exclusion.no_salary }
-  low = Rate.read(@salary) else fail Exclusion.bad_salary
-  high = if @salary_max.is_empty() {
-    low
-  } else {
-    Rate.read(@salary_max) else fail Exclusion.bad_salary
-  }
-
+  low = read_rate(@salary)
+  high = if @salary_max.is_empty() { low } else { read_rate(@salary_max) }
   if high < low { fail Exclusion.bad_salary }
 
   // A range that starts at 0 is a placeholder, even if its midpoint looks like a salary.
@@ -88,6 +83,12 @@ fn Fields.yearly_pay(self) -> Pay {
   }
 
   yearly_midpoint(low, high, period) else fail Exclusion.implausible_pay
+}
+
+// This goes by way of a float, since `Rate.read` refuses a number that it would have to round.
+fn read_rate(text: Str) -> Rate {
+  number = text.to_float() else fail Exclusion.bad_salary
+  Rate.from_float(number, :half_even) else fail Exclusion.implausible_pay
 }
 
 fn yearly_midpoint(low: Rate, high: Rate, period: Period) -> Pay? {

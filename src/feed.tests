@@ -52,7 +52,8 @@ test "the limits on pay are inclusive" {
 
 test "a row with a bad value is excluded, with the reason" {
   expect paying(",90000,") == :excluded(:no_salary)
-  expect paying(each("lots,,", "80000,more,", "90000,80000,")) == :excluded(:bad_salary)
+  expect paying(each("lots,,", "nan,,", "inf,,", "80000,more,", "90000,80000,"))
+    == :excluded(:bad_salary)
   expect paying("80000,,decade") == :excluded(:bad_period)
   expect content_of(" ,2026-03-02,nurse,wa,80000,,") == :excluded(:no_id)
   expect content_of("1,2026-03-02, ,wa,80000,,") == :excluded(:no_occupation)
