@@ -159,6 +159,28 @@ test "a refused command says why, and changes nothing" with scenarios {
   })
 }
 
+test "a file with no rows still needs its columns" with scenarios {
+  with_series(() => {
+    for junk in ["<html>503 Service Unavailable</html>\n", ""] {
+      write_file("junk", junk)
+      expect_refusal("add pay 2026-02 junk --replace --allow-empty", "the file has no id column")
+    }
+
+    write_file("none", ad_file([]))
+    expect output_of("add pay 2026-03 none --allow-empty").contains("carried forward")
+  })
+}
+
+test "columns that aren't read may share a name" with scenarios {
+  with_series(() => {
+    write_file(
+      "mar",
+      "tag,id,posted,occupation,region,salary,tag\nx,c,2026-03-01,nurse,wa,121000,y",
+    )
+    expect output_of("add pay 2026-03 mar").contains("2026-03: 121.0000")
+  })
+}
+
 test "a wrong command line exits with 2" with scenarios {
   with_series(() => {
     for arguments in [
