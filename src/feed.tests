@@ -1,3 +1,5 @@
+import random
+
 const march = YearMonth { year: 2026, month: 3 }
 const header = "id,posted,occupation,region,salary,salary_max,period\n"
 
@@ -78,6 +80,47 @@ test "a date that doesn't exist isn't read" {
 test "a file with a missing column or a torn row is refused" {
   expect parse("id,posted\n1,2026-03-02\n", march, Method {}) fails csv.RecordError { .. }
   expect parse("{header}1,2026-03-02,nur", march, Method {}) fails csv.ParseError { line: 2, .. }
+}
+
+const needed: List<Text> = ["id", "posted", "occupation", "region", "salary"]
+
+table Extra | heading: Str | cell: Str {
+  id        | " ID"        | "2"
+  salary    | "salary"     | "80000"
+  top       | "salary_max" | "80000"
+  period    | "Period"     | "year"
+  tag       | "tag"        | "x"
+  unnamed   | ""           | "x"
+}
+
+test "a file is read just if it names each column that's needed once, and no optional one twice" (
+  dropped: u8?,
+  extras: [Extra?; 3],
+  seed: u64,
+  has_row: Bool,
+) {
+  cells: List<Text> = ["1", "2026-03-02", "nurse", "wa", "80000"]
+  var columns = List.filled_by(needed.size, at => (copy needed[at], copy cells[at]))
+  if dropped is some(at) and Int(at) % 8 < needed.size { columns.remove(Int(at) % 8) }
+  for extra in extras {
+    if extra is some(column) { columns.push((column.heading, column.cell)) }
+  }
+
+  var rng = random.new(seed)
+  rng.shuffle(edit columns)
+  var text = columns.map(column => column.0).join(",") + "\n"
+  if has_row { text += columns.map(column => column.1).join(",") }
+
+  names = columns.map(column => column.0.trim().lower_ascii())
+  is_sound = needed.all(sought => names.count(name => name == sought) == 1)
+    and ["salary_max", "period"].all(sought => names.count(name => name == sought) <= 1)
+  entries = parse(text, march, Method {}) catch _ {
+    expect not is_sound
+    return
+  }
+
+  expect is_sound
+  expect entries.map(entry => entry.row.content) == if has_row { [nurse(80_000)] } else { [] }
 }
 
 test "a damaged file is read or refused, and never panics" (position: u16, new_byte: u8?) {
