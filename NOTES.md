@@ -28,7 +28,8 @@
 - Months are added in order, with no gaps. None becomes final until someone marks it.
 - A month in which no group reaches the minimum count carries the index forward, and its report says so.
 - The base month's ads are listed as excluded, since they have nothing to be compared with.
-- A row with a bad value is excluded, but a file with a torn row or a missing column is refused whole.
+- A row with a bad value is excluded, but a file with a torn row, or a missing or repeated column, is
+  refused whole. Even a month with no ads needs a header.
 - A row that's dated after its file's month is excluded, and has to come again in its own month's file.
   It's listed under its file's month, as is one with a bad date or one that's too late.
 - Replacing a file takes back the late ads and corrections that came in it, except from final months.

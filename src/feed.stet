@@ -9,17 +9,37 @@ import ./rows { Content, Exclusion, Row }
 
 pub data Entry { posted: YearMonth?, row: Row }
 
-data Fields {
-  id: Text,
-  posted: Text,
-  occupation: Text,
-  region: Text,
-  salary: Text,
-  salary_max: Text = "",
-  period: Text = "",
+table Column | is_needed: Bool {
+  id         | true
+  posted     | true
+  occupation | true
+  region     | true
+  salary     | true
+  salary_max | false
+  period     | false
 }
 
-Fields is csv.Csv
+pub type BadHeader = missing(Column) | repeated(Column)
+
+pub BadHeader is Shown {
+  fn text(self) -> Text {
+    match self {
+      :missing(column) => "the file has no {column.name} column"
+      :repeated(column) => "the file has more than one {column.name} column"
+    }
+  }
+}
+
+const padding = ascii_set(" \t")
+
+// A row's cells, and which of them each column is.
+data Fields { cells: [Text], positions: read Map<Column, Size> }
+
+// A column that the file doesn't have is empty.
+fn Fields.get(self, column: Column) -> Str {
+  at = @positions.get(column) else return ""
+  @cells[at].trim_chars(padding)
+}
 
 // Full-time work in Australia is 38 hours a week.
 table Period | in_a_year: Int {
@@ -39,25 +59,48 @@ pub fn parse(text: Str, file: YearMonth, limits: Method) -> List<Entry> {
     every entry in result { entry.row.file == file }
   }
 
-  options = csv.RecordOptions { allow_missing: ["salary_max", "period"], trim_cells: true }
-  var reader = csv.named_reader(text, ','), entries = List<Entry>()
-  reader.rename_columns(name => name.trim().lower_ascii())
+  var reader = csv.reader(text, ','), entries = List<Entry>()
+  header: List<Text> = if reader.next() { copy reader.row } else { [] }
+  positions = find_columns(header)
   while reader.next() {
+    line = reader.line
+    if reader.row.size != header.size { fail csv.ParseError { line, kind: :wrong_cell_count } }
     if reader.row.all(cell => cell.is_blank()) { continue }
-    fields = reader.decode<Fields>(options)
-    posted = time.Date.parse(fields.posted).map(date => date.year_month())
+
+    fields = Fields { cells: reader.row, positions }
+    posted = time.Date.parse(fields.get(:posted)).map(date => date.year_month())
     content = Content.ad(fields.ad(limits)) catch reason { Content.excluded(reason) }
-    entries.push(Entry { posted, row: Row { file, line: reader.line, id: fields.id, content } })
+    entries.push(Entry { posted, row: Row { file, line, id: fields.get(:id), content } })
   }
 
   entries
 }
 
+// Other columns are ignored, even if they share a name, which `csv.named_reader` would refuse.
+fn find_columns(header: [Text]) -> Map<Column, Size> {
+  var positions = Map<Column, Size>()
+  for at, name in header {
+    column = Column.from_name(name.trim().lower_ascii()) else continue
+    if positions.has(column) { fail BadHeader.repeated(column) }
+    positions[column] = at
+  }
+
+  for column in Column.all {
+    if column.is_needed and not positions.has(column) { fail BadHeader.missing(column) }
+  }
+
+  positions
+}
+
 fn Fields.ad(self, limits: Method) -> Ad {
   claim if succeeds { limits.min_pay <= result.pay <= limits.max_pay }
 
-  cell = Cell { occupation: unicode.name_key(@occupation), region: unicode.name_key(@region) }
-  if @id.is_empty() { fail Exclusion.no_id }
+  cell = Cell {
+    occupation: unicode.name_key(@get(:occupation)),
+    region: unicode.name_key(@get(:region)),
+  }
+
+  if @get(:id).is_empty() { fail Exclusion.no_id }
   if cell.occupation.is_empty() { fail Exclusion.no_occupation }
   if cell.region.is_empty() { fail Exclusion.no_region }
 
@@ -68,18 +111,18 @@ fn Fields.ad(self, limits: Method) -> Ad {
 
 // A range counts as its midpoint.
 fn Fields.yearly_pay(self) -> Pay {
-  if @salary.is_empty() { fail Exclusion.no_salary }
-  low = read_rate(@salary)
-  high = if @salary_max.is_empty() { low } else { read_rate(@salary_max) }
+  if @get(:salary).is_empty() { fail Exclusion.no_salary }
+  low = read_rate(@get(:salary))
+  high = if @get(:salary_max).is_empty() { low } else { read_rate(@get(:salary_max)) }
   if high < low { fail Exclusion.bad_salary }
 
   // A range that starts at 0 is a placeholder, even if its midpoint looks like a salary.
   if low <= 0 { fail Exclusion.implausible_pay }
 
-  period = if @period.is_empty() {
+  period = if @get(:period).is_empty() {
     Period.year
   } else {
-    Period.from_name(@period.lower_ascii()) else fail Exclusion.bad_period
+    Period.from_name(@get(:period).lower_ascii()) else fail Exclusion.bad_period
   }
 
   yearly_midpoint(low, high, period) else fail Exclusion.implausible_pay

@@ -77,9 +77,14 @@ test "a date that doesn't exist isn't read" {
   expect parse("{header}1,2026-02-30,nurse,wa,80000,,", march, Method {})[0].posted is none
 }
 
-test "a file with a missing column or a torn row is refused" {
-  expect parse("id,posted\n1,2026-03-02\n", march, Method {}) fails csv.RecordError { .. }
+test "a file with a missing or repeated column, or a torn row, is refused" {
+  expect parse("id,posted\n1,2026-03-02\n", march, Method {}) fails BadHeader.missing(:occupation)
+  expect parse("Salary,{header}", march, Method {}) fails BadHeader.repeated(:salary)
   expect parse("{header}1,2026-03-02,nur", march, Method {}) fails csv.ParseError { line: 2, .. }
+  expect parse("{header}1,2026-03-02,nurse,wa,80,000,,", march, Method {}) fails csv.ParseError {
+    line: 2,
+    ..,
+  }
 }
 
 const needed: List<Text> = ["id", "posted", "occupation", "region", "salary"]

@@ -155,7 +155,7 @@ test "a refused command says why, and changes nothing" with scenarios {
       "add pay 2026-03 torn",
       "a row has a different number of cells than the header, on line 2",
     )
-    expect_refusal("add pay 2026-03 narrow", "region: there's no column with this name, on line 2")
+    expect_refusal("add pay 2026-03 narrow", "the file has no region column")
   })
 }
 
