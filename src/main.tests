@@ -132,6 +132,18 @@ test "a month whose index can't be represented is refused" with scenarios {
   })
 }
 
+test "one old ad at the top of the limits doesn't stop the series" with scenarios {
+  with_series(() => {
+    _ = output_of("init open --min-count 1 --max-pay 100000000")
+    write_file("jan", ad_file(["a 01 nurse 80000", "b 01 chief 99999999"]))
+    write_file("feb", ad_file(["c 02 nurse 80400"]))
+    _ = output_of("add open 2026-01 jan")
+    _ = output_of("finalize open 2026-01")
+    expect output_of("add open 2026-02 feb").contains("2026-02: 100.5000")
+    expect run_command("init higher --max-pay 100000000.01").exit_code == 2
+  })
+}
+
 test "a refused command says why, and changes nothing" with scenarios {
   with_series(() => {
     write_file("torn", "id,posted,occupation,region,salary\nc,2026-03-01,nur")
