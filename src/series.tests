@@ -106,3 +106,18 @@ test "only a provisional month's file can be replaced" {
   expect series.replace(in_2026(2), []) fails Refusal.is_final(_)
   expect series.replace(in_2026(4), []) fails Refusal.not_added(_)
 }
+
+test "whatever pay a cell was left at, a month is accepted in which the index grows up to tenfold" (
+  below_limit: u32,
+  rise: u32,
+) {
+  limits = Method { min_count: 1, min_pay: 0.01, max_pay: 100_000_000 }
+  left_at = ads.Dollars.units(each(10_000_000_000 - Int(below_limit), 1 + Int(below_limit)))
+  nurse = 100_000 + Int(rise) % 900_001
+  january = helpers.ad_file(["a 01 nurse 100000", "b 01 chief {left_at}"])
+
+  var series = Series(limits)
+  series.add(in_2026(1), feed.parse(january, in_2026(1), limits))
+  series.add(in_2026(2), feed.parse(helpers.ad_file(["c 02 nurse {nurse}"]), in_2026(2), limits))
+  expect indexes(series)[1].units == 10 * nurse
+}
