@@ -27,6 +27,8 @@
 ## Other rules that a user would notice
 - Months are added in order, with no gaps. None becomes final until someone marks it.
 - A month in which no group reaches the minimum count carries the index forward, and its report says so.
+- A month is refused if it would take the index out of range, or a remembered figure above a billion
+  dollars or below a cent. The index has to grow over tenfold to take a figure that high.
 - The base month's ads are listed as excluded, since they have nothing to be compared with.
 - A row with a bad value is excluded, but a file with a torn row, or a missing or repeated column, is
   refused whole. Even a month with no ads needs a header.

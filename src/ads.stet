@@ -3,7 +3,7 @@
 pub type Dollars = Decimal(2)
 
 // A year's pay. A series sets its own, narrower limits on the pay that it believes.
-pub type Pay = Dollars where 0 < it <= 100_000_000
+pub type Pay = Dollars where 0 < it <= 1_000_000_000
 
 pub type Count = Int where it >= 1
 
