@@ -183,6 +183,16 @@ test "a file with no rows still needs its columns" with scenarios {
   })
 }
 
+test "a file that withdraws its only ad isn't taken for a month with no growth" with scenarios {
+  with_series(() => {
+    write_file("mar", ad_file(["c 03 nurse 121000", "c 03 nurse "]))
+    expect_refusal(
+      "add pay 2026-03 mar",
+      "the file has no usable ads for that month. To see why, add --allow-empty --dry-run",
+    )
+  })
+}
+
 test "columns that aren't read may share a name" with scenarios {
   with_series(() => {
     write_file(
