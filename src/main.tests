@@ -2,7 +2,7 @@
 import server/scenarios {
   CommandResult, check_all_or_nothing, check_concurrent, read_file, run_command, write_file,
 }
-import ./helpers { ad_file }
+import ./helpers { ad_file, in_2026 }
 
 // The folder "pay" starts with January and February.
 fn with_series(scene: fn()) {
@@ -191,6 +191,22 @@ test "a file that withdraws its only ad isn't taken for a month with no growth" 
       "the file has no usable ads for that month. To see why, add --allow-empty --dry-run",
     )
   })
+}
+
+data DrawnRow { id: Bool, is_late: Bool, has_salary: Bool }
+
+test "--allow-empty is needed just if the month would have no usable ads" (drawn: List<DrawnRow>) {
+  var text = ad_file([])
+  for row in drawn {
+    month = if row.is_late { "02" } else { "03" }
+    text += "{row.id},2026-{month}-15,nurse,wa,{if row.has_salary { "90000" } else { "" }}\n"
+  }
+
+  var forced = Series(Method {}), careful = Series(Method {})
+  options = AddOptions { replace: false, dry_run: false, allow_empty: false }
+  add_file(edit forced, in_2026(3), text, AddOptions { ..options, allow_empty: true })
+  add_file(edit careful, in_2026(3), text, options) catch _ {}
+  expect careful.has(in_2026(3)) == (forced.points()[0].plain_average is not none)
 }
 
 test "columns that aren't read may share a name" with scenarios {
