@@ -7,6 +7,7 @@ import time { YearMonth }
 import ./documents { Document }
 import ./feed { Entry }
 import ./method { Method }
+import ./rows
 import ./series { Series }
 import ./sheets
 import ./storage
@@ -90,7 +91,7 @@ fn add_file(edit published: Series, month: YearMonth, text: Str, options: AddOpt
   entries = feed.parse(text, month, published.method)
 
   // The wrong file, or a mistyped month, would otherwise be published as a month with no growth.
-  if not options.allow_empty and not entries.any(entry => is_usable_in(entry, month)) {
+  if not options.allow_empty and not has_usable_ads(entries, month) {
     fail error.other(
       "the file has no usable ads for that month. To see why, add --allow-empty --dry-run"
     )
@@ -99,8 +100,9 @@ fn add_file(edit published: Series, month: YearMonth, text: Str, options: AddOpt
   if options.replace { published.replace(month, entries) } else { published.add(month, entries) }
 }
 
-fn is_usable_in(entry: Entry, month: YearMonth) -> Bool {
-  entry.posted == month and entry.row.content is :ad(_)
+fn has_usable_ads(entries: [Entry], month: YearMonth) -> Bool {
+  own = entries.filter_map(entry => if entry.posted == month { entry.row } else { none })
+  rows.without_repeats(own).any(content => content is :ad(_))
 }
 
 fn show(folder: Path, asked: YearMonth?, document: Document) -> Text {
