@@ -73,6 +73,14 @@ test "a month's documents are the same once it's final" with scenarios {
   })
 }
 
+test "an advertiser's text can't rewrite a listing on the terminal" with scenarios {
+  with_series(() => {
+    write_file("mar", ad_file(["c 03 nurse 121000", "\u{1b}[1A\u{1b}[2Kd 03 nurse 121000"]))
+    _ = output_of("add pay 2026-03 mar")
+    expect output_of("ads pay").contains("\u{fffd}[1A\u{fffd}[2Kd")
+  })
+}
+
 test "the groups' sheet has each figure in its own column" with scenarios {
   with_series(() => {
     write_file("mar", ad_file(["c 03 nurse 120000", "d 03 nurse 122000"]))
