@@ -48,4 +48,5 @@
 - Nothing in final/ is ever written over. `finalize` is refused if it finds other documents there for
   a month, as it does if series.bin was rolled back, or a `finalize` was interrupted, and the month has
   changed since.
-- In printed CSV, a cell that a spreadsheet would run as a formula gets a ' in front.
+- In printed CSV, a cell that a spreadsheet would run as a formula gets a ' in front, and a control
+  character becomes U+FFFD, as it does in a report.

@@ -1,5 +1,6 @@
 // The tables that are printed as CSV.
 import csv
+import printf
 import ./outcome { Outcome }
 import ./rows { Row }
 import ./series { Series }
@@ -7,7 +8,7 @@ import ./series { Series }
 pub fn of_series(published: Series) -> Text {
   var sheet = with_header(["month", "index", "status"])
   for point in published.points() {
-    sheet.write_row(["{point.month}", "{point.index}", published.status(point.month).name])
+    add_row(edit sheet, ["{point.month}", "{point.index}", published.status(point.month).name])
   }
 
   sheet.take_text()
@@ -20,7 +21,7 @@ pub fn of_groups(worked: Outcome) -> Text {
   ])
   for group in worked.measured.pooling.groups {
     for member in group.members {
-      sheet.write_row([
+      add_row(edit sheet, [
         group.scope.title(),
         member.cell.occupation,
         member.cell.region,
@@ -44,7 +45,7 @@ pub fn of_ads(filed: [Row], worked: Outcome) -> Text {
       :excluded(reason) => ("", reason.description)
     }
 
-    sheet.write_row([row.id, "{row.file}", "{row.line}", group, excluded])
+    add_row(edit sheet, [row.id, "{row.file}", "{row.line}", group, excluded])
   }
 
   sheet.take_text()
@@ -55,4 +56,9 @@ fn with_header(names: [Text]) -> csv.Writer {
   var sheet = csv.Writer.for_people(',', line_ending: :lf)
   sheet.write_row(names)
   sheet
+}
+
+// Nor may one act on the terminal that it's printed to.
+fn add_row(edit sheet: csv.Writer, cells: [Text]) {
+  sheet.write_row(cells.map(cell => printf.replace_control_chars(cell)))
 }
