@@ -1,4 +1,5 @@
 import ./ads { Cell }
+import ./feed
 import ./helpers { entries, in_2026 }
 import ./method { Method }
 import ./series { Series }
@@ -70,4 +71,31 @@ test "a revision names the three groups that moved most, up or down" {
   )
   expect published.revisions[0].effect.movers.map(mover => "{mover.scope.title()} {mover.points}")
     == ["pilot in wa -4.0000", "vet in wa 3.0000", "nurse in wa 2.0000"]
+}
+
+fn wild_file(month: YearMonth, salaries: [(Str, Str)]) -> List<feed.Entry> {
+  var text = "id,posted,occupation,region,salary\n"
+  for (job, salary) in salaries { text += "{job},{month}-15,{job},wa,{salary}\n" }
+  feed.parse(text, month, Method { min_pay: 0.01, max_pay: 100_000_000 })
+}
+
+fn months_on(count: Int) -> YearMonth { in_2026(1).plus_months(count) else panic("it's soon") }
+
+test "a revision whose groups move too far to be represented is refused" {
+  // The index reaches 900 million million, once the chef has been forgotten.
+  var published = Series(Method { min_count: 1, min_pay: 0.01, max_pay: 100_000_000 })
+  for at in 0..=25 {
+    published.add(
+      months_on(at),
+      wild_file(months_on(at), match at {
+        0 => [("chef", "0.01")]
+        1 => [("chef", "100000000")]
+        24 => [("nurse", "9"), ("vet", "1000")]
+        else => [("nurse", "0.01")]
+      }),
+    )
+  }
+
+  mended = wild_file(months_on(25), [("nurse", "50"), ("vet", "1")])
+  expect published.replace(months_on(25), mended) fails chain.OutOfRange {}
 }
