@@ -1,7 +1,7 @@
 // Explains why a provisional month isn't what it was.
 import time { YearMonth }
 import ./ads { Ad }
-import ./chain { Index, Link, Points }
+import ./chain { Index, Link, OutOfRange, Points }
 import ./memory { Measurement }
 import ./pooling { Scope }
 import ./rows { Row }
@@ -118,7 +118,8 @@ fn movers(was: Measurement, now: Measurement, previous: Index) -> List<Mover> {
   var moved = Map<Scope, Points>()
   for group in now.pooling.groups { moved[group.scope] = now.link.contribution(group, previous) }
   for group in was.pooling.groups {
-    moved.get_or_insert(group.scope, 0) -= was.link.contribution(group, previous)
+    edit points = moved.get_or_insert(group.scope, 0)
+    points = points.checked_sub(was.link.contribution(group, previous)) else fail OutOfRange {}
   }
 
   var ranked =
