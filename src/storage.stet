@@ -28,6 +28,11 @@ pub fn create(folder: Path, chosen: Method) {
 
 // This needs no lock, since a save replaces the whole file at once.
 pub fn load(folder: Path) -> Series {
+  // It never makes up a series, which a save would then put in place of the real one.
+  claim if succeeds {
+    any io.read(file, _) returned saved { file == series_file(folder) and decode(saved) == result }
+  }
+
   saved = io.read(series_file(folder)) catch io.Error { reason: :missing, .. } {
     fail error.other("there's no series in that folder. Start one with init")
   }
@@ -106,7 +111,14 @@ fn is_intact(text: Str, published: Series, point: Point, document: Document) -> 
     or text.starts_with("Advertised pay index for {point.month}: {point.index} (final")
 }
 
-pub fn save(folder: Path, now: Series) { io.save(series_file(folder), encode(now)) }
+pub fn save(folder: Path, now: Series) {
+  // All that it writes is this series, to the file that `load` reads.
+  claim never uses files except [io.save]
+  claim before io.save(file, saved, _) { file == series_file(folder) and saved == encode(now) }
+  claim if succeeds { io.save returned _ }
+
+  io.save(series_file(folder), encode(now))
+}
 
 // The file starts with a checksum, so that a damaged byte can't pass for a final month's value.
 fn encode(published: Series) -> List<u8> {
