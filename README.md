@@ -28,7 +28,8 @@ January has three times as many ads for drillers, and one late ad for December. 
 `init` fixes `--min-count` (30), `--min-pay` (20000) and `--max-pay` (1000000) for the life of the
 series. `add` takes `--dry-run` to see the report without saving, `--replace` to swap a provisional
 month's file, and `--allow-empty` for a month that really has no ads. The exit code is 1 for a refusal
-or a failure, 2 for a wrong command line, and 3 if the work was done but its output was lost.
+or a failure, 2 for a wrong command line, and 3 if the work was done but its output was lost, or 141
+if that was because a pipe closed.
 
 ## The file of ads
 It's CSV in UTF-8, with a header. Other columns are ignored.
@@ -61,7 +62,9 @@ These are proved for every input. The proofs start where a file's rows are hande
 stop before anything is printed. That a good file or command is accepted is only tested.
 - **Final months.** No command alters or drops a final month's value, or the checksums of its documents.
   `finalize` changes no value, and takes in no month after the one it's given. `init` can't overwrite a
-  series, and a saved series reads back as it was.
+  series, nothing writes over or removes a final month's documents, and a saved series reads back as
+  it was. This goes by series.bin: an older copy of it makes months provisional again. That `finalize`
+  then refuses to give one a new value is only tested.
 - **The chain.** Each value that's saved is the one before times that month's link, to four places. The
   link comes from the month's own rows and the figures that the month before left, by the minimum count
   that `init` saved. The cells' means, the link's arithmetic, and the next month's figures and weights
@@ -72,7 +75,8 @@ stop before anything is printed. That a good file or command is accepted is only
 - **Steady pay.** A cell that's counted, or has the minimum count of ads, is remembered at that month's
   pay. While only such cells advertise, at that pay, the index stands still, for any number of months.
   A cell that was absent or too thin while the index moved can move it when it's next counted, even at
-  its old pay (step 5).
+  its old pay (step 5). Pay that rises and falls back needn't bring the index back, since a pool
+  dilutes a thin cell's change for good. NOTES.md has an example.
 - **Groups.** Every group has at least the series' minimum count of ads, both this month and behind its
   figures. A cell that has that many stands by itself, and a pool only has the cells that it names. No
   cell is in two groups, and cells are only left out if they're too thin even all together. The order
@@ -96,4 +100,4 @@ that crashes and simultaneous runs leave the series whole. The index, the counts
 revision's causes are compared with a slow model, on generated histories.
 
 Provisional months keep their ads, and are all worked out again by each `add`, so mark old ones final.
-Three open months of 300,000 ads take a few seconds and about 550 MB.
+Three open months of 300,000 ads take a few seconds and about 550 MB, and twelve take about 1.8 GB.

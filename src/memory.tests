@@ -51,6 +51,23 @@ test "a cell that comes back at its old pay takes back the growth that was suppo
   expect run.add([("nurse", 10, 110_000), ("driller", 90, 100_000)]) == 105
 }
 
+// This and the next are open questions in NOTES.md.
+test "in January, supposed growth is taken back at the new weights" {
+  var run = Run {}
+  _ = run.add([("nurse", 10, 100_000), ("driller", 10, 100_000)])
+  _ = run.add([("nurse", 10, 100_000), ("driller", 300, 100_000)])
+  expect run.add([("nurse", 10, 110_000)]) == 110
+  expect run.add([("nurse", 10, 110_000), ("driller", 10, 100_000)]) == 100.8824
+}
+
+test "a rise that a pool diluted isn't made up later, though a fall then counts in full" {
+  var run = Run {}
+  _ = run.add([("nurse", 500, 100_000), ("vet", 9, 100_000)])
+  expect run.add([("nurse", 1, 110_000), ("vet", 9, 100_000)]) == 101
+  expect run.add([("nurse", 500, 110_000), ("vet", 9, 100_000)]) == 101
+  expect run.add([("nurse", 500, 100_000), ("vet", 9, 100_000)]) == 91.8182
+}
+
 test "growth isn't lost in a month that was too thin to measure" {
   var run = Run {}
   _ = run.add([("clerk", 10, 50_000)])
