@@ -121,3 +121,20 @@ test "whatever pay a cell was left at, a month is accepted in which the index gr
   series.add(in_2026(2), feed.parse(helpers.ad_file(["c 02 nurse {nurse}"]), in_2026(2), limits))
   expect indexes(series)[1].units == 10 * nurse
 }
+
+// The vets never change, and are too few to stand alone.
+fn nurses_and_vets(month: Int, nurses: Int, salary: Int) -> List<Entry> {
+  lines = List.filled_by(nurses, id => "n{id} 0{month} nurse {salary}")
+    + List.filled_by(29, id => "v{id} 0{month} vet 100000")
+  helpers.entries(month, lines.map(line => line[..]))
+}
+
+test "a rise that a pool diluted is made up, so the index comes back when pay does" {
+  var series = Series(Method { min_count: 30 })
+  series.add(in_2026(1), nurses_and_vets(1, 500, 100_000))
+  series.add(in_2026(2), nurses_and_vets(2, 1, 110_000))
+  if each(false, true) { series.finalize(in_2026(2)) }
+  series.add(in_2026(3), nurses_and_vets(3, 500, 110_000))
+  series.add(in_2026(4), nurses_and_vets(4, 500, 100_000))
+  expect indexes(series) == [100, 100.3333, 110, 100]
+}
