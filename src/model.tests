@@ -8,6 +8,7 @@ import ./documents { Document }
 import ./feed
 import ./method { Method }
 import ./series { Series }
+import ./sheets
 
 const regions = 3
 const cells = 9
@@ -286,6 +287,57 @@ test "after any growth and one full month, steady pay never moves the index" (se
   expect real.provisional.all(open => open.point.index == real.finals[full].index)
 }
 
+// The growth that a month's printed groups give a cell, or none if it's in no group.
+fn printed_growth(members: [List<Text>], cell: Int) -> F64? {
+  own = try members.first_where(
+    row => row[1] == "{cell / regions}" and row[2] == "{cell % regions}"
+  )
+  var was = 0, now = 0
+  for row in members.filter(row => row[0] == own[0]) {
+    matched = min(last_number(row[4]), last_number(row[6]))
+    was += matched * last_number(row[5])
+    now += matched * last_number(row[7])
+  }
+
+  F64(now) / F64(was)
+}
+
+test "between two months with the minimum count, a cell's growths multiply to its change in pay" (
+  seed: u64,
+) {
+  var printed = Map<Int, List<List<Text>>>()
+  play(seed, pay_varies: true, (_, real, model) => {
+    for at, worked in real.outcomes() {
+      printed[model.finals + at] = cells_of(sheets.of_groups(worked))
+    }
+
+    indexes = real.points().map(point => F64(point.index.units))
+    standing = List.filled_by(model.months, month => model.standing(month))
+    for cell in 0..cells {
+      // Its pay when it last had the minimum count, times each growth since.
+      var grown: F64? = none, ads_this_year = 0
+      for month in 0..model.months {
+        if month % 12 == 2 {
+          if ads_this_year == 0 { grown = none }
+          ads_this_year = 0
+        }
+
+        now = sample_of(standing[month], cell)
+        ads_this_year += now.ads
+        grown = grown.map(cents => {
+          cents * (printed_growth(printed[month], cell) else indexes[month] / indexes[month - 1])
+        })
+
+        if now.ads < model.min_count { continue }
+
+        // Each of up to 25 months rounds the index by half a part in a million.
+        if grown is some(cents) { expect (cents / F64(now.cents) - 1.0).abs() < 0.00002 }
+        grown = F64(now.cents)
+      }
+    }
+  })
+}
+
 test "each change to a published value is a revision in the latest report" (seed: u64) {
   play(seed, pay_varies: true, (was, now, _) => {
     points = now.points()
@@ -362,7 +414,7 @@ test "the latest report prints each change to a value, with causes that add up t
   })
 }
 
-// In ten-thousandths of a point.
+// In units of its last decimal place.
 fn last_number(line: Str) -> Int {
   line.words().last()?.replace(".", "").to_int() else panic("the line ends in a number")
 }
