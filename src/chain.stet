@@ -39,6 +39,20 @@ pub spec fn is_scaled(now: Int, was: Int, numerator: Int, denominator: Int) -> B
 
 // Even in a pool, each cell is compared with its own figure, for the same number of ads on both
 // sides. A pool's plain average would rise whenever its best paid member advertised more.
+pub fn group_growth(group: Group) -> Link {
+  claim result.before.units == group.members.sum(
+    member => member.remembered.pay.units * min(member.now.ads, member.remembered.ads)
+  )
+  claim result.after.units == group.members.sum(
+    member => member.now.pay.units * min(member.now.ads, member.remembered.ads)
+  )
+
+  Link {
+    before: group.members.sum(member => member.remembered.pay * member.matched_ads()),
+    after: group.members.sum(member => member.now.pay * member.matched_ads()),
+  }
+}
+
 pub fn group_link(group: Group) -> Link {
   claim if succeeds and no_pay_fell(group) { result.after >= result.before }
   claim if succeeds and no_pay_rose(group) { result.after <= result.before }
@@ -58,10 +72,10 @@ pub fn group_link(group: Group) -> Link {
       )
   }
 
-  was: Dollars = group.members.sum(member => member.remembered.pay * member.matched_ads())
-  now: Dollars = group.members.sum(member => member.now.pay * member.matched_ads())
+  growth = group_growth(group)
   before: Dollars = group.members.sum(member => member.remembered.pay * member.weight)
-  Link { before, after: before.mul_div_decimal(now, was, :half_even) else fail OutOfRange {} }
+  after = before.mul_div_decimal(growth.after, growth.before, :half_even) else fail OutOfRange {}
+  Link { before, after }
 }
 
 // For claims, which can't add up calls that may fail.

@@ -91,7 +91,7 @@ pub fn work_out(month: YearMonth, filed: [Row], remembered: Memory, min_count: C
   prove contents == range_list(0, filed.size).map(at => rows.standing(filed, at))
   prove usable == standing_ads(filed)
   measured = remembered.measure(month, ads.average_by_cell(usable), min_count)
-  group_of = group_by_cell(measured.pooling.groups)
+  group_of = pooling.group_by_cell(measured.pooling.groups)
   too_thin = Set.of(measured.pooling.too_thin.map(member => member.cell))
   prove every ad in usable { group_of.has(ad.cell) == measured.pooling.counts(ad.cell) }
   prove every ad in usable {
@@ -114,23 +114,6 @@ pub fn work_out(month: YearMonth, filed: [Row], remembered: Memory, min_count: C
 
   fates = contents.map(content => fate_of(content, group_of, too_thin))
   Outcome { measured, fates, plain_average: ads.average(usable.map(ad => ad.pay)) }
-}
-
-fn group_by_cell(groups: [Group]) -> Map<Cell, Size> {
-  claim every cell, at in result {
-    at < groups.size and groups[at].members.any(member => member.cell == cell)
-  }
-
-  claim every group in groups {
-    every member in group.members { result.has(member.cell) }
-  }
-
-  var group_of = Map<Cell, Size>()
-  for at, group in groups {
-    for member in group.members { group_of[member.cell] = at }
-  }
-
-  group_of
 }
 
 fn fate_of(content: Content, group_of: Map<Cell, Size>, too_thin: Set<Cell>) -> Fate {

@@ -25,6 +25,24 @@ pub data Pooling { groups: List<Group>, too_thin: List<Comparison> }
 
 pub fn Group.ad_count(self) -> Int { @members.sum(member => member.now.ads) }
 
+// The position of each counted cell's group.
+pub fn group_by_cell(groups: [Group]) -> Map<Cell, Size> {
+  claim every cell, at in result {
+    at < groups.size and groups[at].members.any(member => member.cell == cell)
+  }
+
+  claim every group in groups {
+    every member in group.members { result.has(member.cell) }
+  }
+
+  var group_of = Map<Cell, Size>()
+  for at, group in groups {
+    for member in group.members { group_of[member.cell] = at }
+  }
+
+  group_of
+}
+
 // The steps by which a thin cell's pool is widened, narrowest first.
 type Level = cell | occupation | region | everywhere
 
