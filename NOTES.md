@@ -1,11 +1,13 @@
 # Notes
 
 ## Open questions about the spec
-- Should a pooled cell be remembered at its own mean? Taken to be, so that steady pay holds the index
-  still. The price is that growth which a pool diluted is lost for good. Say 500 nurses and 29 vets
-  advertise at 100,000, and nurses go to 110,000 in a month when they have one ad. The index goes to
-  100.33 and stays there, and if nurses then go back to 100,000, it falls to 91.21. The other way is to
-  move a pooled cell's figure with its pool, and make up the difference when it next stands alone.
+- Should an absent or excluded cell's figure follow the part of the index's move that's another cell's
+  making up? Taken to, since such a cell is to be remembered as before. But then steady pay can move
+  the index more than once, which the owner didn't want. Say 29 vets stay at 100,000, while nurses have
+  500 ads and one ad by turns, at 100,000 in the first month and 110,000 ever after. The index goes 100,
+  100.33, 110, 100.66, 110, 100.97, where an older series stays at 100.33. The vets are left out when
+  the nurses make up, so they're supposed to have risen too, and the next pool takes that back. The
+  other way is for step 5's figures to follow the index less any making up, which would stay at 110.
 - What should the weights be? The spec gives no outside source, such as employment counts, so they
   are each occupation and region's number of ads in the calendar year before.
 - What revises a recent month? Taken to be late and corrected ads in a later month's file, or a
@@ -35,14 +37,18 @@
 5. If nobody's pay has changed, the index doesn't move, whichever jobs are advertised. A change is
    measured from the cell's remembered figure. A cell that was absent or too thin while the index moved
    is supposed to have moved with it, so the month that next counts it may make up the difference, once.
+   So may a cell that has the minimum count again, by rule 8.
 6. A published value never changes without the report saying by how much, and why.
 7. A command that's refused or interrupted never leaves the series half changed.
+8. Between two months in which a remembered cell has the minimum count, the growths applied to it
+   multiply to the whole change in its pay, to within rounding. A series that was started before there
+   were firm figures keeps its own rule instead.
 
 ## Other rules that a user would notice
 - Months are added in order, with no gaps. None becomes final until someone marks it.
 - A month in which no group reaches the minimum count carries the index forward, and its report says so.
-- A month is refused if it would take the index out of range, or a remembered figure above a billion
-  dollars or below a cent. The index has to grow over tenfold to take a figure that high.
+- A month is refused if it would take the index out of range, or a remembered or firm figure above a
+  billion dollars or below a cent. The index, or a pool, has to grow over tenfold to take one that high.
 - The base month's ads are listed as excluded, since they have nothing to be compared with.
 - A row with a bad value is excluded, but a file with a torn row, or a missing or repeated column, is
   refused whole. Even a month with no ads needs a header.

@@ -56,6 +56,18 @@ It's CSV in UTF-8, with a header. Other columns are ignored.
    the index, unless the cell now has more ads than its figure had, which then replace it.
 6. Each January, a cell's weight becomes its number of ads in the year before, and a cell that had none
    is forgotten. A new cell's first ads only set its figure, and its weight until January.
+7. A month in which a cell has the minimum count also gives it a *firm figure*: that month's count and
+   mean pay. In a month with fewer ads, or none, that pay moves by the growth of the cell's group, or
+   with the index if it's in no group. When the cell next has the minimum count, it stands alone and is
+   compared with its firm figure, which `groups` shows as its remembered ads and pay. That makes up any
+   change that a pool diluted. A firm figure is forgotten when its cell is.
+
+A cell that has never had the minimum count has no firm figure, so a change in its pay that a pool
+dilutes is lost for good, and pay that rises and falls back needn't bring the index back. That's the
+price of steady pay holding a pool still, whatever its mix.
+
+A series that was started before there were firm figures goes without step 7 for life, just as it keeps
+its minimum count, so that none of its values moves unexplained. To use them, start a new series.
 
 ## How far it's checked
 These are proved for every input. The proofs start where a file's rows are handed to the series, and
@@ -69,14 +81,18 @@ stop before anything is printed. That a good file or command is accepted is only
   link comes from the month's own rows and the figures that the month before left, by the minimum count
   that `init` saved. The cells' means, the link's arithmetic, and the next month's figures and weights
   are as in the method above, to within their rounding.
-- **Weights and mix.** If each cell's pay equals its remembered figure, the index stays exactly where it
-  was, whatever the weights, their renewal and the mix of ads. It can't rise unless some cell's pay is
-  above its figure, or fall unless some cell's is below.
+- **Weights and mix.** If each cell's pay equals the figure that it's compared with, the index stays
+  exactly where it was, whatever the weights, their renewal and the mix of ads. It can't rise unless
+  some cell's pay is above that figure, or fall unless some cell's is below.
 - **Steady pay.** A cell that's counted, or has the minimum count of ads, is remembered at that month's
-  pay. While only such cells advertise, at that pay, the index stands still, for any number of months.
-  A cell that was absent or too thin while the index moved can move it when it's next counted, even at
-  its old pay (step 5). Pay that rises and falls back needn't bring the index back, since a pool
-  dilutes a thin cell's change for good. NOTES.md has an example.
+  pay. While only such cells advertise, at that pay, the index stands still, for any number of months,
+  until one has the minimum count and a difference from its firm figure to make up (step 7). A cell
+  that was absent or too thin while the index moved can move it when it's next counted, even at its old
+  pay (step 5), and even if what moved it was a making up. NOTES.md has an example.
+- **Thin months.** Each month sets, moves and forgets firm figures as step 7 says, to the cent. A cell
+  that has one, and the minimum count, is compared with it in a group of its own, and then has nothing
+  left to make up. No command changes whether a series keeps firm figures. That a cell's growths over
+  a run of thin months multiply to the whole change in its pay is only tested.
 - **Groups.** Every group has at least the series' minimum count of ads, both this month and behind its
   figures. A cell that has that many stands by itself, and a pool only has the cells that it names. No
   cell is in two groups, and cells are only left out if they're too thin even all together. The order

@@ -37,15 +37,22 @@ pub spec fn is_scaled(now: Int, was: Int, numerator: Int, denominator: Int) -> B
   2 * (now * denominator - was * numerator).abs() <= denominator
 }
 
+// What a group's matched ads pay, in cents.
+pub spec fn matched_pay_now(group: Group) -> Int {
+  group.members.sum(member => member.now.pay.units * min(member.now.ads, member.remembered.ads))
+}
+
+pub spec fn matched_pay_before(group: Group) -> Int {
+  group.members.sum(
+    member => member.remembered.pay.units * min(member.now.ads, member.remembered.ads)
+  )
+}
+
 // Even in a pool, each cell is compared with its own figure, for the same number of ads on both
 // sides. A pool's plain average would rise whenever its best paid member advertised more.
 pub fn group_growth(group: Group) -> Link {
-  claim result.before.units == group.members.sum(
-    member => member.remembered.pay.units * min(member.now.ads, member.remembered.ads)
-  )
-  claim result.after.units == group.members.sum(
-    member => member.now.pay.units * min(member.now.ads, member.remembered.ads)
-  )
+  claim result.before.units == matched_pay_before(group)
+  claim result.after.units == matched_pay_now(group)
 
   Link {
     before: group.members.sum(member => member.remembered.pay * member.matched_ads()),
@@ -63,12 +70,8 @@ pub fn group_link(group: Group) -> Link {
       and is_scaled(
         result.after.units,
         result.before.units,
-        group.members.sum(
-          member => member.now.pay.units * min(member.now.ads, member.remembered.ads)
-        ),
-        group.members.sum(
-          member => member.remembered.pay.units * min(member.now.ads, member.remembered.ads)
-        ),
+        matched_pay_now(group),
+        matched_pay_before(group),
       )
   }
 

@@ -344,6 +344,33 @@ test "a series from the first release goes on, and its final values are checked"
   })
 }
 
+// From before there were firm figures, with a minimum count of 2. One has no months. In the other,
+// January has two nurses and a vet at 100,000, and February has the vet and one nurse at 110,000.
+const older_empty_series: [u8] = embed "before_firm_figures/empty.bin"
+const older_thin_series: [u8] = embed "before_firm_figures/thin.bin"
+
+test "a series that was started before there were firm figures never gets any" with scenarios {
+  with_series(() => {
+    write_file("jan", ad_file(["a 01 nurse 100000", "b 01 nurse 100000", "v 01 vet 100000"]))
+    write_file("feb", ad_file(["a 02 nurse 110000", "v 02 vet 100000"]))
+    write_file("mar", ad_file(["a 03 nurse 110000", "b 03 nurse 110000", "v 03 vet 100000"]))
+    for folder in ["new", "empty", "thin"] { _ = output_of("init {folder} --min-count 2") }
+    write_file("empty/series.bin", older_empty_series)
+    write_file("thin/series.bin", older_thin_series)
+    for folder in ["new", "empty"] {
+      _ = output_of("add {folder} 2026-01 jan")
+      _ = output_of("add {folder} 2026-02 feb")
+    }
+
+    is_finalized = each(false, true)
+    for (folder, index) in [("new", "110.0000"), ("empty", "105.0000"), ("thin", "105.0000")] {
+      if is_finalized { _ = output_of("finalize {folder} 2026-02") }
+      report = output_of("add {folder} 2026-03 mar")
+      expect report.contains("2026-03: {index}") and report.ends_with("No revisions.\n")
+    }
+  })
+}
+
 table Concurrent | arguments: Str {
   add            | "add pay 2026-03 mar"
   replace        | "add pay 2026-02 feb-mended --replace"

@@ -5,8 +5,19 @@ import ./ads { Average, Cell, Count, Pay }
 import ./chain { Index, Link, OutOfRange }
 import ./pooling { Comparison, Pooling }
 
-pub data Figure { average: Average, weight: Count, ads_this_year: Size }
-pub data Memory { figures: Map<Cell, Figure> = Map() }
+pub data Figure {
+  average: Average,
+  weight: Count,
+  ads_this_year: Size,
+  // The cell's last month with the minimum count, moved by the growth that's been applied since.
+  firm: Average? = none,
+}
+
+pub data Memory {
+  figures: Map<Cell, Figure> = Map(),
+  // False, for life, in a series that was started before there were firm figures.
+  keeps_firm_figures: Bool = false,
+}
 
 pub data Measurement {
   pooling: Pooling,
@@ -16,15 +27,20 @@ pub data Measurement {
 
 pub fn renews_weights(month: YearMonth) -> Bool { month.month == 1 }
 
-pub spec fn Memory.no_pay_fell(self, averages: Map<Cell, Average>) -> Bool {
+// What a month's ads should be compared with.
+pub spec fn Figure.due_for(self, now: Average, min_count: Count) -> Average {
+  if @firm is some(firm) and now.ads >= min_count { firm } else { @average }
+}
+
+pub spec fn Memory.no_pay_fell(self, averages: Map<Cell, Average>, min_count: Count) -> Bool {
   every cell, now in averages {
-    if @figures.get(cell) is some(figure) { now.pay >= figure.average.pay }
+    if @figures.get(cell) is some(figure) { now.pay >= figure.due_for(now, min_count).pay }
   }
 }
 
-pub spec fn Memory.no_pay_rose(self, averages: Map<Cell, Average>) -> Bool {
+pub spec fn Memory.no_pay_rose(self, averages: Map<Cell, Average>, min_count: Count) -> Bool {
   every cell, now in averages {
-    if @figures.get(cell) is some(figure) { now.pay <= figure.average.pay }
+    if @figures.get(cell) is some(figure) { now.pay <= figure.due_for(now, min_count).pay }
   }
 }
 
@@ -34,10 +50,15 @@ pub spec fn Memory.remembers(self, cell: Cell, month: YearMonth) -> Bool {
 }
 
 // Whether a comparison has the cell's own figure, and the weight that's in force that month.
-pub spec fn Memory.is_source_of(self, member: Comparison, month: YearMonth) -> Bool {
+pub spec fn Memory.is_source_of(
+  self,
+  member: Comparison,
+  month: YearMonth,
+  min_count: Count,
+) -> Bool {
   @remembers(member.cell, month)
     and @figures.get(member.cell) is some(figure)
-    and member.remembered == figure.average
+    and member.remembered == figure.due_for(member.now, min_count)
     and member.weight == if month.month == 1 { figure.ads_this_year } else { figure.weight }
 }
 
@@ -78,6 +99,40 @@ pub spec fn has_followed(now: Average, was: Average, link: Link) -> Bool {
     and chain.is_scaled(now.pay.units, was.pay.units, link.after.units, link.before.units)
 }
 
+pub spec fn Memory.firm_figure(self, cell: Cell) -> Average? { (try @figures.get(cell)).firm }
+
+pub spec fn Memory.firm_figures_meet(self, min_count: Count) -> Bool {
+  every cell: Cell {
+    if @firm_figure(cell) is some(firm) { firm.ads >= min_count }
+  }
+}
+
+// Whether `next` is the firm figure that README.md's step 7 gives a cell.
+pub spec fn is_next_firm_figure(
+  next: Average?,
+  was: Average?,
+  cell: Cell,
+  now: Average?,
+  min_count: Count,
+  pooled: Pooling,
+  link: Link,
+) -> Bool {
+  if now is some(mean) and mean.ads >= min_count { return next == mean }
+  firm = was else return next is none
+  moved = next else return false
+  if not pooled.counts(cell) { return has_followed(moved, firm, link) }
+  any group in pooled.groups {
+    group.members.any(member => member.cell == cell)
+      and moved.ads == firm.ads
+      and chain.is_scaled(
+        moved.pay.units,
+        firm.pay.units,
+        chain.matched_pay_now(group),
+        chain.matched_pay_before(group),
+      )
+  }
+}
+
 pub fn Memory.measure(
   self,
   month: YearMonth,
@@ -85,8 +140,14 @@ pub fn Memory.measure(
   min_count: Count,
 ) -> Measurement {
   // Only pay moves the index. This holds for any weights, old or renewed, and any mix of ads.
-  claim if succeeds and @no_pay_fell(averages) { result.link.after >= result.link.before }
-  claim if succeeds and @no_pay_rose(averages) { result.link.after <= result.link.before }
+  claim if succeeds and @no_pay_fell(averages, min_count) {
+    result.link.after >= result.link.before
+  }
+
+  claim if succeeds and @no_pay_rose(averages, min_count) {
+    result.link.after <= result.link.before
+  }
+
   claim if succeeds {
     every group in result.pooling.groups { group.meets(min_count) }
   }
@@ -95,7 +156,7 @@ pub fn Memory.measure(
   claim if succeeds {
     every member: Comparison {
       (result.pooling.is_counted(member) or result.pooling.too_thin.has(member))
-        == (averages.get(member.cell) == member.now and @is_source_of(member, month))
+        == (averages.get(member.cell) == member.now and @is_source_of(member, month, min_count))
     }
   }
 
@@ -136,8 +197,32 @@ pub fn Memory.measure(
     every cell: Cell { @carries_over(cell, month, averages.get(cell), result) }
   }
 
+  // So is every firm figure, unless it's forgotten with its cell. An older series never gets one.
+  claim if succeeds { result.next.keeps_firm_figures == @keeps_firm_figures }
+  claim if succeeds {
+    every cell: Cell {
+      was = if @remembers(cell, month) { @firm_figure(cell) } else { none }
+      next = result.next.firm_figure(cell)
+      if @keeps_firm_figures {
+        is_next_firm_figure(
+          next,
+          was,
+          cell,
+          averages.get(cell),
+          min_count,
+          result.pooling,
+          result.link,
+        )
+      } else {
+        next == was
+      }
+    }
+  }
+
+  claim if succeeds and @firm_figures_meet(min_count) { result.next.firm_figures_meet(min_count) }
+
   weighted = if renews_weights(month) { @renewed() } else { copy self }
-  compared = weighted.compare(averages)
+  compared = weighted.compare(averages, min_count)
   pooled = pooling.pool(compared, min_count)
   prove every member: Comparison { pooled.places_of(member) <= 1 } by {
     pooling.at_most_one_copy(compared, member)
@@ -148,7 +233,9 @@ pub fn Memory.measure(
   }
 
   link = chain.month_link(pooled.groups)
-  Measurement { next: weighted.updated(averages, pooled, link), pooling: pooled, link }
+  var next = weighted.updated(averages, pooled, link)
+  if @keeps_firm_figures { next.update_firm_figures(averages, min_count, pooled, link) }
+  Measurement { next, pooling: pooled, link }
 }
 
 // Changing the weights alone never makes the index jump, and nor does a change in the mix of ads.
@@ -160,8 +247,10 @@ pub fn same_pay_keeps_the_index(
   min_count: Count,
   previous: Index,
 ) -> Bool {
-  require every cell, now in averages {
-    if remembered.figures.get(cell) is some(figure) { now.pay == figure.average.pay }
+  proved require every cell, now in averages {
+    if remembered.figures.get(cell) is some(figure) {
+      now.pay == figure.due_for(now, min_count).pay
+    }
   }
 
   claim if succeeds { result }
@@ -176,6 +265,17 @@ pub spec fn Memory.agrees_with(self, steady: Map<Cell, Pay>) -> Bool {
   }
 }
 
+// Whether each cell that has the minimum count is at the pay of its firm figure, if it has one.
+pub spec fn Memory.has_nothing_to_make_up(
+  self,
+  averages: Map<Cell, Average>,
+  min_count: Count,
+) -> Bool {
+  every cell, now in averages {
+    if now.ads >= min_count and @firm_figure(cell) is some(firm) { firm.pay == now.pay }
+  }
+}
+
 // Whatever growth came before, a cell that's counted, or has enough ads, is remembered at its pay.
 pub proof fn figures_catch_up(
   remembered: Memory,
@@ -183,6 +283,7 @@ pub proof fn figures_catch_up(
   averages: Map<Cell, Average>,
   min_count: Count,
 ) {
+  require remembered.firm_figures_meet(min_count)
   claim if remembered.measure(month, averages, min_count) returns measured {
     every cell, now in averages {
       if measured.pooling.counts(cell) or now.ads >= min_count {
@@ -190,10 +291,30 @@ pub proof fn figures_catch_up(
       }
     }
   }
+
+  // A difference from a firm figure is made up in full, since no pool dilutes it, and just once.
+  claim if remembered.measure(month, averages, min_count) returns measured {
+    every cell, now in averages {
+      if now.ads >= min_count
+          and remembered.remembers(cell, month)
+          and remembered.firm_figure(cell) is some(firm) {
+        any group in measured.pooling.groups {
+          group.scope == :cell(cell)
+            and group.members.any(member => member.now == now and member.remembered == firm)
+        }
+      }
+    }
+  }
+
+  claim if remembered.keeps_firm_figures
+      and remembered.measure(month, averages, min_count) returns measured {
+    measured.next.has_nothing_to_make_up(averages, min_count)
+  }
 }
 
 // From then on, the index stands still for as long as those cells' pay does, however many months go
-// by, whichever of them advertise, and however often the weights are renewed.
+// by, whichever of them advertise, and however often the weights are renewed. A cell may have a
+// difference from its firm figure to make up, so long as it stays below the minimum count.
 pub fn steady_pay_keeps_the_index(
   remembered: Memory,
   steady: Map<Cell, Pay>,
@@ -206,14 +327,31 @@ pub fn steady_pay_keeps_the_index(
     every cell, now in averages { steady.get(cell) == now.pay }
   }
 
+  proved require every (_, averages) in months {
+    remembered.has_nothing_to_make_up(averages, min_count)
+  }
+
   claim if succeeds { result }
 
   var carried = copy remembered, index = start
   for (month, averages) in months {
     invariant index == start and carried.agrees_with(steady)
+    invariant every cell, pay in steady {
+      if carried.firm_figure(cell) is some(firm) {
+        firm.pay == pay or firm.pay == remembered.firm_figure(cell)?.pay
+      }
+    }
 
     measured = carried.measure(month, averages, min_count)
     prove measured.link.after == measured.link.before
+    prove every group in measured.pooling.groups {
+      every member in group.members { member.now.pay == member.remembered.pay }
+    }
+
+    prove every group in measured.pooling.groups {
+      chain.matched_pay_now(group) == chain.matched_pay_before(group)
+        and chain.matched_pay_before(group) > 0
+    }
 
     index = measured.link.extend(index)
     carried = measured.next
@@ -228,11 +366,13 @@ fn Memory.renewed(self) -> Memory {
   claim every cell, figure in result.figures {
     @figures.get(cell) is some(was)
       and figure.average == was.average
+      and figure.firm == was.firm
       and figure.weight == was.ads_this_year
       and figure.ads_this_year == 0
   }
 
   claim every cell, was in @figures { result.figures.has(cell) == (was.ads_this_year > 0) }
+  claim result.keeps_firm_figures == @keeps_firm_figures
 
   var figures = Map<Cell, Figure>()
   for cell, figure in @figures {
@@ -240,20 +380,26 @@ fn Memory.renewed(self) -> Memory {
     figures[cell] = Figure { ..figure, weight: figure.ads_this_year, ads_this_year: 0 }
   }
 
-  Memory { figures }
+  Memory { ..self, figures }
 }
 
 // A cell with no remembered figure has nothing to be compared with, and is left out.
-fn Memory.compare(self, averages: Map<Cell, Average>) -> List<Comparison> {
+fn Memory.compare(self, averages: Map<Cell, Average>, min_count: Count) -> List<Comparison> {
   claim every member in result {
     averages.get(member.cell) == member.now
-      and @figures.get(member.cell)?.average == member.remembered
-      and @figures.get(member.cell)?.weight == member.weight
+      and @figures.get(member.cell) is some(figure)
+      and figure.due_for(member.now, min_count) == member.remembered
+      and figure.weight == member.weight
   }
 
   claim every cell, now in averages {
     if @figures.get(cell) is some(figure) {
-      result.has(Comparison { cell, now, remembered: figure.average, weight: figure.weight })
+      result.has(Comparison {
+        cell,
+        now,
+        remembered: figure.due_for(now, min_count),
+        weight: figure.weight,
+      })
     }
   }
 
@@ -263,7 +409,8 @@ fn Memory.compare(self, averages: Map<Cell, Average>) -> List<Comparison> {
 
   averages.filter_map((cell, now) => {
     figure = try @figures.get(cell)
-    Comparison { cell, now, remembered: figure.average, weight: figure.weight }
+    remembered = if now.ads >= min_count { figure.firm else figure.average } else { figure.average }
+    Comparison { cell, now, remembered, weight: figure.weight }
   })
 }
 
@@ -275,6 +422,7 @@ spec fn is_update_of(
   link: Link,
 ) -> Bool {
   figure.weight == was.weight
+    and figure.firm == was.firm
     and figure.ads_this_year == was.ads_this_year + (now?.ads else 0)
     and if now is some(mean) and (not is_left_out or mean.ads > was.average.ads) {
       figure.average == mean
@@ -295,9 +443,12 @@ fn Memory.updated(self, averages: Map<Cell, Average>, pooled: Pooling, link: Lin
     every cell: Cell {
       if not @figures.has(cell) {
         is_first_figure(result.figures.get(cell), averages.get(cell))
+          and result.firm_figure(cell) is none
       }
     }
   }
+
+  claim if succeeds { result.keeps_firm_figures == @keeps_firm_figures }
 
   too_thin = Set.of(pooled.too_thin.map(member => member.cell))
   var figures = copy @figures
@@ -314,7 +465,7 @@ fn Memory.updated(self, averages: Map<Cell, Average>, pooled: Pooling, link: Lin
     }
 
     now = averages.get(cell) else {
-      figure.follow(link)
+      figure.average = followed(figure.average, link)
       continue
     }
 
@@ -323,7 +474,7 @@ fn Memory.updated(self, averages: Map<Cell, Average>, pooled: Pooling, link: Lin
     // A cell that was left out keeps its figure, so that its growth is measured later. But it does
     // swap it for one that has more ads, or a thin figure could keep a busy cell out for good.
     if too_thin.has(cell) and now.ads <= figure.average.ads {
-      figure.follow(link)
+      figure.average = followed(figure.average, link)
     } else {
       figure.average = now
     }
@@ -338,6 +489,7 @@ fn Memory.updated(self, averages: Map<Cell, Average>, pooled: Pooling, link: Lin
           not figures.has(other)
         } else {
           is_first_figure(figures.get(other), averages.get(other))
+            and figures.get(other)?.firm is none
         }
       }
     }
@@ -346,15 +498,73 @@ fn Memory.updated(self, averages: Map<Cell, Average>, pooled: Pooling, link: Lin
     figures[cell] = Figure { average: now, weight: now.ads, ads_this_year: now.ads }
   }
 
-  Memory { figures }
+  Memory { ..self, figures }
 }
 
-// The index supposes that an unmeasured cell grew like the rest. Its figure has to suppose the
-// same, or that growth would be counted again when the cell is next measured.
-fn Figure.follow(edit self, link: Link) {
-  claim @weight == old @weight and @ads_this_year == old @ads_this_year
-  claim if succeeds { has_followed(@average, old @average, link) }
+// A pool dilutes a thin cell's change in pay, yet the cell's own figure takes all of it, so that
+// steady pay holds the pool still. The firm figure only takes what was counted, which leaves the
+// rest to be made up when the cell next has the minimum count.
+fn Memory.update_firm_figures(
+  edit self,
+  averages: Map<Cell, Average>,
+  min_count: Count,
+  pooled: Pooling,
+  link: Link,
+) {
+  claim @keeps_firm_figures == old @keeps_firm_figures
+  claim every cell: Cell { @figures.has(cell) == (old @figures).has(cell) }
+  claim if succeeds {
+    every cell, was in old @figures {
+      @figures.get(cell) is some(figure)
+        and figure == Figure { ..was, firm: figure.firm }
+        and is_next_firm_figure(
+          figure.firm,
+          was.firm,
+          cell,
+          averages.get(cell),
+          min_count,
+          pooled,
+          link,
+        )
+    }
+  }
 
-  pay = @average.pay.mul_div_decimal(link.after, link.before, :half_even) else fail OutOfRange {}
-  @average.pay = Pay.of(pay) else fail OutOfRange {}
+  group_of = pooling.group_by_cell(pooled.groups)
+  growths = pooled.groups.map(chain.group_growth)
+  for cell, edit figure in @figures {
+    invariant every other: Cell { @figures.has(other) == (old @figures).has(other) }
+    invariant every other, was in old @figures {
+      @figures.get(other) is some(held)
+        and held == Figure { ..was, firm: held.firm }
+        and if _rest.has(other) {
+          held.firm == was.firm
+        } else {
+          is_next_firm_figure(
+            held.firm,
+            was.firm,
+            other,
+            averages.get(other),
+            min_count,
+            pooled,
+            link,
+          )
+        }
+    }
+
+    if averages.get(cell) is some(now) and now.ads >= min_count {
+      figure.firm = now
+    } else if figure.firm is some(firm) {
+      growth = if group_of.get(cell) is some(group) { growths[group] } else { link }
+      figure.firm = followed(firm, growth)
+    }
+  }
+}
+
+// The index supposes that a cell which isn't measured alone grew like others. Its figure has to
+// suppose the same, or that growth would be counted again when the cell is next measured.
+fn followed(was: Average, link: Link) -> Average {
+  claim if succeeds { has_followed(result, was, link) }
+
+  pay = was.pay.mul_div_decimal(link.after, link.before, :half_even) else fail OutOfRange {}
+  Average { ..was, pay: Pay.of(pay) else fail OutOfRange {} }
 }

@@ -4,7 +4,7 @@ fn cell_of(occupation: Str) -> Cell { Cell { occupation, region: "wa" } }
 
 // An index that starts in October, with a minimum count of 10.
 type Run {
-  memory: Memory = Memory {},
+  memory: Memory = Memory { keeps_firm_figures: true },
   month: YearMonth = YearMonth { year: 2026, month: 10 },
   index: Index = 100,
 }
@@ -51,7 +51,6 @@ test "a cell that comes back at its old pay takes back the growth that was suppo
   expect run.add([("nurse", 10, 110_000), ("driller", 90, 100_000)]) == 105
 }
 
-// This and the next are open questions in NOTES.md.
 test "in January, supposed growth is taken back at the new weights" {
   var run = Run {}
   _ = run.add([("nurse", 10, 100_000), ("driller", 10, 100_000)])
@@ -60,12 +59,46 @@ test "in January, supposed growth is taken back at the new weights" {
   expect run.add([("nurse", 10, 110_000), ("driller", 10, 100_000)]) == 100.8824
 }
 
-test "a rise that a pool diluted isn't made up later, though a fall then counts in full" {
+test "a rise that a pool diluted is made up once, and the pool is still until then" {
   var run = Run {}
+  _ = run.add([("nurse", 500, 100_000), ("vet", 9, 100_000)])
+  expect run.add([("nurse", 1, 110_000), ("vet", 9, 100_000)]) == 101
+  expect run.add([("nurse", 9, 110_000), ("vet", 2, 100_000)]) == 101
+  expect run.add([("nurse", 10, 110_000), ("vet", 9, 100_000)]) == 110
+  expect run.add([("nurse", 500, 110_000), ("vet", 9, 100_000)]) == 110
+}
+
+// This is the open question in NOTES.md.
+test "a cell that's left out follows another's making up, and its next pool takes that back" {
+  var run = Run {}
+  _ = run.add([("nurse", 500, 100_000), ("vet", 9, 100_000)])
+  _ = run.add([("nurse", 1, 110_000), ("vet", 9, 100_000)])
+  expect run.add([("nurse", 500, 110_000), ("vet", 9, 100_000)]) == 110
+  expect run.add([("nurse", 1, 110_000), ("vet", 9, 100_000)]) == 101.9081
+  expect run.add([("nurse", 500, 110_000), ("vet", 9, 100_000)]) == 110
+}
+
+test "in an older series, a rise that a pool diluted isn't made up, though a fall counts in full" {
+  var run = Run { memory: Memory {} }
   _ = run.add([("nurse", 500, 100_000), ("vet", 9, 100_000)])
   expect run.add([("nurse", 1, 110_000), ("vet", 9, 100_000)]) == 101
   expect run.add([("nurse", 500, 110_000), ("vet", 9, 100_000)]) == 101
   expect run.add([("nurse", 500, 100_000), ("vet", 9, 100_000)]) == 91.8182
+}
+
+test "a firm figure keeps its count, and moves with its cell's pool, or else with the index" {
+  var run = Run {}
+  nurse = cell_of("nurse")
+  _ = run.add([("nurse", 20, 100_000), ("vet", 9, 100_000), ("miner", 10, 150_000)])
+  _ = run.add([("nurse", 1, 110_000), ("vet", 9, 100_000), ("miner", 10, 150_000)])
+  expect run.memory.figures[nurse].firm == Average { ads: 20, pay: 101_000 }
+
+  _ = run.add([("miner", 10, 165_000)])
+  expect run.memory.figures[nurse].firm == Average { ads: 20, pay: 111_100 }
+
+  _ = run.add([("nurse", 2, 50_000), ("miner", 10, 150_000)])
+  expect run.memory.figures[nurse].firm == Average { ads: 20, pay: 101_000 }
+  expect run.memory.figures[cell_of("vet")].firm is none
 }
 
 test "growth isn't lost in a month that was too thin to measure" {
@@ -97,4 +130,8 @@ test "a cell with no ads for a calendar year is forgotten" {
 
   _ = run.add([("clerk", 10, 50_000)])
   expect run.weights() == [("clerk", 120)]
+
+  // So is its firm figure.
+  _ = run.add([("miner", 1, 300_000), ("clerk", 10, 50_000)])
+  expect run.add([("miner", 10, 300_000), ("clerk", 10, 50_000)]) == 100
 }

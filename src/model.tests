@@ -6,6 +6,7 @@ import time { YearMonth }
 import ./ads { Cell }
 import ./documents { Document }
 import ./feed
+import ./memory { Measurement }
 import ./method { Method }
 import ./series { Series }
 import ./sheets
@@ -89,29 +90,36 @@ fn Model.groups(self, matched: [Int]) -> List<List<Int>> {
 
 fn Model.expected(self) -> List<Expected> {
   var was = [Sample {}; cells], weights = [0; cells], this_year = [0; cells]
+  var firm = [Sample {}; cells]
   var index = 1_000_000, expected = List<Expected>()
   for month in 0..@months {
     if month % 12 == 2 {
       weights = copy this_year
       this_year = [0; cells]
       for cell in 0..cells {
-        if weights[cell] == 0 { was[cell] = Sample {} }
+        if weights[cell] == 0 {
+          was[cell] = Sample {}
+          firm[cell] = Sample {}
+        }
       }
     }
 
     standing = @standing(month)
     now = List.filled_by(cells, cell => sample_of(standing, cell))
+    for cell in 0..cells {
+      if now[cell].ads >= @min_count and firm[cell].ads > 0 { was[cell] = firm[cell] }
+    }
+
     matched = List.filled_by(cells, cell => min(now[cell].ads, was[cell].ads))
     groups = @groups(matched)
     var before = 0, after = 0
     for group in groups {
       cost = group.sum(cell => weights[cell] * was[cell].cents)
       before += cost
-      after += scaled(
-        cost,
-        group.sum(cell => matched[cell] * now[cell].cents),
-        group.sum(cell => matched[cell] * was[cell].cents),
-      )
+      pays = group.sum(cell => matched[cell] * now[cell].cents)
+      paid = group.sum(cell => matched[cell] * was[cell].cents)
+      after += scaled(cost, pays, paid)
+      for cell in group { firm[cell].cents = scaled(firm[cell].cents, pays, paid) }
     }
 
     if before > 0 { index = scaled(index, after, before) }
@@ -122,6 +130,12 @@ fn Model.expected(self) -> List<Expected> {
         was[cell] = now[cell]
       } else if before > 0 {
         was[cell].cents = scaled(was[cell].cents, after, before)
+      }
+
+      if now[cell].ads >= @min_count {
+        firm[cell] = now[cell]
+      } else if before > 0 and not groups.any(group => group.has(cell)) {
+        firm[cell].cents = scaled(firm[cell].cents, after, before)
       }
     }
 
@@ -240,6 +254,10 @@ test "while nobody's pay changes, the index stays at 100" (seed: u64) {
   })
 }
 
+fn cells_with_firm_figures(measured: Measurement) -> Set<Cell> {
+  Set.of(measured.next.figures.keys().filter(cell => measured.next.figures[cell].firm is not none))
+}
+
 test "after any growth, steady pay only moves the index until each cell has been seen again" (
   seed: u64,
 ) {
@@ -252,17 +270,29 @@ test "after any growth, steady pay only moves the index until each cell has been
 
   // The cells that have been counted since the index last moved.
   var caught_up = Set<Cell>()
+
+  // Those that haven't had the minimum count since, and so may have a difference to make up.
+  var owing = cells_with_firm_figures(real.outcomes()[stop - 1].measured)
   for month in stop..stop + 15 {
     real.finalize(month_at(month - 1))
     deliver(edit real, month, draw_file(edit rng, month, pay_varies: false))
     measured = real.outcomes()[0].measured
-    counted = measured.pooling.groups.flat_map(group => group.members.map(member => member.cell))
-    if counted.all(cell => caught_up.has(cell)) {
+    members = measured.pooling.groups.flat_map(group => group.members)
+    counted = members.map(member => member.cell)
+    thick = Set.of(
+      members.filter(member => member.now.ads >= real.method.min_count).map(member => member.cell)
+    )
+    if counted.all(cell => caught_up.has(cell)) and not owing.has_any(thick) {
       expect real.points()[month].index == real.points()[month - 1].index
     }
 
-    if measured.link.after != measured.link.before { caught_up = Set() }
+    if measured.link.after != measured.link.before {
+      caught_up = Set()
+      owing = cells_with_firm_figures(measured)
+    }
+
     caught_up.extend(counted)
+    owing = owing.difference(thick)
   }
 }
 

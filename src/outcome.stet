@@ -69,7 +69,7 @@ pub fn work_out(month: YearMonth, filed: [Row], remembered: Memory, min_count: C
       if result.measured.pooling.is_counted(member)
           or result.measured.pooling.too_thin.has(member) {
         member.now.is_mean_of(ads.pays_in(standing_ads(filed), member.cell))
-          and remembered.is_source_of(member, month)
+          and remembered.is_source_of(member, month, min_count)
       }
     }
   }

@@ -37,9 +37,13 @@ pub type Series {
 
   // The other rules that every change keeps. Their terms are in series_rules.stet.
   claim every method { @method == old @method }
+  claim every method { @keeps_firm_figures() == (old self).keeps_firm_figures() }
   claim every method { reports_changes(old self, self) }
   claim every method {
     if (old self).is_chained() { @is_chained() }
+  }
+  claim every method {
+    if (old self).firm_figures_meet_minimum() { @firm_figures_meet_minimum() }
   }
 
 pub Series is Bytes { is_saved = true }
@@ -65,8 +69,9 @@ pub Refusal is Shown {
 
 pub fn Series.new(chosen: Method) -> Series {
   claim result.method == chosen and result.is_chained()
+  claim result.keeps_firm_figures() and result.firm_figures_meet_minimum()
 
-  Series { method: chosen }
+  Series { method: chosen, remembered: Memory { keeps_firm_figures: true } }
 }
 
 // Every published month, oldest first.

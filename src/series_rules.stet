@@ -3,6 +3,12 @@ part of series
 
 pub spec fn Series.history(self) -> [Point] { @finals + @provisional.map(open => open.point) }
 
+pub spec fn Series.keeps_firm_figures(self) -> Bool { @remembered.keeps_firm_figures }
+
+pub spec fn Series.firm_figures_meet_minimum(self) -> Bool {
+  @remembered.firm_figures_meet(@method.min_count)
+}
+
 pub spec fn keeps_finals(was: Series, now: Series) -> Bool {
   (every at, point in was.finals { now.finals.get(at) == point })
     and was.seals.is_prefix_of(now.seals)
