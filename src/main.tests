@@ -201,6 +201,20 @@ test "a file that withdraws its only ad isn't taken for a month with no growth" 
   })
 }
 
+test "next month's file isn't taken for this month's because it has a late ad" with scenarios {
+  with_series(() => {
+    write_file("apr", ad_file(["late 03 nurse 121000", "d 04 nurse 130000", "e 04 nurse "]))
+    refusal = "the file has more rows dated after 2026-03 (2) than in it (1). If it's the right file, add --allow-empty"
+    expect_refusal("add pay 2026-03 apr", refusal)
+    expect_refusal("add pay 2026-03 apr --dry-run", refusal)
+
+    _ = output_of("add pay 2026-03 mar")
+    expect_refusal("add pay 2026-03 apr --replace", refusal)
+    expect output_of("add pay 2026-03 apr --replace --allow-empty")
+      .contains("posted after the file's month")
+  })
+}
+
 data DrawnRow { id: Bool, is_late: Bool, has_salary: Bool }
 
 test "--allow-empty is needed just if the month would have no usable ads" (drawn: List<DrawnRow>) {
