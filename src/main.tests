@@ -231,6 +231,40 @@ test "--allow-empty is needed just if the month would have no usable ads" (drawn
   expect careful.has(in_2026(3)) == (forced.points()[0].plain_average is not none)
 }
 
+// These are seen from March 2026.
+table Posted | date: Str {
+  last_year  | "2025-12-31"
+  last_month | "2026-02-28"
+  first_day  | "2026-03-01"
+  last_day   | "2026-03-31"
+  next_month | "2026-04-01"
+  next_year  | "2027-01-01"
+  unreadable | "2026-04-31"
+}
+
+test "a file is refused just if more of its rows are dated after its month than in it" (
+  drawn: List<(Posted, Bool, Bool)>,
+  options: AddOptions,
+) {
+  // The first row makes sure that there's a usable ad. The others may be repeats, or have no
+  // salary.
+  var text = ad_file(["a 03 nurse 90000"])
+  for (posted, id, has_salary) in drawn {
+    text += "{id},{posted.date},nurse,wa,{if has_salary { "90000" } else { "" }}\n"
+  }
+
+  within = 1 + drawn.count(row => row.0 is :first_day | :last_day)
+  after = drawn.count(row => row.0 is :next_month | :next_year)
+  var published = Series(Method {})
+  if options.replace { published.add(in_2026(3), []) }
+  was = copy published
+  add_file(edit published, in_2026(3), text, options) catch e {
+    expect "{e}".contains("after 2026-03 ({after}) than in it ({within})") and published == was
+  }
+
+  expect (published == was) == (after > within and not options.allow_empty)
+}
+
 test "columns that aren't read may share a name" with scenarios {
   with_series(() => {
     write_file(
