@@ -27,9 +27,10 @@ January has three times as many ads for drillers, and one late ad for December. 
 
 `init` fixes `--min-count` (30), `--min-pay` (20000) and `--max-pay` (1000000) for the life of the
 series. `add` takes `--dry-run` to see the report without saving, `--replace` to swap a provisional
-month's file, and `--allow-empty` for a month that really has no ads. The exit code is 1 for a refusal
-or a failure, 2 for a wrong command line, and 3 if the work was done but its output was lost, or 141
-if that was because a pipe closed.
+month's file, and `--allow-empty` to accept a file that looks like the wrong one. That's a file with no
+usable ads for the month given, or with more rows dated after that month than in it, usable or not.
+The exit code is 1 for a refusal or a failure, 2 for a wrong command line, and 3 if the work was done
+but its output was lost, or 141 if that was because a pipe closed.
 
 ## The file of ads
 It's CSV in UTF-8, with a header. Other columns are ignored.

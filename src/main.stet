@@ -26,7 +26,7 @@ type Command =
 data AddOptions {
   replace: Bool,      // swap a provisional month's file for this one
   dry_run: Bool,      // print the report, but save nothing
-  allow_empty: Bool,  // accept a file that has no usable ads for its month
+  allow_empty: Bool,  // accept a file with no usable ads for its month, or more rows after it
 }
 
 Command is cli.Cli
@@ -92,13 +92,24 @@ fn add_file(edit published: Series, month: YearMonth, text: Str, options: AddOpt
   entries = feed.parse(text, month, published.method)
 
   // The wrong file, or a mistyped month, would otherwise be published as a month with no growth.
-  if not options.allow_empty and not has_usable_ads(entries, month) {
+  if not options.allow_empty { check_month(entries, month) }
+  if options.replace { published.replace(month, entries) } else { published.add(month, entries) }
+}
+
+fn check_month(entries: [Entry], month: YearMonth) {
+  within = entries.count(entry => entry.posted == month)
+  after = entries.count(entry => entry.posted is some(posted) and posted > month)
+  if after > within {
+    fail error.other(
+      "the file has more rows dated after {month} ({after}) than in it ({within}). If it's the right file, add --allow-empty"
+    )
+  }
+
+  if not has_usable_ads(entries, month) {
     fail error.other(
       "the file has no usable ads for that month. To see why, add --allow-empty --dry-run"
     )
   }
-
-  if options.replace { published.replace(month, entries) } else { published.add(month, entries) }
 }
 
 fn has_usable_ads(entries: [Entry], month: YearMonth) -> Bool {

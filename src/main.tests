@@ -201,15 +201,20 @@ test "a file that withdraws its only ad isn't taken for a month with no growth" 
   })
 }
 
+fn is_later_file(month: Str, after: Int, within: Int) -> Text {
+  "the file has more rows dated after {month} ({after}) than in it ({within}). "
+    + "If it's the right file, add --allow-empty"
+}
+
 test "next month's file isn't taken for this month's because it has a late ad" with scenarios {
   with_series(() => {
     write_file("apr", ad_file(["late 03 nurse 121000", "d 04 nurse 130000", "e 04 nurse "]))
-    refusal = "the file has more rows dated after 2026-03 (2) than in it (1). If it's the right file, add --allow-empty"
-    expect_refusal("add pay 2026-03 apr", refusal)
-    expect_refusal("add pay 2026-03 apr --dry-run", refusal)
+    expect_refusal("add pay 2026-03 apr", is_later_file("2026-03", 2, 1))
+    expect_refusal("add pay 2026-03 apr --dry-run", is_later_file("2026-03", 2, 1))
+    expect_refusal("add pay 2026-02 apr --replace", is_later_file("2026-02", 3, 0))
 
     _ = output_of("add pay 2026-03 mar")
-    expect_refusal("add pay 2026-03 apr --replace", refusal)
+    expect_refusal("add pay 2026-03 apr --replace", is_later_file("2026-03", 2, 1))
     expect output_of("add pay 2026-03 apr --replace --allow-empty")
       .contains("posted after the file's month")
   })
