@@ -73,6 +73,11 @@ test "a spreadsheet's export is read, whatever its case, spaces and extra column
   ]
 }
 
+test "a date or a salary may have a non-breaking space beside it" {
+  expect parse("{header}1,2026-03-02\u{a0},nurse,wa,80000,,", march, Method {})[0].posted == march
+  expect paying("\u{a0}80000,,") == nurse(80_000)
+}
+
 test "a date that doesn't exist isn't read" {
   expect parse("{header}1,2026-02-30,nurse,wa,80000,,", march, Method {})[0].posted is none
 }

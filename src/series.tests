@@ -138,3 +138,9 @@ test "a rise that a pool diluted is made up, so the index comes back when pay do
   series.add(in_2026(4), nurses_and_vets(4, 500, 100_000))
   expect indexes(series) == [100, 100.3333, 110, 100]
 }
+
+test "a correction whose id ends in a non-breaking space isn't a second ad" {
+  var series = three_months()
+  series.add(in_2026(4), helpers.entries(4, ["c\u{a0} 03 nurse 125000", "d 04 nurse 140000"]))
+  expect indexes(series) == [100, 110, 125, 140]
+}
