@@ -78,6 +78,39 @@ test "a date or a salary may have a non-breaking space beside it" {
   expect paying("\u{a0}80000,,") == nurse(80_000)
 }
 
+// Puts up to two spaces, tabs or non-breaking spaces on each side of every cell.
+fn padded(line: Str, edit rng: random.Rng) -> Text {
+  spaces: List<Text> = ["", " ", "\t", "\u{a0}"]
+  var cells = List<Text>()
+  for cell in line.trim().split(',') {
+    var text = copy cell
+    for _ in 0..2 { text = "{spaces[rng.below(4)]}{text}{spaces[rng.below(4)]}" }
+    cells.push(text)
+  }
+
+  cells.join(",") + "\n"
+}
+
+test "padding around any cell changes nothing that's read" (seed: u64) {
+  var rng = random.new(seed)
+  line = each(
+    "a 1,2026-03-02,night nurse,wa,40,50,hour",
+    "1,2026-03-02,nurse,wa,80000,,",
+    "1,2026-03-02,nurse,wa,,,",
+    ",2026-03-02,nurse,wa,80000,,",
+    ",,,,,,",
+  )
+  plain = parse(header + line, march, Method {})
+  expect parse(header + padded(line, edit rng), march, Method {}) == plain
+  expect parse(padded(header, edit rng) + line, march, Method {}) == plain
+}
+
+test "a space inside a value, or another kind around an id, still counts" {
+  id = each("a\u{a0}1", "a1\u{2003}")
+  expect parse("{header}{id},2026-03-02,nurse,wa,80000,,", march, Method {})[0].row.id == id
+  expect paying("80\u{a0}000,,") == :excluded(:bad_salary)
+}
+
 test "a date that doesn't exist isn't read" {
   expect parse("{header}1,2026-02-30,nurse,wa,80000,,", march, Method {})[0].posted is none
 }
