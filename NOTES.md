@@ -60,7 +60,7 @@
   an ad with its id, so that a correction which can't be made isn't lost in silence.
 - A correction with a bad value withdraws the ad, just as one with no salary does.
 - Occupations and regions are compared without regard to case, and are printed in lower case. Ids are
-  compared exactly, apart from the spaces and tabs around them.
+  compared exactly, apart from the spaces, tabs and non-breaking spaces around them.
 - A report's mix is the change in the plain average of all usable ads, less the change in the index.
 - A report shows the ten groups that contribute most, and a revision the three that moved most. Each
   group's points are rounded by themselves, so they may not add up in the last place.

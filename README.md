@@ -33,7 +33,8 @@ The exit code is 1 for a refusal or a failure, 2 for a wrong command line, and 3
 but its output was lost, or 141 if that was because a pipe closed.
 
 ## The file of ads
-It's CSV in UTF-8, with a header. Other columns are ignored.
+It's CSV in UTF-8, with a header. Other columns are ignored, and so are spaces, tabs and non-breaking
+spaces around a value or a column's name.
 
 | Column | Holds |
 |-|-|

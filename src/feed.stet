@@ -30,7 +30,9 @@ pub BadHeader is Shown {
   }
 }
 
-const padding = ascii_set(" \t")
+fn unpadded(value: Str) -> Str {
+  unicode.trim_where(value, char => char is ' ' | '\t' | '\u{a0}')
+}
 
 // A row's cells, and which of them each column is.
 data Fields { cells: [Text], positions: read Map<Column, Size> }
@@ -38,7 +40,7 @@ data Fields { cells: [Text], positions: read Map<Column, Size> }
 // A column that the file doesn't have is empty.
 fn Fields.get(self, column: Column) -> Str {
   at = @positions.get(column) else return ""
-  @cells[at].trim_chars(padding)
+  unpadded(@cells[at])
 }
 
 // Full-time work in Australia is 38 hours a week.
@@ -80,7 +82,7 @@ pub fn parse(text: Str, file: YearMonth, limits: Method) -> List<Entry> {
 fn find_columns(header: [Text]) -> Map<Column, Size> {
   var positions = Map<Column, Size>()
   for at, name in header {
-    column = Column.from_name(name.trim().lower_ascii()) else continue
+    column = Column.from_name(unpadded(name.trim()).lower_ascii()) else continue
     if positions.has(column) { fail BadHeader.repeated(column) }
     positions[column] = at
   }
