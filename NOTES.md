@@ -61,6 +61,9 @@
 - A correction with a bad value withdraws the ad, just as one with no salary does.
 - Occupations and regions are compared without regard to case, and are printed in lower case. Ids are
   compared exactly, apart from the spaces, tabs and non-breaking spaces around them.
+- An id that an earlier release saved with a non-breaking space keeps it until a file has another row for
+  that ad. The revision then counts one ad as withdrawn and one as added. Rows that were excluded, or
+  counted twice, for such a space stay so until their file is replaced.
 - A report's mix is the change in the plain average of all usable ads, less the change in the index.
 - A report shows the ten groups that contribute most, and a revision the three that moved most. Each
   group's points are rounded by themselves, so they may not add up in the last place.

@@ -30,7 +30,7 @@ pub BadHeader is Shown {
   }
 }
 
-fn unpadded(value: Str) -> Str {
+pub fn unpadded(value: Str) -> Str {
   unicode.trim_where(value, char => char is ' ' | '\t' | '\u{a0}')
 }
 

@@ -424,6 +424,25 @@ test "a series that was started before there were firm figures never gets any" w
   })
 }
 
+// From before non-breaking spaces were ignored. January is final, and February's file was as below.
+const older_padded_series: [u8] = embed "before_firm_figures/padded.bin"
+
+test "an id that was saved with a non-breaking space still names its ad" with scenarios {
+  with_series(() => {
+    write_file("pay/series.bin", older_padded_series)
+    write_file("feb", ad_file(["x\u{a0} 01 nurse 100000", "b\u{a0} 02 nurse 110000"]))
+    _ = output_of("add pay 2026-02 feb --replace")
+    expect output_of("ads pay").lines()[1..] == ["b,2026-02,3,nurse in wa,"]
+
+    write_file("pay/series.bin", older_padded_series)
+    expect output_of("add pay 2026-03 mar").ends_with("No revisions.\n")
+
+    id = each("b", "b\u{a0}")
+    write_file("apr", ad_file(["{id} 02 nurse 120000", "d 04 nurse 130000"]))
+    expect output_of("add pay 2026-04 apr").contains("2026-04: 110.0000 to 120.0000")
+  })
+}
+
 table Concurrent | arguments: Str {
   add            | "add pay 2026-03 mar"
   replace        | "add pay 2026-02 feb-mended --replace"

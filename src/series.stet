@@ -171,7 +171,7 @@ spec fn times_said(entries: [Entry], sought: Statement) -> Int {
 }
 
 fn statement_of(entry: Entry) -> Statement {
-  Statement { posted: entry.posted, id: entry.row.id, content: entry.row.content }
+  Statement { posted: entry.posted, id: feed.unpadded(entry.row.id), content: entry.row.content }
 }
 
 pub fn Series.open_months(self) -> List<YearMonth> { @provisional.map(open => open.point.month) }
@@ -223,7 +223,8 @@ fn Series.take_in(edit self, file: YearMonth, entries: [Entry], open_months: [Ye
         and previous == updated[at - 1].point.index
     }
 
-    filed = refile(@provisional.get(at)?.rows else [], file, arrived.get(month) else [])
+    held = with_matching_ids(@provisional.get(at)?.rows else [], month, entries)
+    filed = refile(held, file, arrived.get(month) else [])
     worked = outcome.work_out(month, filed, remembered, @method.min_count)
     prove identical(known_outcome(month, filed, remembered, @method.min_count), some(worked))
     index = worked.measured.link.extend(previous)
@@ -247,6 +248,11 @@ fn Series.take_in(edit self, file: YearMonth, entries: [Entry], open_months: [Ye
     }
 
     point = Point { month, index, plain_average: worked.plain_average }
+    prove if @provisional.get(at) is some(was) {
+      is_reported(was.point, point, revised[@revisions.size..], reported_in)
+    }
+
+    prove every revision in recorded[@revisions.size..] { revised[@revisions.size..].has(revision) }
     spec done = updated
     updated.push(Provisional { point, rows: filed })
     prove every earlier in 0..at {
@@ -276,16 +282,32 @@ fn Series.take_in(edit self, file: YearMonth, entries: [Entry], open_months: [Ye
 
 // Swaps the rows that came in one file for new ones. They're kept in the files' order, so that a
 // later month's file has the last word on an ad, even if an earlier one is replaced after it.
-fn refile(filed: [Row], file: YearMonth, arrived: [Row]) -> List<Row> {
+fn refile(take filed: List<Row>, file: YearMonth, arrived: [Row]) -> List<Row> {
   claim every row: Row {
     result.count_of(row)
-      == (if row.file != file { filed.count_of(row) } else { 0 }) + arrived.count_of(row)
+      == (if row.file != file { (old filed).count_of(row) } else { 0 }) + arrived.count_of(row)
   }
 
-  var kept = filed.filter(row => row.file != file)
-  kept.extend(arrived)
-  kept.sort_by(row => row.file)
-  kept
+  filed.retain(row => row.file != file)
+  filed.extend(arrived)
+  filed.sort_by(row => row.file)
+  filed
+}
+
+// An earlier release saved ids with their non-breaking spaces. Such a row keeps its id, so that no
+// value moves without cause, until a file has another row for that ad.
+fn with_matching_ids(filed: [Row], month: YearMonth, entries: [Entry]) -> List<Row> {
+  claim result.size == filed.size
+  claim every at, row in result {
+    row == filed[at] or row == Row { ..filed[at], id: feed.unpadded(filed[at].id) }
+  }
+
+  if filed.all(row => feed.unpadded(row.id) == row.id) { return copy filed }
+  named = Set.of(entries.filter(entry => entry.posted == month).map(entry => entry.row.id))
+  filed.map(row => {
+    id = feed.unpadded(row.id)
+    if id != "" and named.has(id) { Row { ..row, id } } else { row }
+  })
 }
 
 // A row goes to the month that it was posted in. If that isn't open, its file's month lists it.

@@ -133,7 +133,12 @@ pub spec fn is_refiled(
   open_months: [YearMonth],
 ) -> Bool {
   every row: Row {
-    kept = if row.file != file and was is some(earlier) { earlier.rows.count_of(row) } else { 0 }
+    kept = if row.file != file and was is some(earlier) {
+      with_matching_ids(earlier.rows, now.point.month, entries).count_of(row)
+    } else {
+      0
+    }
+
     now.rows.count_of(row)
       == kept + entries.count(entry => place_of(entry, open_months) == (now.point.month, row))
   }
