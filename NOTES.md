@@ -8,30 +8,11 @@
   100.33, 110, 100.66, 110, 100.97, where an older series stays at 100.33. The vets are left out when
   the nurses make up, so they're supposed to have risen too, and the next pool takes that back. The
   other way is for step 5's figures to follow the index less any making up, which would stay at 110.
-- What should the weights be? The spec gives no outside source, such as employment counts, so they
-  are each occupation and region's number of ads in the calendar year before.
-- What revises a recent month? Taken to be late and corrected ads in a later month's file, or a
-  file that's replaced.
-- Is an id that's posted again in a later month the same ad? Taken to be a new one. So a correction
-  that moves an ad to another month has to withdraw it from the first.
-- Should a cell with no ads be supposed to grow like the rest? Taken to, so that absences don't hold
-  the index down. The price is that the index can move in a month when no pay does. With a nurse and a
-  driller at 100,000, then only the nurse at 110,000, then the driller back at 100,000 beside her, it
-  goes 100, 110, 105. The difference is made up at the weights then in force, so if it's January and
-  drillers had nine tenths of the year's ads, 105 is about 101. The other way is to hold an absent
-  cell's pay still, which gives 100, 105, 105, but makes the index lag while cells are absent.
-- Should mix be measured for itself? It's taken to be what's left of the change in the plain average.
-  So growth that's counted late, after a month that was too thin, is also shown as an opposite mix.
-- Should a later file's exact repeat of a final month's ad be listed? Taken to be, as too late, so that
-  ad is counted in one month and excluded in another. To drop it, final months would have to keep their ads.
-- Should the documents of the first release's final months be given checksums now? Taken not to, since
-  that would vouch for any edit so far. So their groups and ads are printed unchecked. Their late ads
-  are also listed again if the file that they came in is replaced.
-- What's the minimum count? The spec gives none, so it's chosen for each series, and is 30 by default.
 
 ## Rules that must always hold
 1. A month marked final keeps its published value forever.
-2. Changing the weights alone never makes the index jump.
+2. Changing the weights alone never makes the index jump. A difference in pay is made up at the weights
+   then in force, January's too, which is pay moving the index.
 3. Every ad is counted in exactly one group or listed as excluded.
 4. A group below the minimum count never stands alone.
 5. If nobody's pay has changed, the index doesn't move, whichever jobs are advertised. A change is
@@ -46,6 +27,12 @@
 
 ## Other rules that a user would notice
 - Months are added in order, with no gaps. None becomes final until someone marks it.
+- Only late ads, corrections and replaced files revise a month.
+- An id that's posted again in a later month is a new ad. So a correction that moves an ad to another
+  month has to withdraw it from the first.
+- An absent cell grows like the rest, so the index can move in a month when no pay does. With a nurse
+  and a driller at 100,000, then only the nurse at 110,000, then the driller back at 100,000 beside her,
+  it goes 100, 110, 105.
 - A month in which no group reaches the minimum count carries the index forward, and its report says so.
 - A month is refused if it would take the index out of range, or a remembered or firm figure above a
   billion dollars or below a cent. The index, or a pool, has to grow over tenfold to take one that high.
@@ -57,7 +44,8 @@
 - Replacing a file takes back the late ads and corrections that came in it, except from final months.
   If the new file repeats a row that a final month took from the old one, only that month lists it.
 - Listings are by row. Any other row for a final month is listed as too late, even if that month has
-  an ad with its id, so that a correction which can't be made isn't lost in silence.
+  an ad with its id, so that a correction which can't be made isn't lost in silence. So a later
+  file's exact repeat of a final month's ad is counted in one month and listed as too late in another.
 - A correction with a bad value withdraws the ad, just as one with no salary does.
 - Occupations and regions are compared without regard to case, and are printed in lower case. Ids are
   compared exactly, apart from the spaces, tabs and non-breaking spaces around them.
@@ -65,11 +53,14 @@
   that ad. The revision then counts one ad as withdrawn and one as added. Rows that were excluded, or
   counted twice, for such a space stay so until their file is replaced.
 - A report's mix is the change in the plain average of all usable ads, less the change in the index.
+  So growth that's counted late, after a thin month, is also shown as an opposite mix.
 - A report shows the ten groups that contribute most, and a revision the three that moved most. Each
   group's points are rounded by themselves, so they may not add up in the last place.
 - A final month's report, groups and ads are kept as plain files in the series' final/ folder. One
   that has changed since is refused until it's put back, and the other commands go on working. Months
   that the first release marked final have no checksums, so only their report's value is checked.
+  Their late ads are listed again if the file that they came in is replaced.
+- An older series.bin is believed, so it makes months provisional again.
 - Nothing in final/ is ever written over. `finalize` is refused if it finds other documents there for
   a month, as it does if series.bin was rolled back, or a `finalize` was interrupted, and the month has
   changed since.
