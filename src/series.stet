@@ -244,7 +244,10 @@ fn Series.take_in(edit self, file: YearMonth, entries: [Entry], open_months: [Ye
         effect,
       }
 
+      spec explained = revision
+      prove explained.effect.was == was.point.index and explained.effect.now == index
       if revision.is_news() { revised.push(revision) }
+      prove index == was.point.index or revised[@revisions.size..].has(explained)
     }
 
     point = Point { month, index, plain_average: worked.plain_average }
