@@ -214,6 +214,7 @@ fn Series.take_in(edit self, file: YearMonth, entries: [Entry], open_months: [Ye
         and is_refiled(open, @provisional.get(earlier), file, entries, open_months)
     }
 
+    // The months that are done are chained, and the next starts from what the last one left.
     invariant are_chained(updated, @finals.last()?.index else 100, @remembered, @method.min_count)
     invariant if at == 0 {
       identical(remembered, @remembered) and previous == (@finals.last()?.index else 100)
@@ -255,9 +256,10 @@ fn Series.take_in(edit self, file: YearMonth, entries: [Entry], open_months: [Ye
       is_reported(was.point, point, revised[@revisions.size..], reported_in)
     }
 
-    prove every revision in recorded[@revisions.size..] { revised[@revisions.size..].has(revision) }
     spec done = updated
     updated.push(Provisional { point, rows: filed })
+
+    // Adding this month leaves the outcomes of those before it as they were.
     prove every earlier in 0..at {
       identical(
         outcome_at(updated, earlier, @remembered, @method.min_count),
