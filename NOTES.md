@@ -1,13 +1,10 @@
 # Notes
 
 ## Open questions about the spec
-- Should an absent or excluded cell's figure follow the part of the index's move that's another cell's
-  making up? Taken to, since such a cell is to be remembered as before. But then steady pay can move
-  the index more than once, which the owner didn't want. Say 29 vets stay at 100,000, while nurses have
-  500 ads and one ad by turns, at 100,000 in the first month and 110,000 ever after. The index goes 100,
-  100.33, 110, 100.66, 110, 100.97, where an older series stays at 100.33. The vets are left out when
-  the nurses make up, so they're supposed to have risen too, and the next pool takes that back. The
-  other way is for step 5's figures to follow the index less any making up, which would stay at 110.
+- In a series that was saved before there were indexes by occupation and region, what if a provisional
+  month already takes one of them out of range? Taken to be refused late, naming the index: by
+  `series --by`, by a `finalize` that takes in that month, and by any `add` that doesn't mend it. The
+  `add` that mends it lists the missing values as created. The other commands go on working.
 
 ## Rules that must always hold
 1. A month marked final keeps its published value forever.
@@ -17,13 +14,17 @@
 4. A group below the minimum count never stands alone.
 5. If nobody's pay has changed, the index doesn't move, whichever jobs are advertised. A change is
    measured from the cell's remembered figure. A cell that was absent or too thin while the index moved
-   is supposed to have moved with it, so the month that next counts it may make up the difference, once.
-   So may a cell that has the minimum count again, by rule 8.
+   is supposed to have moved with it, so the month that next counts it may make up the difference, once
+   for each time that it's left out. So may a cell that has the minimum count again, by rule 8.
 6. A published value never changes without the report saying by how much, and why.
 7. A command that's refused or interrupted never leaves the series half changed.
 8. Between two months in which a remembered cell has the minimum count, the growths applied to it
    multiply to the whole change in its pay, to within rounding. A series that was started before there
    were firm figures keeps its own rule instead.
+9. An occupation's or region's index depends on its own ads alone. No other pay ever moves it.
+10. Each of those keeps the headline's rules: a final month's value, or its lack of one, stands forever,
+    weights alone never move it, and no group is below the minimum count.
+11. None of their values changes without a line in `revisions`, whose causes add up to the change.
 
 ## Other rules that a user would notice
 - Months are added in order, with no gaps. None becomes final until someone marks it.
@@ -33,9 +34,17 @@
 - An absent cell grows like the rest, so the index can move in a month when no pay does. With a nurse
   and a driller at 100,000, then only the nurse at 110,000, then the driller back at 100,000 beside her,
   it goes 100, 110, 105.
+- A left-out cell follows the whole index, including another cell's making up. Say 29 vets stay at
+  100,000, while nurses have 500 ads and one ad by turns, at 100,000 in the first month and 110,000 ever
+  after. The index goes 100, 100.33, 110, 100.66, 110, 100.97. The vets are left out when the nurses make
+  up, so they're supposed to have risen too, and the next pool takes that back.
 - A month in which no group reaches the minimum count carries the index forward, and its report says so.
 - A month is refused if it would take the index out of range, or a remembered or firm figure above a
   billion dollars or below a cent. The index, or a pool, has to grow over tenfold to take one that high.
+  The same goes for an occupation's or region's index, which the refusal names if the headline is in range.
+- An occupation's or region's value that comes out the same has no line in `revisions`, even if its ads
+  changed. A report counts the lines from the `add` of its own month, and from any file that was replaced
+  before the next month came.
 - The base month's ads are listed as excluded, since they have nothing to be compared with.
 - A row with a bad value is excluded, but a file with a torn row, or a missing or repeated column, is
   refused whole. Even a month with no ads needs a header.
