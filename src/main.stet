@@ -4,6 +4,7 @@ import error
 import io
 import system
 import time { YearMonth }
+import ./breakdown { Kind }
 import ./documents { Document }
 import ./feed { Entry }
 import ./method { Method }
@@ -18,7 +19,7 @@ type Command =
   // add a month's ads, from CSV
   | add(folder: cli.File, month: YearMonth, ads: cli.File, AddOptions)
   | finalize(folder: cli.File, month: YearMonth)  // mark a month, and all before it, final
-  | series(folder: cli.File)                      // print the published series, as CSV
+  | series(folder: cli.File, SeriesOptions)       // print the published series, as CSV
   | report(folder: cli.File, month: YearMonth?)   // print a month's report, or the latest
   | groups(folder: cli.File, month: YearMonth?)   // print a month's groups and weights, as CSV
   | ads(folder: cli.File, month: YearMonth?)      // print where each ad went, as CSV
@@ -29,8 +30,13 @@ data AddOptions {
   allow_empty: Bool,  // accept a file with no usable ads for its month, or more rows after it
 }
 
+data SeriesOptions {
+  kind: Kind?,  // print the index of each occupation, or of each region
+}
+
 Command is cli.Cli
 AddOptions is cli.Cli
+SeriesOptions is cli.Cli { kind as "--by" }
 
 // No command saves a series in which a final month differs from the one that it loaded.
 claim before storage.save(folder, now) {
@@ -69,7 +75,14 @@ fn run(command: Command) -> Text {
       _ = storage.change(folder.path(), is_dry_run: false, (edit saved) => saved.finalize(month))
       "Every month up to {month} is final.\n"
     }
-    :series(folder) => sheets.of_series(storage.load(folder.path()))
+    :series(folder, options) => {
+      published = storage.load(folder.path())
+      if options.kind is some(kind) {
+        sheets.of_series_by(published, kind)
+      } else {
+        sheets.of_series(published)
+      }
+    }
     :report(folder, month) => show(folder.path(), month, :report)
     :groups(folder, month) => show(folder.path(), month, :groups)
     :ads(folder, month) => show(folder.path(), month, :ads)

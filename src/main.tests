@@ -414,6 +414,33 @@ test "a series goes through a padded correction, a wrong file and two thin month
   })
 }
 
+test "each occupation and region has an index, whose values stay when they're final"
+    with scenarios {
+  with_series(() => {
+    _ = output_of("init empty")
+    expect output_of("series empty --by region") == "region,month,index,status,ads\n"
+
+    write_file("mar", ad_file(["c 03 Chef 50000"]))
+    _ = output_of("add pay 2026-03 mar")
+    for status in ["provisional", "final"] {
+      expect output_of("series pay --by occupation").lines() == [
+        "occupation,month,index,status,ads",
+        "chef,2026-03,100.0000,provisional,0",
+        "nurse,2026-01,100.0000,{status},0",
+        "nurse,2026-02,110.0000,{status},1",
+        "nurse,2026-03,110.0000,provisional,0",
+      ]
+      expect output_of("series pay --by region").lines() == [
+        "region,month,index,status,ads",
+        "wa,2026-01,100.0000,{status},0",
+        "wa,2026-02,110.0000,{status},1",
+        "wa,2026-03,110.0000,provisional,0",
+      ]
+      _ = output_of("finalize pay 2026-02")
+    }
+  })
+}
+
 test "columns that aren't read may share a name" with scenarios {
   with_series(() => {
     write_file(
@@ -430,6 +457,8 @@ test "a wrong command line exits with 2" with scenarios {
       "init x --min-count 0",
       "init x --min-pay 9 --max-pay 8",
       "add pay 2026-13 mar",
+      "series pay --by cell",
+      "series pay --by",
     ] {
       expect run_command(arguments).exit_code == 2
     }

@@ -8,6 +8,7 @@ import ./rows { Content, Exclusion, Row }
 pub type Fate = counted(group: Size) | excluded(Exclusion)
 
 pub data Outcome {
+  averages: Map<Cell, Average>,  // of the usable ads, whether or not they're counted
   measured: Measurement,
   fates: List<Fate>,        // one for each row
   plain_average: Average?,  // of all the usable ads, with no allowance for their mix
@@ -90,7 +91,8 @@ pub fn work_out(month: YearMonth, filed: [Row], remembered: Memory, min_count: C
   usable = contents.filter_map(content => if content is :ad(ad) { ad } else { none })
   prove contents == range_list(0, filed.size).map(at => rows.standing(filed, at))
   prove usable == standing_ads(filed)
-  measured = remembered.measure(month, ads.average_by_cell(usable), min_count)
+  averages = ads.average_by_cell(usable)
+  measured = remembered.measure(month, averages, min_count)
   group_of = pooling.group_by_cell(measured.pooling.groups)
   too_thin = Set.of(measured.pooling.too_thin.map(member => member.cell))
   prove every ad in usable { group_of.has(ad.cell) == measured.pooling.counts(ad.cell) }
@@ -113,7 +115,7 @@ pub fn work_out(month: YearMonth, filed: [Row], remembered: Memory, min_count: C
   }
 
   fates = contents.map(content => fate_of(content, group_of, too_thin))
-  Outcome { measured, fates, plain_average: ads.average(usable.map(ad => ad.pay)) }
+  Outcome { averages, measured, fates, plain_average: ads.average(usable.map(ad => ad.pay)) }
 }
 
 fn fate_of(content: Content, group_of: Map<Cell, Size>, too_thin: Set<Cell>) -> Fate {

@@ -4,6 +4,7 @@ part series_rules, proofs/series
 import bytes { Bytes }
 import time { YearMonth }
 import ./ads { Average, Count }
+import ./breakdown { Breakdown, Kind, Rules, SplitMonth, Value }
 import ./chain { Index }
 import ./documents { Document }
 import ./feed { Entry }
@@ -31,6 +32,7 @@ pub type Series {
   pub readonly seals: List<Seal> = [],
   // The late rows that final months list, while the file that they came in can still be replaced.
   settled: List<Entry> = [],
+  pub readonly breakdown: Breakdown = Breakdown(),
 }
   // A month marked final keeps its published value forever.
   claim every method { keeps_finals(old self, self) }
@@ -372,6 +374,22 @@ pub fn Series.outcomes(self) -> List<Outcome> {
   outcomes
 }
 
+// The values of each occupation's index, or each region's, by name and then by month.
+pub fn Series.values_by(self, kind: Kind) -> List<Value> {
+  @breakdown.values(kind, @split_months(@outcomes()), @breakdown_rules())
+}
+
+fn Series.split_months(self, outcomes: [Outcome]) -> List<SplitMonth> {
+  List.filled_by(
+    outcomes.size,
+    at => breakdown.split(@provisional[at].point.month, outcomes[at].averages),
+  )
+}
+
+fn Series.breakdown_rules(self) -> Rules {
+  Rules { min_count: @method.min_count, keeps_firm_figures: @remembered.keeps_firm_figures }
+}
+
 // Marks a month final, along with all those that it's chained onto. Their rows are dropped.
 pub fn Series.finalize(edit self, through: YearMonth) {
   // No value changes on becoming final.
@@ -405,8 +423,9 @@ fn Series.finalize_oldest(edit self) {
     )
   }
 
-  @remembered = worked.measured.next
   month = oldest.point.month
+  @breakdown.finalize(breakdown.split(month, worked.averages), @breakdown_rules())
+  @remembered = worked.measured.next
   @settled.retain(entry => entry.row.file > month)
   for row in oldest.rows {
     if row.file > month { @settled.push(Entry { posted: month, row }) }

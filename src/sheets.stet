@@ -1,6 +1,7 @@
 // The tables that are printed as CSV.
 import csv
 import printf
+import ./breakdown { Kind }
 import ./outcome { Outcome }
 import ./rows { Row }
 import ./series { Series }
@@ -9,6 +10,21 @@ pub fn of_series(published: Series) -> Text {
   var sheet = with_header(["month", "index", "status"])
   for point in published.points() {
     add_row(edit sheet, ["{point.month}", "{point.index}", published.status(point.month).name])
+  }
+
+  sheet.take_text()
+}
+
+pub fn of_series_by(published: Series, kind: Kind) -> Text {
+  var sheet = with_header([kind.name, "month", "index", "status", "ads"])
+  for value in published.values_by(kind) {
+    add_row(edit sheet, [
+      value.subject.name,
+      "{value.month}",
+      "{value.index}",
+      published.status(value.month).name,
+      "{value.ads}",
+    ])
   }
 
   sheet.take_text()
