@@ -68,9 +68,7 @@ pub spec fn Effect.is_split_by(
     and @now.units == with_figures + @from_ads.units
 }
 
-// Splits a revision by changing one thing at a time: the index that the month is chained onto, then
-// the figures that it's measured against, and then its ads. So `old_ads` and `new_ads` are both
-// measured against the revised figures, and `previous` is the revised index.
+// Splits a revision into its causes, and names the groups that moved most.
 pub fn explain(
   was: Index,
   old_link: Link,
@@ -78,6 +76,14 @@ pub fn explain(
   old_ads: Measurement,
   new_ads: Measurement,
 ) -> Effect {
+  effect = split(was, old_link, previous, old_ads.link, new_ads.link)
+  Effect { ..effect, movers: movers(old_ads, new_ads, previous) }
+}
+
+// Splits a revision by changing one thing at a time: the index that the month is chained onto, then
+// the figures that it's measured against, and then its ads. So `old_ads` and `new_ads` are both
+// measured against the revised figures, and `previous` is the revised index.
+pub fn split(was: Index, old_link: Link, previous: Index, old_ads: Link, new_ads: Link) -> Effect {
   // No part of a revision goes unexplained.
   claim if succeeds {
     result.was == was
@@ -85,13 +91,11 @@ pub fn explain(
   }
 
   // Each cause takes the index to where it would be if nothing further had changed.
-  claim if succeeds {
-    result.is_split_by(previous, old_link, old_ads.link, new_ads.link)
-  }
+  claim if succeeds { result.is_split_by(previous, old_link, old_ads, new_ads) }
 
   // Nothing is blamed that didn't change, and the month before never pulls the wrong way.
-  claim if succeeds and old_ads.link == old_link { result.from_figures == 0 }
-  claim if succeeds and new_ads.link == old_ads.link { result.from_ads == 0 }
+  claim if succeeds and old_ads == old_link { result.from_figures == 0 }
+  claim if succeeds and new_ads == old_ads { result.from_ads == 0 }
   claim every earlier: Index {
     if succeeds and old_link.extend(earlier) returns published {
       if published == was {
@@ -102,15 +106,15 @@ pub fn explain(
   }
 
   with_level = old_link.extend(previous)
-  with_figures = old_ads.link.extend(previous)
-  now = new_ads.link.extend(previous)
+  with_figures = old_ads.extend(previous)
+  now = new_ads.extend(previous)
   Effect {
     was,
     now,
     from_level: with_level - was,
     from_figures: with_figures - with_level,
     from_ads: now - with_figures,
-    movers: movers(old_ads, new_ads, previous),
+    movers: [],
   }
 }
 

@@ -3,6 +3,7 @@ import time { YearMonth }
 import ./ads { Average, Cell, Count }
 import ./chain { Index, Link }
 import ./memory { Memory }
+import ./revisions { Effect }
 
 // One month of an index's own ads.
 pub data Sample { month: YearMonth, averages: Map<Cell, Average> }
@@ -57,4 +58,17 @@ pub fn Standing.steps(self, months: [Sample], min_count: Count) -> List<Step> {
   }
 
   steps
+}
+
+pub type Change = created(now: Index) | removed(was: Index) | changed(Effect)
+
+// How a month's value differs between two steps, or none if it doesn't. This standing is the
+// revised one from which `now` was taken, and `old_ads` are the ads that gave `was`.
+pub fn Standing.change(self, was: Step?, old_ads: Sample, now: Step, min_count: Count) -> Change? {
+  if was?.value() == now.value() { return none }
+  if was is not some(earlier) or not earlier.next.has_started { return :created(now.next.index) }
+  if not now.next.has_started { return :removed(earlier.next.index) }
+
+  refigured = @step(old_ads, min_count)
+  :changed(revisions.split(earlier.next.index, earlier.link, @index, refigured.link, now.link))
 }

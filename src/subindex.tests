@@ -48,3 +48,33 @@ test "the steps stop at a month that takes the index out of range" {
   steps = steps_of([[("wa", 100_000_000), ("wa", 100_000_000)], [("wa", 0.01), ("wa", 0.01)], []])
   expect steps.map(step => step.value()) == [100]
 }
+
+// The change to the last of these months.
+fn change_between(was: [List<(Text, Pay)>], now: [List<(Text, Pay)>]) -> Change? {
+  last = was.size - 1
+  steps = steps_of(now)
+  before = steps.get(last - 1)?.next else not_started(keeps_firm_figures: true)
+  before.change(steps_of(was).get(last), samples(was)[last], steps[last], min_count: 2)
+}
+
+fn two_at(pay: Pay) -> List<(Text, Pay)> { [("wa", pay), ("wa", pay)] }
+
+fn causes(change: Change?) -> List<chain.Points> {
+  some(:changed(effect)) = change else panic("the value changed")
+  [effect.from_level, effect.from_figures, effect.from_ads]
+}
+
+test "a value is created or removed when its start is, and other ads may leave it the same" {
+  expect change_between([[]], [two_at(90_000)]) == :created(100)
+  expect change_between([two_at(90_000), two_at(99_000)], [[], []]) == :removed(110)
+  expect change_between([two_at(90_000)], [two_at(80_000)]) is none
+  expect change_between([[]], [[("wa", 80_000)]]) is none
+}
+
+test "when a start moves, the index that hasn't started is taken as 100 with no figures" {
+  short = [[], two_at(110_000)]
+  expect causes(change_between(short, [two_at(100_000), two_at(121_000)])) == [0, 10, 11]
+
+  long = [two_at(100_000), two_at(110_000), two_at(132_000)]
+  expect causes(change_between(long, [[], [], two_at(132_000)])) == [-12, -20, 0]
+}
