@@ -5,7 +5,7 @@ import bytes { Bytes }
 import time { YearMonth }
 import ./ads { Average, Cell, Count }
 import ./chain { Index }
-import ./subindex { Sample, Standing, Step }
+import ./subindex { Change, Sample, Standing, Step }
 
 pub type Kind = occupation | region
 
@@ -42,6 +42,14 @@ pub data Rules { min_count: Count, keeps_firm_figures: Bool }
 
 pub data Value { subject: Subject, month: YearMonth, index: Index, ads: Int }
 
+pub data Revision {
+  subject: Subject,
+  month: YearMonth,
+  file: YearMonth,         // the file that caused it
+  reported_in: YearMonth,  // the latest month at the time
+  change: Change,
+}
+
 pub data OutOfRange { subject: Subject, month: YearMonth }
 
 pub OutOfRange is Shown {
@@ -52,6 +60,7 @@ pub OutOfRange is Shown {
 
 pub type Breakdown {
   pub readonly finals: List<Value> = [],
+  pub readonly revisions: List<Revision> = [],
   // Those that have started, as they stood before the first provisional month.
   standings: Map<Subject, Standing> = Map(),
 }
@@ -64,8 +73,8 @@ fn Breakdown.standing_of(self, subject: Subject, rules: Rules) -> Standing {
   @standings.get(subject) else subindex.not_started(rules.keeps_firm_figures)
 }
 
-// Those that have an index by the end of these months, in order of name.
-fn Breakdown.subjects(self, months: [SplitMonth], rules: Rules) -> List<Subject> {
+// Those that have an index by the end of these months.
+fn Breakdown.subjects(self, months: [SplitMonth], rules: Rules) -> Set<Subject> {
   var subjects = Set.of(@standings.keys())
   for month in months {
     for subject, _ in month.by_subject {
@@ -73,7 +82,7 @@ fn Breakdown.subjects(self, months: [SplitMonth], rules: Rules) -> List<Subject>
     }
   }
 
-  subjects.keys().sorted_by(subject => subject.name)
+  subjects
 }
 
 // Returns a step for each of the months that follow the final ones.
@@ -97,6 +106,46 @@ pub fn Breakdown.values(self, kind: Kind, open: [SplitMonth], rules: Rules) -> L
 
   values.sort_by(value => value.subject.name)
   values
+}
+
+// Records what a file did to the provisional values, given the open months before and after it.
+pub fn Breakdown.revise(
+  edit self,
+  file: YearMonth,
+  was: [SplitMonth],
+  now: [SplitMonth],
+  rules: Rules,
+) {
+  require was.size <= now.size
+
+  var found = List<Revision>()
+  for subject in @subjects(was, rules).union(@subjects(now, rules)) {
+    start = @standing_of(subject, rules)
+    old_ads = was.map(month => month.sample_of(subject))
+
+    // These only stop short in a series that an earlier release saved, which a file may yet mend.
+    old_steps = start.steps(old_ads, rules.min_count)
+    steps = @steps_of(subject, now, rules)
+    for at, own in old_ads {
+      before = steps.get(at - 1)?.next else start
+      change = before.change(old_steps.get(at), own, steps[at], rules.min_count) catch _ {
+        fail OutOfRange { subject, month: own.month }
+      }
+
+      if change is some(made) {
+        found.push(Revision {
+          subject,
+          month: own.month,
+          file,
+          reported_in: now[now.size - 1].month,
+          change: made,
+        })
+      }
+    }
+  }
+
+  found.sort_by(revision => revision.subject.name)
+  @revisions.append(found)
 }
 
 // Fixes the values of the oldest provisional month.

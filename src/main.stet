@@ -20,9 +20,11 @@ type Command =
   | add(folder: cli.File, month: YearMonth, ads: cli.File, AddOptions)
   | finalize(folder: cli.File, month: YearMonth)  // mark a month, and all before it, final
   | series(folder: cli.File, SeriesOptions)       // print the published series, as CSV
-  | report(folder: cli.File, month: YearMonth?)   // print a month's report, or the latest
-  | groups(folder: cli.File, month: YearMonth?)   // print a month's groups and weights, as CSV
-  | ads(folder: cli.File, month: YearMonth?)      // print where each ad went, as CSV
+  // print the changes to each occupation's or region's values, as CSV
+  | revisions(folder: cli.File, RevisionsOptions)
+  | report(folder: cli.File, month: YearMonth?)  // print a month's report, or the latest
+  | groups(folder: cli.File, month: YearMonth?)  // print a month's groups and weights, as CSV
+  | ads(folder: cli.File, month: YearMonth?)     // print where each ad went, as CSV
 
 data AddOptions {
   replace: Bool,      // swap a provisional month's file for this one
@@ -34,9 +36,14 @@ data SeriesOptions {
   kind: Kind?,  // print the index of each occupation, or of each region
 }
 
+data RevisionsOptions {
+  kind: Kind,  // which indexes' changes to print
+}
+
 Command is cli.Cli
 AddOptions is cli.Cli
 SeriesOptions is cli.Cli { kind as "--by" }
+RevisionsOptions is cli.Cli { kind as "--by" }
 
 // No command saves a series in which a final month differs from the one that it loaded.
 claim before storage.save(folder, now) {
@@ -83,6 +90,7 @@ fn run(command: Command) -> Text {
         sheets.of_series(published)
       }
     }
+    :revisions(folder, options) => sheets.of_revisions_by(storage.load(folder.path()), options.kind)
     :report(folder, month) => show(folder.path(), month, :report)
     :groups(folder, month) => show(folder.path(), month, :groups)
     :ads(folder, month) => show(folder.path(), month, :ads)

@@ -441,6 +441,46 @@ test "each occupation and region has an index, whose values stay when they're fi
   })
 }
 
+const revisions_header = "month,file,was,now,from_month_before,from_figures,from_ads"
+
+test "revisions are listed by add, then name, then month, and are kept for good" with scenarios {
+  with_series(() => {
+    expect output_of("revisions pay --by region") == "region,{revisions_header}\n"
+
+    // February's nurse turns out to have been a chef.
+    write_file("mar", ad_file(["b 02 chef 110000", "c 03 nurse 121000"]))
+    _ = output_of("add pay 2026-03 mar --dry-run")
+    expect output_of("revisions pay --by occupation") == "occupation,{revisions_header}\n"
+    _ = output_of("add pay 2026-03 mar")
+    write_file("mar", ad_file(["c 03 nurse 121000"]))
+    _ = output_of("add pay 2026-03 mar --replace")
+    _ = output_of("add pay 2026-02 feb-mended --replace")
+    if each(false, true) { _ = output_of("finalize pay 2026-03") }
+    expect output_of("revisions pay --by occupation").lines()[1..] == [
+      "chef,2026-02,2026-03,,100.0000,,,",
+      "nurse,2026-02,2026-03,110.0000,100.0000,0.0000,0.0000,-10.0000",
+      "chef,2026-02,2026-03,100.0000,,,,",
+      "chef,2026-03,2026-03,100.0000,,,,",
+      "nurse,2026-02,2026-03,100.0000,110.0000,0.0000,0.0000,10.0000",
+      "nurse,2026-02,2026-02,110.0000,105.0000,0.0000,0.0000,-5.0000",
+    ]
+  })
+}
+
+test "a month that takes only an occupation's index out of range is refused, naming it"
+    with scenarios {
+  with_series(() => {
+    _ = output_of("init wild --min-count 1 --min-pay 0.01 --max-pay 100000000")
+    write_file("jan", ad_file(["a 01 vet 100000000", "b 01 nurse 100000"]))
+    write_file("feb", ad_file(["a 02 vet 0.01", "b 02 nurse 100000"]))
+    _ = output_of("add wild 2026-01 jan")
+    expect_refusal("add wild 2026-02 feb", vets_out_of_range)
+    expect output_of("series wild") == "month,index,status\n2026-01,100.0000,provisional\n"
+  })
+}
+
+const vets_out_of_range = `pay changes too much in the ads of 2026-02 for the index of the occupation "vet" to be worked out`
+
 test "columns that aren't read may share a name" with scenarios {
   with_series(() => {
     write_file(
@@ -459,6 +499,8 @@ test "a wrong command line exits with 2" with scenarios {
       "add pay 2026-13 mar",
       "series pay --by cell",
       "series pay --by",
+      "revisions pay",
+      "revisions pay --by cell",
     ] {
       expect run_command(arguments).exit_code == 2
     }
@@ -622,6 +664,7 @@ table Concurrent | arguments: Str {
   finalize       | "finalize pay 2026-02"
   report         | "report pay"
   read           | "series pay"
+  revisions      | "revisions pay --by region"
 }
 
 test "two commands at once act as if one ran after the other" (
@@ -641,7 +684,11 @@ test "of two runs that start one series at once, only one does" with scenarios {
 
 test "whatever fails, a file is replaced whole, with its revision, or not at all" with scenarios {
   with_series(() => check_all_or_nothing("add pay 2026-02 feb-mended --replace", reads: [
-    "series pay", "report pay", "ads pay",
+    "series pay",
+    "report pay",
+    "ads pay",
+    "series pay --by region",
+    "revisions pay --by region",
   ]))
 }
 

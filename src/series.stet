@@ -195,9 +195,11 @@ fn Series.take_in(edit self, file: YearMonth, entries: [Entry], open_months: [Ye
   claim if succeeds { @has_filed(old self, file, entries, open_months) }
 
   arrived = file_by_month(entries, open_months)
-  old_links = @outcomes().map(worked => worked.measured.link)
+  old_outcomes = @outcomes()
+  old_links = old_outcomes.map(worked => worked.measured.link)
+  old_months = @split_months(old_outcomes)
   reported_in = open_months.last() else panic("the file's own month is open")
-  var updated = List<Provisional>(), revised = copy @revisions
+  var updated = List<Provisional>(), revised = copy @revisions, new_months = List<SplitMonth>()
   var remembered = copy @remembered, previous = @finals.last()?.index else chain.base_index
   for at, month in open_months {
     invariant updated.size == at and @revisions.is_prefix_of(revised)
@@ -279,10 +281,12 @@ fn Series.take_in(edit self, file: YearMonth, entries: [Entry], open_months: [Ye
     }
 
     prove if revised.size > recorded.size { @is_split_rightly(revised[recorded.size], at, updated) }
+    new_months.push(breakdown.split(month, worked.averages))
     remembered = worked.measured.next
     previous = index
   }
 
+  @breakdown.revise(file, old_months, new_months, @breakdown_rules())
   @provisional = updated
   @revisions = revised
 }

@@ -5,6 +5,7 @@ import ./breakdown { Kind }
 import ./outcome { Outcome }
 import ./rows { Row }
 import ./series { Series }
+import ./subindex { Change }
 
 pub fn of_series(published: Series) -> Text {
   var sheet = with_header(["month", "index", "status"])
@@ -28,6 +29,33 @@ pub fn of_series_by(published: Series, kind: Kind) -> Text {
   }
 
   sheet.take_text()
+}
+
+// Only the names are escaped, since the CSV writer puts quotes around every cell of a row that has
+// a negative number.
+pub fn of_revisions_by(published: Series, kind: Kind) -> Text {
+  var text = "{kind.name},month,file,was,now,from_month_before,from_figures,from_ads\n"
+  for revision in published.breakdown.revisions {
+    if revision.subject.kind != kind { continue }
+    name = escaped(revision.subject.name)
+    text += "{name},{revision.month},{revision.file},{cells_of(revision.change).join(",")}\n"
+  }
+
+  text
+}
+
+fn cells_of(change: Change) -> List<Text> {
+  match change {
+    :created(now) => ["", "{now}", "", "", ""]
+    :removed(was) => ["{was}", "", "", "", ""]
+    :changed(effect) => [
+      "{effect.was}",
+      "{effect.now}",
+      "{effect.from_level}",
+      "{effect.from_figures}",
+      "{effect.from_ads}",
+    ]
+  }
 }
 
 // Has a line for each cell that was compared, with all that's needed to work out the link by hand.
@@ -77,4 +105,10 @@ fn with_header(names: [Text]) -> csv.Writer {
 // Nor may one act on the terminal that it's printed to.
 fn add_row(edit sheet: csv.Writer, cells: [Text]) {
   sheet.write_row(cells.map(cell => printf.replace_control_chars(cell)))
+}
+
+// Returns one cell as it's printed.
+fn escaped(cell: Text) -> Text {
+  var sheet = with_header([printf.replace_control_chars(cell)])
+  sheet.take_text().trim_suffix("\n")
 }
