@@ -1,6 +1,7 @@
 // A month's report, for people to read.
 import unicode
 import ./ads { Pay }
+import ./breakdown { Kind }
 import ./chain { Points }
 import ./memory
 import ./outcome { Outcome }
@@ -31,6 +32,7 @@ pub fn of_month(published: Series, point: Point, worked: Outcome) -> Text {
 
   sections.push(accounting(worked))
   sections.push(revisions_of(published, point))
+  if other_revisions(published, point) is some(counts) { sections.push(counts) }
   sections.join("\n")
 }
 
@@ -107,6 +109,18 @@ fn revisions_of(published: Series, point: Point) -> Text {
   )
   if shown.is_empty() { return "No revisions.\n" }
   shown.map(explanation).join("\n")
+}
+
+// Counts the changes to occupations' and regions' values while this was the latest month.
+fn other_revisions(published: Series, point: Point) -> Text? {
+  made = published.breakdown.revisions.filter(revision => revision.reported_in == point.month)
+  if made.is_empty() { return none }
+  counts = Kind.all.map(kind => {
+    count = made.count(revision => revision.subject.kind == kind)
+    "{count.with_commas()} by {kind.name}"
+  })
+
+  "Other values revised: {counts.join(", ")}. See the revisions command.\n"
 }
 
 fn explanation(revision: Revision) -> Text {

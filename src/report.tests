@@ -47,13 +47,33 @@ test "the report separates pay from the mix of jobs, and accounts for every ad" 
 test "a revision is explained in the new month's report, and in the revised month's" {
   var published = mining_boom()
   published.add(in_2026(3), entries(3, ["x 02 clerk 50000"]))
-  expect report_at(published, each(1, 2)).ends_with("""
+  revision = """
     Revision of 2026-02 by the file for 2026-03: 101.0000 to 100.5000
       Its ads: 1 added, 0 corrected, 0 withdrawn  -0.5000
         of which clerk in wa                      -0.5000
       Total                                       -0.5000
 
-    """)
+    """
+  expect report_at(published, 1).ends_with(revision)
+  expect report_at(published, 2)
+    .ends_with(revision + others_revised("1 by occupation, 1 by region"))
+}
+
+fn others_revised(counts: Str) -> Text {
+  "\nOther values revised: {counts}. See the revisions command.\n"
+}
+
+test "a report counts the other values that were revised by every add while it was the latest" {
+  var published = Series(Method { min_count: 1 })
+  published.add(in_2026(1), entries(1, ["a 01 nurse 100000"]))
+  late = List.filled_by(600, id => "x{id} 01 job{id} 100000")
+  published.add(in_2026(2), entries(2, late.map(line => line[..])))
+  expect report_at(published, 1).ends_with(others_revised("600 by occupation, 0 by region"))
+
+  published.replace(in_2026(2), [])
+  published.add(in_2026(3), [])
+  expect report_at(published, 1).ends_with(others_revised("1,800 by occupation, 0 by region"))
+  expect not report_at(published, each(0, 2)).contains("Other values")
 }
 
 test "a revision's causes are each printed by their own name" {
