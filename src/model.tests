@@ -4,12 +4,14 @@ import csv
 import random
 import time { YearMonth }
 import ./ads { Cell }
+import ./breakdown { Kind }
 import ./documents { Document }
 import ./feed
 import ./memory { Measurement }
 import ./method { Method }
 import ./series { Series }
 import ./sheets
+import ./chain
 
 const regions = 3
 const cells = 9
@@ -26,11 +28,14 @@ type Model {
   adverts: List<Advert> = [],
   refused: List<Advert> = [],
   files: Map<Int, List<Advert>> = Map(),
+  last_file: Int = 0,
+  only: (Kind, Int)? = none,  // the occupation or region whose index this is, if not the headline
 }
 
 fn Model.deliver(edit self, file: Int, adverts: [Advert]) {
   finals = @finals
   @files[file] = copy adverts
+  @last_file = file
   @months = max(@months, file + 1)
   @adverts.retain(advert => advert.file != file or advert.posted < finals)
   @refused.retain(advert => advert.file != file)
@@ -67,6 +72,24 @@ fn Model.standing(self, month: Int) -> List<Advert> {
   standing
 }
 
+fn Advert.name(self, kind: Kind) -> Int {
+  if kind is :occupation { @cell / regions } else { @cell % regions }
+}
+
+fn Model.own(self, month: Int) -> List<Advert> {
+  @standing(month).filter(advert => @only is not some((kind, name)) or advert.name(kind) == name)
+}
+
+// The index's first month, or the number of months if it has none.
+fn Model.start(self) -> Int {
+  if @only is none { return 0 }
+  for month in 0..@months {
+    if @own(month).size >= @min_count { return month }
+  }
+
+  @months
+}
+
 fn sample_of(standing: [Advert], cell: Int) -> Sample {
   ads = standing.count(advert => advert.cell == cell)
   dollars = standing.filter(advert => advert.cell == cell).sum(advert => advert.dollars)
@@ -92,6 +115,7 @@ fn Model.expected(self) -> List<Expected> {
   var was = [Sample {}; cells], weights = [0; cells], this_year = [0; cells]
   var firm = [Sample {}; cells]
   var index = 1_000_000, expected = List<Expected>()
+  start = @start()
   for month in 0..@months {
     if month % 12 == 2 {
       weights = copy this_year
@@ -104,7 +128,7 @@ fn Model.expected(self) -> List<Expected> {
       }
     }
 
-    standing = @standing(month)
+    standing: List<Advert> = if month < start { [] } else { @own(month) }
     now = List.filled_by(cells, cell => sample_of(standing, cell))
     for cell in 0..cells {
       if now[cell].ads >= @min_count and firm[cell].ads > 0 { was[cell] = firm[cell] }
@@ -251,6 +275,7 @@ test "the index and the counts of ads match the model" (seed: u64) {
 test "while nobody's pay changes, the index stays at 100" (seed: u64) {
   play(seed, pay_varies: false, (_, real, _) => {
     expect real.points().all(point => point.index == 100)
+    expect Kind.all.all(kind => real.values_by(kind).all(value => value.index == 100))
   })
 }
 
@@ -391,6 +416,7 @@ test "replacing a file with itself changes no value, and lists no more or fewer 
     deliver(edit again, model.finals, model.files[model.finals])
     expect again.points() == real.points()
     expect again.revisions == real.revisions
+    expect again.breakdown.revisions == real.breakdown.revisions
     expect again.provisional.map(open => open.rows.size)
       == real.provisional.map(open => open.rows.size)
   })
@@ -467,3 +493,102 @@ test "the printed listing has every row once, and agrees with the printed groups
 }
 
 fn cells_of(sheet: Str) -> List<List<Text>> { csv.rows(sheet, ',')[1..] }
+
+fn printed_points(units: Int) -> Text { "{chain.Points.units(units)}" }
+
+// There are as many occupations as regions.
+fn Model.parts(self, kind: Kind) -> List<Model> {
+  List.filled_by(regions, name => Model { ..self, only: (kind, name) })
+}
+
+test "each occupation's and region's printed index matches the model" (seed: u64, kind: Kind) {
+  play(seed, pay_varies: true, (_, real, model) => {
+    var lines = List<Text>()
+    for name, own in model.parts(kind) {
+      expected = own.expected()
+      for month in own.start()..model.months {
+        status = if month < model.finals { "final" } else { "provisional" }
+        index = printed_points(expected[month].index)
+        lines.push("{name},{month_at(month)},{index},{status},{expected[month].counted}")
+      }
+    }
+
+    expect sheets.of_series_by(real, kind).lines()[1..].join("\n") == lines.join("\n")
+  })
+}
+
+// The last five cells of a line of the revisions, or none if the month's value is as it was.
+fn printed_change(was: Model, now: Model, month: Int) -> Text? {
+  before = if month < was.start() { "" } else { printed_points(was.expected()[month].index) }
+  after = if month < now.start() { "" } else { printed_points(now.expected()[month].index) }
+  if before == after { return none }
+  if before == "" or after == "" { return "{before},{after},,," }
+  "{before},{after},{causes(was, now, month).map(printed_points).join(",")}"
+}
+
+test "the printed revisions of occupations and regions match the model" (seed: u64, kind: Kind) {
+  var earlier = Model { min_count: 1 }, lines = List<Text>()
+  play(seed, pay_varies: true, (_, real, model) => {
+    for name, now in model.parts(kind) {
+      was = Model { ..earlier, only: now.only }
+      for month in 0..earlier.months {
+        change = printed_change(was, now, month) else continue
+        lines.push("{name},{month_at(month)},{month_at(model.last_file)},{change}")
+      }
+    }
+
+    expect sheets.of_revisions_by(real, kind).lines()[1..].join("\n") == lines.join("\n")
+    earlier = copy model
+  })
+}
+
+// This doesn't use the model. It's what a reader could check, from two printings of the series.
+test "the revisions lead from each printed series to the next, and touch no final month" (
+  seed: u64,
+  kind: Kind,
+) {
+  play(seed, pay_varies: true, (was, now, _) => {
+    var values = printed_values(was, kind)
+    recorded = cells_of(sheets.of_revisions_by(was, kind))
+    for line in cells_of(sheets.of_revisions_by(now, kind))[recorded.size..] {
+      key = (line[0], line[1])
+      expect was.open_months().any(month => "{month}" == line[1])
+      expect (values.get(key) else "") == line[3]
+      if line[4] == "" { _ = values.swap_remove(key) } else { values[key] = line[4] }
+      if line[3] != "" and line[4] != "" {
+        expect line[5..].sum(cause => last_number(cause))
+          == last_number(line[4]) - last_number(line[3])
+      }
+    }
+
+    var published = printed_values(now, kind)
+    published.retain((key, _) => was.points().any(point => "{point.month}" == key.1))
+    expect published == values
+  })
+}
+
+// By name and month.
+fn printed_values(published: Series, kind: Kind) -> Map<(Text, Text), Text> {
+  Map.of(cells_of(sheets.of_series_by(published, kind)), line => ((line[0], line[1]), line[2]))
+}
+
+test "no other ad's pay moves an occupation's or a region's index" (seed: u64, kind: Kind) {
+  var rng = random.new(seed)
+  method = Method { min_count: 1 + rng.below(5) }
+  name = rng.below(regions)
+  var real = Series(method), other = Series(method)
+  for month in 0..8 {
+    adverts = draw_file(edit rng, month, pay_varies: true)
+    deliver(edit real, month, adverts)
+    deliver(edit other, month, adverts.map(advert => {
+      if advert.name(kind) == name {
+        advert
+      } else {
+        Advert { ..advert, dollars: rng.below(200_000) }
+      }
+    }))
+  }
+
+  expect real.values_by(kind).filter(value => value.subject.name == "{name}")
+    == other.values_by(kind).filter(value => value.subject.name == "{name}")
+}
