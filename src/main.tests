@@ -805,6 +805,7 @@ test "a series that was started before there were firm figures never gets any" w
       if is_finalized { _ = output_of("finalize {folder} 2026-02") }
       report = output_of("add {folder} 2026-03 mar")
       expect report.contains("2026-03: {index}") and report.ends_with("No revisions.\n")
+      expect output_of("series {folder} --by region").contains("wa,2026-03,{index},")
     }
   })
 }
@@ -825,6 +826,51 @@ test "an id that was saved with a non-breaking space still names its ad" with sc
     id = each("b", "b\u{a0}")
     write_file("apr", ad_file(["{id} 02 nurse 120000", "d 04 nurse 130000"]))
     expect output_of("add pay 2026-04 apr").contains("2026-04: 110.0000 to 120.0000")
+  })
+}
+
+// From before there were indexes by occupation and region. It has the three months of with_series'
+// files, and January is final.
+const older_open_series: [u8] = embed "before_breakdown/open.bin"
+
+test "an older series has indexes from its oldest open month, and that's no revision"
+    with scenarios {
+  with_series(() => {
+    write_file("pay/series.bin", older_open_series)
+    for status in ["provisional", "final"] {
+      expect output_of("series pay --by occupation").lines()[1..]
+        == ["nurse,2026-02,100.0000,{status},0", "nurse,2026-03,110.0000,{status},1"]
+      expect output_of("revisions pay --by occupation") == "occupation,{revisions_header}\n"
+      _ = output_of("finalize pay 2026-03")
+    }
+
+    // The first add only lists what it changes itself.
+    write_file("pay/series.bin", older_open_series)
+    write_file("apr", ad_file(["c 03 nurse 132000", "d 04 nurse 132000"]))
+    _ = output_of("add pay 2026-04 apr")
+    expect output_of("revisions pay --by occupation").lines()[1..]
+      == ["nurse,2026-03,2026-04,110.0000,120.0000,0.0000,0.0000,10.0000"]
+  })
+}
+
+// Its one vet is at 100,000,000 in January and a cent in February, beside a nurse at 100,000.
+const older_wild_series: [u8] = embed "before_breakdown/wild.bin"
+
+test "an older series that has an index out of range can be read and mended" with scenarios {
+  with_series(() => {
+    write_file("pay/series.bin", older_wild_series)
+    for command in ["series pay", "report pay", "series pay --by region", "finalize pay 2026-01"] {
+      _ = output_of(command)
+    }
+
+    for command in ["series pay --by occupation", "finalize pay 2026-02", "add pay 2026-03 mar"] {
+      expect_refusal(command, vets_out_of_range)
+    }
+
+    write_file("feb", ad_file(["a 02 vet 99000000", "b 02 nurse 100000"]))
+    _ = output_of("add pay 2026-02 feb --replace")
+    expect output_of("revisions pay --by occupation").lines()[1..]
+      == ["vet,2026-02,2026-02,,99.0000,,,"]
   })
 }
 

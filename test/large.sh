@@ -39,6 +39,14 @@ month,index,status
 2027-01,102.0100,provisional
 END
 
+# Each of the 1,000 occupations and 50 regions has grown by 1% in every month that it had ads.
+"$PROGRAM" series pay --by occupation > series.csv
+[ "$(wc -l < series.csv)" -eq 3001 ]
+[ "$(grep -c ',2026-12,101.0000,final,' series.csv)" -eq 400 ]
+[ "$(grep -c ',2027-01,102.0100,provisional,' series.csv)" -eq 100 ]
+"$PROGRAM" series pay --by region > series.csv
+[ "$(grep -c ',2027-01,102.0100,provisional,' series.csv)" -eq 50 ]
+
 "$PROGRAM" ads pay 2026-12 > listed.csv
 [ "$(wc -l < listed.csv)" -eq $((ads + late + 1)) ]
 "$PROGRAM" ads pay 2027-01 > listed.csv
