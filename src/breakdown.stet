@@ -12,22 +12,35 @@ pub type Kind = occupation | region
 // What an index is of.
 pub data Subject { kind: Kind, name: Text }
 
-fn Kind.subject_of(self, cell: Cell) -> Subject {
-  match self {
-    :occupation => Subject { kind: self, name: cell.occupation }
-    :region => Subject { kind: self, name: cell.region }
-  }
+pub spec fn Subject.covers(self, cell: Cell) -> Bool {
+  @name == if @kind is :occupation { cell.occupation } else { cell.region }
 }
 
 // A month's cells, each listed under its occupation and again under its region.
 pub data SplitMonth { month: YearMonth, by_subject: Map<Subject, Map<Cell, Average>> }
 
 pub fn split(month: YearMonth, averages: Map<Cell, Average>) -> SplitMonth {
+  // An index is given all of its own cells, and no others.
+  claim result.month == month
+  claim every subject: Subject {
+    every cell: Cell {
+      result.sample_of(subject).averages.get(cell)
+        == if subject.covers(cell) { averages.get(cell) } else { none }
+    }
+  }
+
   var by_subject = Map<Subject, Map<Cell, Average>>()
   for cell, mean in averages {
-    for kind in Kind.all {
-      by_subject.get_or_insert(kind.subject_of(cell), Map()).put(cell, mean)
+    invariant every subject: Subject {
+      every other: Cell {
+        by_subject.get(subject)?.get(other)
+          == if subject.covers(other) and not _rest.has(other) { averages.get(other) } else { none }
+      }
     }
+
+    by_subject.get_or_insert(Subject { kind: :occupation, name: cell.occupation }, Map())
+      .put(cell, mean)
+    by_subject.get_or_insert(Subject { kind: :region, name: cell.region }, Map()).put(cell, mean)
   }
 
   SplitMonth { month, by_subject }
@@ -73,8 +86,50 @@ fn Breakdown.standing_of(self, subject: Subject, rules: Rules) -> Standing {
   @standings.get(subject) else subindex.not_started(rules.keeps_firm_figures)
 }
 
+// An index's step in an open month. It depends on that index's own standing and samples alone.
+pub spec fn Breakdown.step_at(
+  self,
+  subject: Subject,
+  open: [SplitMonth],
+  at: Int,
+  rules: Rules,
+) -> Step? {
+  @standing_of(subject, rules)
+    .step_at(open.map(month => month.sample_of(subject)), at, rules.min_count)
+}
+
+pub spec fn Breakdown.value_at(
+  self,
+  subject: Subject,
+  open: [SplitMonth],
+  at: Int,
+  rules: Rules,
+) -> Value? {
+  step = try @step_at(subject, open, at, rules)
+  Value { subject, month: (try open.get(at)).month, index: try step.value(), ads: step.ads }
+}
+
 // Those that have an index by the end of these months.
 fn Breakdown.subjects(self, months: [SplitMonth], rules: Rules) -> Set<Subject> {
+  claim every subject: Subject {
+    result.has(subject)
+      == (@standings.has(subject)
+        or any month in months { month.sample_of(subject).can_start_an_index(rules.min_count) })
+  }
+
+  claim every subject: Subject {
+    every at in 0..months.size {
+      result.has(subject) or @step_at(subject, months, at, rules)?.value() is none
+    }
+  } by {
+    subindex.too_few_ads_start_nothing(
+      @standing_of(subject, rules),
+      months.map(month => month.sample_of(subject)),
+      at,
+      rules.min_count,
+    )
+  }
+
   var subjects = Set.of(@standings.keys())
   for month in months {
     for subject, _ in month.by_subject {
@@ -87,6 +142,11 @@ fn Breakdown.subjects(self, months: [SplitMonth], rules: Rules) -> Set<Subject> 
 
 // Returns a step for each of the months that follow the final ones.
 fn Breakdown.steps_of(self, subject: Subject, months: [SplitMonth], rules: Rules) -> List<Step> {
+  claim if succeeds {
+    result.size == months.size
+      and every at, step in result { identical(@step_at(subject, months, at, rules), some(step)) }
+  }
+
   own = months.map(month => month.sample_of(subject))
   steps = @standing_of(subject, rules).steps(own, rules.min_count)
   if months.get(steps.size) is some(wild) { fail OutOfRange { subject, month: wild.month } }
@@ -95,17 +155,70 @@ fn Breakdown.steps_of(self, subject: Subject, months: [SplitMonth], rules: Rules
 
 // Every value, final or provisional, by name and then by month.
 pub fn Breakdown.values(self, kind: Kind, open: [SplitMonth], rules: Rules) -> List<Value> {
-  var values = @finals.filter(value => value.subject.kind == kind)
-  for subject in @subjects(open, rules) {
-    if subject.kind != kind { continue }
-    for at, step in @steps_of(subject, open, rules) {
-      index = step.value() else continue
-      values.push(Value { subject, month: open[at].month, index, ads: step.ads })
+  claim if succeeds {
+    every value: Value {
+      result.has(value)
+        == (value.subject.kind == kind
+          and (@finals.has(value)
+            or any at in 0..open.size { @value_at(value.subject, open, at, rules) == value }))
     }
+  }
+
+  var values = @finals.filter(value => value.subject.kind == kind)
+  subjects = @subjects(open, rules).keys()
+  for done, subject in subjects {
+    invariant every value: Value {
+      values.has(value)
+        == (value.subject.kind == kind
+          and (@finals.has(value)
+            or (subjects[..done].has(value.subject)
+              and any at in 0..open.size { @value_at(value.subject, open, at, rules) == value })))
+    }
+
+    if subject.kind == kind { values.append(@open_values(subject, open, rules)) }
   }
 
   values.sort_by(value => value.subject.name)
   values
+}
+
+fn Breakdown.open_values(self, subject: Subject, open: [SplitMonth], rules: Rules) -> List<Value> {
+  claim if succeeds {
+    every value: Value {
+      result.has(value) == any at in 0..open.size { @value_at(subject, open, at, rules) == value }
+    }
+  }
+
+  var values = List<Value>()
+  for at, step in @steps_of(subject, open, rules) {
+    invariant every value: Value {
+      values.has(value) == any done in 0..at { @value_at(subject, open, done, rules) == value }
+    }
+
+    index = step.value() else continue
+    values.push(Value { subject, month: open[at].month, index, ads: step.ads })
+  }
+
+  values
+}
+
+pub spec fn Breakdown.is_reported(
+  self,
+  subject: Subject,
+  at: Int,
+  was: [SplitMonth],
+  now: [SplitMonth],
+  rules: Rules,
+  recorded: [Revision],
+) -> Bool {
+  from = @step_at(subject, was, at, rules)?.value()
+  to = @step_at(subject, now, at, rules)?.value()
+  from == to or any revision in recorded {
+    revision.subject == subject
+      and revision.month == was.get(at)?.month
+      and revision.reported_in == now.last()?.month
+      and revision.change.leads(from, to)
+  }
 }
 
 // Records what a file did to the provisional values, given the open months before and after it.
@@ -117,46 +230,120 @@ pub fn Breakdown.revise(
   rules: Rules,
 ) {
   require was.size <= now.size
+  claim if fails { identical(self, old self) }
+  claim identical(self, Breakdown { ..old self, revisions: @revisions })
+  claim (old @revisions).is_prefix_of(@revisions)
 
-  var found = List<Revision>()
-  for subject in @subjects(was, rules).union(@subjects(now, rules)) {
-    start = @standing_of(subject, rules)
-    old_ads = was.map(month => month.sample_of(subject))
-
-    // These only stop short in a series that an earlier release saved, which a file may yet mend.
-    old_steps = start.steps(old_ads, rules.min_count)
-    steps = @steps_of(subject, now, rules)
-    for at, own in old_ads {
-      before = steps.get(at - 1)?.next else start
-      change = before.change(old_steps.get(at), own, steps[at], rules.min_count) catch _ {
-        fail OutOfRange { subject, month: own.month }
-      }
-
-      if change is some(made) {
-        found.push(Revision {
-          subject,
-          month: own.month,
-          file,
-          reported_in: now[now.size - 1].month,
-          change: made,
-        })
+  // No value changes, appears or goes without a new revision.
+  claim if succeeds {
+    every subject: Subject {
+      every at in 0..was.size {
+        (old self).is_reported(subject, at, was, now, rules, @revisions[(old @revisions).size..])
       }
     }
   }
 
-  found.sort_by(revision => revision.subject.name)
-  @revisions.append(found)
+  var found = List<Revision>()
+  subjects =
+    @subjects(was, rules).union(@subjects(now, rules)).keys().sorted_by(subject => subject.name)
+  for done, subject in subjects {
+    invariant every other in subjects[..done] {
+      every at in 0..was.size { @is_reported(other, at, was, now, rules, found) }
+    }
+
+    found.append(@revisions_of(subject, file, was, now, rules))
+  }
+
+  prove every subject: Subject {
+    every at in 0..was.size { @is_reported(subject, at, was, now, rules, found) }
+  } by {
+    cases subjects.has(subject)
+  }
+
+  @revisions.extend(found)
+  prove @revisions[(old @revisions).size..] == found
+}
+
+fn Breakdown.revisions_of(
+  self,
+  subject: Subject,
+  file: YearMonth,
+  was: [SplitMonth],
+  now: [SplitMonth],
+  rules: Rules,
+) -> List<Revision> {
+  require was.size <= now.size
+  claim if succeeds {
+    every at in 0..was.size { @is_reported(subject, at, was, now, rules, result) }
+  }
+
+  start = @standing_of(subject, rules)
+  old_ads = was.map(month => month.sample_of(subject))
+
+  // These only stop short in a series that an earlier release saved, which a file may yet mend.
+  old_steps = start.steps(old_ads, rules.min_count)
+  steps = @steps_of(subject, now, rules)
+  var found = List<Revision>()
+  for at, own in old_ads {
+    invariant every done in 0..at { @is_reported(subject, done, was, now, rules, found) }
+
+    before = steps.get(at - 1)?.next else start
+    compared = before.change(old_steps.get(at), own, steps[at], rules.min_count) catch _ {
+      fail OutOfRange { subject, month: own.month }
+    }
+
+    change = compared else continue
+    reported_in = now[now.size - 1].month
+    found.push(Revision { subject, month: own.month, file, reported_in, change })
+  }
+
+  found
 }
 
 // Fixes the values of the oldest provisional month.
 pub fn Breakdown.finalize(edit self, oldest: SplitMonth, rules: Rules) {
+  claim if fails { identical(self, old self) }
+  claim @revisions == old @revisions and (old @finals).is_prefix_of(@finals)
+  claim every value in @finals[(old @finals).size..] { value.month == oldest.month }
+
+  // The values that become final are those that were published, and each index goes on from there.
+  claim if succeeds {
+    every value: Value {
+      @finals[(old @finals).size..].has(value)
+        == ((old self).value_at(value.subject, [oldest], 0, rules) == value)
+    }
+  }
+
+  claim if succeeds {
+    every subject: Subject {
+      if (old self).step_at(subject, [oldest], 0, rules) is some(step) {
+        identical(@standing_of(subject, rules), step.next)
+      }
+    }
+  }
+
   var finals = List<Value>(), standings = Map<Subject, Standing>()
-  for subject in @subjects([oldest], rules) {
-    step = @standing_of(subject, rules).step(oldest.sample_of(subject), rules.min_count) catch _ {
-      fail OutOfRange { subject, month: oldest.month }
+  subjects = @subjects([oldest], rules).keys()
+  for done, subject in subjects {
+    invariant every value: Value {
+      finals.has(value)
+        == (subjects[..done].has(value.subject)
+          and @value_at(value.subject, [oldest], 0, rules) == value)
     }
 
-    finals.push(Value { subject, month: oldest.month, index: step.next.index, ads: step.ads })
+    invariant every other: Subject { standings.has(other) == subjects[..done].has(other) }
+    invariant every other in subjects[..done] {
+      if @step_at(other, [oldest], 0, rules) is some(taken) {
+        identical(standings.get(other), some(taken.next))
+      }
+    }
+
+    step = @standing_of(subject, rules).known_step(oldest.sample_of(subject), rules.min_count)
+      else fail OutOfRange { subject, month: oldest.month }
+    if step.value() is some(index) {
+      finals.push(Value { subject, month: oldest.month, index, ads: step.ads })
+    }
+
     standings[subject] = step.next
   }
 

@@ -87,6 +87,10 @@ pub fn work_out(month: YearMonth, filed: [Row], remembered: Memory, min_count: C
     )
   }
 
+  claim if succeeds {
+    identical(result.averages, ads.average_by_cell(standing_ads(filed)))
+  }
+
   contents = rows.without_repeats(filed)
   usable = contents.filter_map(content => if content is :ad(ad) { ad } else { none })
   prove contents == range_list(0, filed.size).map(at => rows.standing(filed, at))

@@ -12,6 +12,17 @@ pub spec fn Series.firm_figures_meet_minimum(self) -> Bool {
 pub spec fn keeps_finals(was: Series, now: Series) -> Bool {
   (every at, point in was.finals { now.finals.get(at) == point })
     and was.seals.is_prefix_of(now.seals)
+    and keeps_final_breakdown(was, now)
+}
+
+// An occupation's or region's final values stay, and it only gains one as that month becomes final.
+spec fn keeps_final_breakdown(was: Series, now: Series) -> Bool {
+  was.breakdown.finals.is_prefix_of(now.breakdown.finals)
+    and every at in was.breakdown.finals.size..now.breakdown.finals.size {
+      any later in was.finals.size..now.finals.size {
+        now.finals[later].month == now.breakdown.finals[at].month
+      }
+    }
 }
 
 // Each provisional value is the one before it times its month's link. That link is measured from
@@ -56,15 +67,17 @@ spec fn outcome_at(
 
 // Every value that differs from what it was has a new revision, which the latest report will show.
 pub spec fn reports_changes(was: Series, now: Series) -> Bool {
-  was.revisions.is_prefix_of(now.revisions) and every at, point in was.history() {
-    now.history().get(at) is some(revised)
-      and is_reported(
-        point,
-        revised,
-        now.revisions[was.revisions.size..],
-        now.history().last()?.month,
-      )
-  }
+  was.revisions.is_prefix_of(now.revisions)
+    and was.breakdown.revisions.is_prefix_of(now.breakdown.revisions)
+    and every at, point in was.history() {
+      now.history().get(at) is some(revised)
+        and is_reported(
+          point,
+          revised,
+          now.revisions[was.revisions.size..],
+          now.history().last()?.month,
+        )
+    }
 }
 
 pub spec fn is_reported(was: Point, now: Point, recorded: [Revision], latest: YearMonth?) -> Bool {
