@@ -9,6 +9,8 @@ in which jobs are advertised. Build it with `stet release -o out/payindex`, and 
     payindex add pay 2027-01 example/2027-01.csv
     payindex finalize pay 2026-12                # December and all before it can never change
     payindex series pay                          # the published values, as CSV
+    payindex series pay --by occupation          # an index for each occupation, or --by region
+    payindex revisions pay --by occupation       # every change to those values, with its causes
     payindex report pay                          # the latest report again, or name a month
     payindex groups pay 2027-01                  # each group's members, weights and pay, as CSV
     payindex ads pay 2027-01                     # each ad's group, or why it was excluded, as CSV
@@ -71,9 +73,29 @@ price of steady pay holding a pool still, whatever its mix.
 A series that was started before there were firm figures goes without step 7 for life, just as it keeps
 its minimum count, so that none of its values moves unexplained. To use them, start a new series.
 
+## Occupations and regions
+An occupation's index starts at 100 in the first month in which it has the minimum count of usable ads,
+over all regions. Those include ads that the headline excludes as too few or as having no figure. From
+then on it's what the headline would be if those were the only ads, with its own pools, figures and
+weights. A region's index is the same, over all occupations. `finalize` fixes them with the headline. In
+a series that was saved before there were any, they start no earlier than its oldest provisional month.
+
+`series --by` has a line for each index and month. Its `ads` are those counted in the index's groups, so
+0 marks a start or a value that's carried forward.
+
+`revisions --by` has a line for each time that an `add` changed, created or removed a value in a month
+that had already been added. `file` is the month given to that `add`. The causes are split as in a
+report, taking an index that hasn't started as 100 with no figures. A value that was created or removed
+has none. A report ends with the counts of the lines that were made while its month was the latest.
+
+    occupation,month,file,was,now,from_month_before,from_figures,from_ads
+    nurse,2026-12,2027-01,110.0000,106.6667,0.0000,0.0000,-3.3333
+    vet,2026-12,2027-01,,100.0000,,,
+
 ## How far it's checked
 These are proved for every input. The proofs start where a file's rows are handed to the series, and
-stop before anything is printed. That a good file or command is accepted is only tested.
+stop before anything is printed. That a good file or command is accepted is only tested. All but the
+last are about the headline.
 - **Final months.** No command alters or drops a final month's value, or the checksums of its documents.
   `finalize` changes no value, and takes in no month after the one it's given. `init` can't overwrite a
   series, nothing writes over or removes a final month's documents, and a saved series reads back as
@@ -90,7 +112,8 @@ stop before anything is printed. That a good file or command is accepted is only
   pay. While only such cells advertise, at that pay, the index stands still, for any number of months,
   until one has the minimum count and a difference from its firm figure to make up (step 7). A cell
   that was absent or too thin while the index moved can move it when it's next counted, even at its old
-  pay (step 5), and even if what moved it was a making up. NOTES.md has an example.
+  pay (step 5), and even if what moved it was a making up. So a cell may make up a difference once for
+  each time that it's left out. NOTES.md has an example.
 - **Thin months.** Each month sets, moves and forgets firm figures as step 7 says, to the cent. A cell
   that has one, and the minimum count, is compared with it in a group of its own, and then has nothing
   left to make up. No command changes whether a series keeps firm figures. That a cell's growths over
@@ -108,14 +131,25 @@ stop before anything is printed. That a good file or command is accepted is only
   the new. Its three causes add up to it, and each is the step made by changing one more thing: the
   month before, then the figures, then the month's ads. Its counts of ads, the groups that it names
   and its appearing in the report are only tested.
+- **Occupations and regions.** No command alters or drops one's final value or a line of its revisions,
+  or gives it a final value except for a month that it's marking final. Given each open month's cells:
+  - An index is worked out from its own cells and figures alone, and starts once they have the minimum
+    count. Its months are measured by the headline's code, so weights alone can't move it, and no group
+    is below the minimum count.
+  - `finalize` fixes just the values that a month had, and each index goes on from there.
+  - A value that an `add` changes, creates or removes gets a line, with the old value and the new. A
+    change's causes add up to it.
+
+  That the series hands over the right months and settings, the share of each cause and the order of
+  the lines are only tested.
 
 Checked on every run that reads them: series.bin and a final month's documents have to match their
 checksums. That catches damage and edits, but not someone who also works out new checksums. For a month
 that the first release marked final, only the value at the top of its report is checked.
 
 Also only tested: reading the files, that each month is added once and in order, all that's printed, and
-that crashes and simultaneous runs leave the series whole. The index, the counts of ads and each
-revision's causes are compared with a slow model, on generated histories.
+that crashes and simultaneous runs leave the series whole. The headline, each occupation's and region's
+index, the counts of ads and each revision's causes are compared with a slow model, on generated histories.
 
 Provisional months keep their ads, and are all worked out again by each `add`, so mark old ones final.
-Three open months of 300,000 ads take a few seconds and about 550 MB, and twelve take about 1.8 GB.
+Three open months of 300,000 ads take a few seconds and about 570 MB, and twelve take about 12 s and 2 GB.
