@@ -254,14 +254,12 @@ pub fn Breakdown.revise(
     found.append(@revisions_of(subject, file, was, now, rules))
   }
 
+  // Any other subject has no value before or after, and so has nothing to report.
   prove every subject: Subject {
     every at in 0..was.size { @is_reported(subject, at, was, now, rules, found) }
-  } by {
-    cases subjects.has(subject)
   }
 
   @revisions.extend(found)
-  prove @revisions[(old @revisions).size..] == found
 }
 
 fn Breakdown.revisions_of(

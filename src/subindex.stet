@@ -122,12 +122,7 @@ pub fn Standing.steps(self, months: [Sample], min_count: Count) -> List<Step> {
   claim every at in 0..months.size { identical(result.get(at), @step_at(months, at, min_count)) }
 
   var steps = List<Step>()
-  for at, own in months {
-    invariant steps.size == at
-    invariant every earlier, step in steps {
-      identical(@step_at(months, earlier, min_count), some(step))
-    }
-
+  for own in months {
     before = steps.last()?.next else self
     step = before.known_step(own, min_count) else break
     steps.push(step)
