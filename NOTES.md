@@ -1,13 +1,14 @@
 # Notes
 
 ## Open questions about the spec
-- In a series that was saved before there were indexes by occupation and region, what if a provisional
-  month already takes one of them out of range? Taken to be refused late, naming the index: by
-  `series --by`, by a `finalize` that takes in that month, and by any `add` that doesn't mend it. The
-  `add` that mends it lists the missing values as created. The other commands go on working.
+- What should `series --base` print for a final month, if the base month is still provisional? That value
+  moves whenever the base is revised, and tables are published as they're printed, so calling it final
+  would break rule 1. Taken to be printed as the ticket says, but with the status `provisional`, until the
+  base is final too. The alternative is to refuse such a base.
 
 ## Rules that must always hold
-1. A month marked final keeps its published value forever.
+1. A month marked final keeps its published value forever. So on any base, a line that's printed as
+   `final` never changes.
 2. Changing the weights alone never makes the index jump. A difference in pay is made up at the weights
    then in force, January's too, which is pay moving the index.
 3. Every ad is counted in exactly one group or listed as excluded.
@@ -25,6 +26,10 @@
 10. Each of those keeps the headline's rules: a final month's value, or its lack of one, stands forever,
     weights alone never move it, and no group is below the minimum count.
 11. None of their values changes without a line in `revisions`, whose causes add up to the change.
+12. On another base month, every index that has a value for that month reads exactly 100.0000 there.
+13. The choice of base never changes the growth between two months, beyond rounding, and never turns a
+    rise into a fall or a fall into a rise.
+14. Asking for a base changes nothing that's saved.
 
 ## Other rules that a user would notice
 - Months are added in order, with no gaps. None becomes final until someone marks it.
@@ -42,6 +47,13 @@
 - A month is refused if it would take the index out of range, or a remembered or firm figure above a
   billion dollars or below a cent. The index, or a pool, has to grow over tenfold to take one that high.
   The same goes for an occupation's or region's index, which the refusal names if the headline is in range.
+- In a series that was saved before there were indexes by occupation and region, a provisional month may
+  already take one of them out of range. That's refused late, naming the index: by `series --by`, by a
+  `finalize` that takes in that month, and by any `add` that doesn't mend it. The `add` that mends it
+  lists the missing values as created. The other commands go on working.
+- A value on another base has no range to leave. It's printed in full however large it is, and as 0.0000
+  if it rounds to that. Two values that differ may round to the same one.
+- Reports and `revisions` give changes in the usual values, and never on another base.
 - An occupation's or region's value that comes out the same has no line in `revisions`, even if its ads
   changed. A report counts the lines from the `add` of its own month, and from any file that was replaced
   before the next month came.
