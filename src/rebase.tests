@@ -1,3 +1,6 @@
+import ./helpers { entries, in_2026 }
+import ./method { Method }
+
 fn printed(index: Index, base: Index) -> Text { "{level(index, base)}" }
 
 test "a level has four places, and an exact half goes to the even digit" {
@@ -16,4 +19,39 @@ test "a level is printed in full, however far it is from its base" {
 test "a base reads 100, and a base of 100 prints a value as usual" (index: Index) {
   expect printed(index, base: index) == "100.0000"
   expect printed(index, base: 100) == "{index}"
+}
+
+// Nurses rise by a quarter in February and are absent in March, which is when vets start.
+fn three_months() -> Series {
+  var published = Series(Method { min_count: 1 })
+  published.add(in_2026(1), entries(1, ["a 01 nurse 80000"]))
+  published.add(in_2026(2), entries(2, ["a 02 nurse 100000"]))
+  published.add(in_2026(3), entries(3, ["b 03 vet 90000"]))
+  published
+}
+
+test "the headline is divided by its value for the base month, which it has to have" {
+  points = three_months().points()
+  expect of_points(points, in_2026(2)).map(found => "{found}")
+    == ["80.0000", "100.0000", "100.0000"]
+  expect of_points(points, in_2026(4)) fails Refusal.not_added(_)
+}
+
+test "each index is divided by its own value, even a start or a carried one, if it has any" {
+  values = three_months().values_by(:occupation)
+  (month, expected) = each(
+    (1, "100.0000 125.0000 125.0000 none"),
+    (2, "80.0000 100.0000 100.0000 none"),
+    (3, "80.0000 100.0000 100.0000 100.0000"),
+  )
+  levels = of_values(values, in_2026(month))
+  expect levels.map(found => found.map(known => "{known}") else "none").join(" ") == expected
+}
+
+test "a level is only final if its own month and the base month are" {
+  var published = three_months()
+  published.finalize(in_2026(2))
+  expect status(published, in_2026(1), base_month: in_2026(2)) == :final
+  expect status(published, in_2026(3), base_month: in_2026(2)) == :provisional
+  expect status(published, in_2026(1), base_month: in_2026(3)) == :provisional
 }
