@@ -33,7 +33,8 @@ data AddOptions {
 }
 
 data SeriesOptions {
-  kind: Kind?,  // print the index of each occupation, or of each region
+  kind: Kind?,       // print the index of each occupation, or of each region
+  base: YearMonth?,  // show each index as 100 in this month
 }
 
 data RevisionsOptions {
@@ -42,7 +43,7 @@ data RevisionsOptions {
 
 Command is cli.Cli
 AddOptions is cli.Cli
-SeriesOptions is cli.Cli { kind as "--by" }
+SeriesOptions is cli.Cli { kind as "--by", base as "--base MONTH" }
 RevisionsOptions is cli.Cli { kind as "--by" }
 
 // No command saves a series in which a final month differs from the one that it loaded.
@@ -82,14 +83,7 @@ fn run(command: Command) -> Text {
       _ = storage.change(folder.path(), is_dry_run: false, (edit saved) => saved.finalize(month))
       "Every month up to {month} is final.\n"
     }
-    :series(folder, options) => {
-      published = storage.load(folder.path())
-      if options.kind is some(kind) {
-        sheets.of_series_by(published, kind)
-      } else {
-        sheets.of_series(published)
-      }
-    }
+    :series(folder, options) => show_series(folder.path(), options)
     :revisions(folder, options) => sheets.of_revisions_by(storage.load(folder.path()), options.kind)
     :report(folder, month) => show(folder.path(), month, :report)
     :groups(folder, month) => show(folder.path(), month, :groups)
@@ -136,6 +130,18 @@ fn check_month(entries: [Entry], month: YearMonth) {
 fn has_usable_ads(entries: [Entry], month: YearMonth) -> Bool {
   own = entries.filter_map(entry => if entry.posted == month { entry.row } else { none })
   rows.without_repeats(own).any(content => content is :ad(_))
+}
+
+fn show_series(folder: Path, options: SeriesOptions) -> Text {
+  // Asking for a base changes nothing that's saved.
+  claim never uses files except [files.read]
+
+  published = storage.load(folder)
+  if options.kind is some(kind) {
+    sheets.of_series_by(published, kind, options.base)
+  } else {
+    sheets.of_series(published, options.base)
+  }
 }
 
 fn show(folder: Path, asked: YearMonth?, document: Document) -> Text {

@@ -1,34 +1,58 @@
 // The tables that are printed as CSV.
 import csv
 import printf
+import time { YearMonth }
 import ./breakdown { Kind }
 import ./outcome { Outcome }
+import ./rebase
 import ./rows { Row }
-import ./series { Series }
+import ./series { Refusal, Series }
 import ./subindex { Change }
 
-pub fn of_series(published: Series) -> Text {
+pub fn of_series(published: Series, base: YearMonth? = none) -> Text {
+  points = published.points()
+  indexes = match base {
+    none => points.map(point => "{point.index}")
+    some(month) => rebase.of_points(points, month).map(level => "{level}")
+  }
+
   var sheet = with_header(["month", "index", "status"])
-  for point in published.points() {
-    add_row(edit sheet, ["{point.month}", "{point.index}", published.status(point.month).name])
+  for at, point in points {
+    add_row(edit sheet, ["{point.month}", indexes[at], status_of(published, point.month, base)])
   }
 
   sheet.take_text()
 }
 
-pub fn of_series_by(published: Series, kind: Kind) -> Text {
+pub fn of_series_by(published: Series, kind: Kind, base: YearMonth? = none) -> Text {
+  if base is some(month) and not published.has(month) { fail Refusal.not_added(month) }
+
+  values = published.values_by(kind)
+  indexes = match base {
+    none => values.map(value => "{value.index}")
+    some(month) =>
+      rebase.of_values(values, month).map(found => found.map(level => "{level}") else "")
+  }
+
   var sheet = with_header([kind.name, "month", "index", "status", "ads"])
-  for value in published.values_by(kind) {
+  for at, value in values {
     add_row(edit sheet, [
       value.subject.name,
       "{value.month}",
-      "{value.index}",
-      published.status(value.month).name,
+      indexes[at],
+      status_of(published, value.month, base),
       "{value.ads}",
     ])
   }
 
   sheet.take_text()
+}
+
+fn status_of(published: Series, month: YearMonth, base: YearMonth?) -> Text {
+  match base {
+    none => published.status(month).name
+    some(base_month) => rebase.status(published, month, base_month).name
+  }
 }
 
 // Only the names are escaped, since the CSV writer puts quotes around every cell of a row that has
