@@ -1046,6 +1046,17 @@ test "an older series has indexes from its oldest open month, and that's no revi
   })
 }
 
+test "an older series takes a base from before its indexes by occupation start" with scenarios {
+  with_series(() => {
+    write_file("pay/series.bin", older_open_series)
+    expect output_of("series pay --base 2026-03").lines()[1..] == [
+      "2026-01,82.6446,provisional", "2026-02,90.9091,provisional", "2026-03,100.0000,provisional",
+    ]
+    expect output_of("series pay --base 2026-01 --by occupation").lines()[1..]
+      == ["nurse,2026-02,,provisional,0", "nurse,2026-03,,provisional,1"]
+  })
+}
+
 // Its one vet is at 100,000,000 in January and a cent in February, beside a nurse at 100,000.
 const older_wild_series: [u8] = embed "before_breakdown/wild.bin"
 
@@ -1059,6 +1070,9 @@ test "an older series that has an index out of range can be read and mended" wit
     for command in ["series pay --by occupation", "finalize pay 2026-02", "add pay 2026-03 mar"] {
       expect_refusal(command, vets_out_of_range)
     }
+
+    _ = output_of("series pay --base 2026-01")
+    expect_refusal("series pay --base 2026-01 --by occupation", vets_out_of_range)
 
     write_file("feb", ad_file(["a 02 vet 99000000", "b 02 nurse 100000"]))
     _ = output_of("add pay 2026-02 feb --replace")

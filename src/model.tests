@@ -517,6 +517,56 @@ test "each occupation's and region's printed index matches the model" (seed: u64
   })
 }
 
+// An index's months on another base, each as its cells for the month, the index and the status.
+fn Model.on_base(self, base: Int) -> List<Text> {
+  expected = @expected()
+  var lines = List<Text>()
+  for month in @start()..@months {
+    units = scaled(expected[month].index, 1_000_000, expected[base].index)
+    index = if base < @start() { "" } else { printed_points(units) }
+    status = if max(month, base) < @finals { "final" } else { "provisional" }
+    lines.push("{month_at(month)},{index},{status}")
+  }
+
+  lines
+}
+
+test "on another base, each printed index matches the model" (seed: u64, kind: Kind, drawn: u8) {
+  play(seed, pay_varies: true, (_, real, model) => {
+    base = Int(drawn) % model.months
+    expect sheets.of_series(real, month_at(base)).lines()[1..].join("\n")
+      == model.on_base(base).join("\n")
+
+    var lines = List<Text>()
+    for name, own in model.parts(kind) {
+      expected = own.expected()[own.start()..]
+      for at, line in own.on_base(base) { lines.push("{name},{line},{expected[at].counted}") }
+    }
+
+    expect sheets.of_series_by(real, kind, month_at(base)).lines()[1..].join("\n")
+      == lines.join("\n")
+  })
+}
+
+// This doesn't use the model. It's what a client could check, from two printings on one base.
+test "on any base, a line that's printed as final never changes" (
+  seed: u64,
+  kind: Kind,
+  drawn: u8,
+) {
+  play(seed, pay_varies: true, (was, now, _) => {
+    points = was.points()
+    if points.is_empty() { return }
+
+    base = points[Int(drawn) % points.size].month
+    before = sheets.of_series(was, base) + sheets.of_series_by(was, kind, base)
+    after = sheets.of_series(now, base) + sheets.of_series_by(now, kind, base)
+    for line in before.lines() {
+      if line.contains(",final") { expect after.lines().has(line) }
+    }
+  })
+}
+
 // The last five cells of a line of the revisions, or none if the month's value is as it was.
 fn printed_change(was: Model, now: Model, month: Int) -> Text? {
   before = if month < was.start() { "" } else { printed_points(was.expected()[month].index) }

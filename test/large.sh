@@ -47,6 +47,13 @@ END
 "$PROGRAM" series pay --by region > series.csv
 [ "$(grep -c ',2027-01,102.0100,provisional,' series.csv)" -eq 50 ]
 
+# On December's base, every one of them reads 100 in December.
+"$PROGRAM" series pay --by occupation --base 2026-12 > series.csv
+[ "$(wc -l < series.csv)" -eq 3001 ]
+[ "$(grep -c ',2026-11,99.0099,final,' series.csv)" -eq 400 ]
+[ "$(grep -c ',2026-12,100.0000,final,' series.csv)" -eq 1000 ]
+[ "$(grep -c ',2027-01,101.0000,provisional,' series.csv)" -eq 100 ]
+
 "$PROGRAM" ads pay 2026-12 > listed.csv
 [ "$(wc -l < listed.csv)" -eq $((ads + late + 1)) ]
 "$PROGRAM" ads pay 2027-01 > listed.csv
