@@ -10,6 +10,7 @@ in which jobs are advertised. Build it with `stet release -o out/payindex`, and 
     payindex finalize pay 2026-12                # December and all before it can never change
     payindex series pay                          # the published values, as CSV
     payindex series pay --by occupation          # an index for each occupation, or --by region
+    payindex series pay --base 2026-12           # the same tables, with December as 100
     payindex revisions pay --by occupation       # every change to those values, with its causes
     payindex report pay                          # the latest report again, or name a month
     payindex groups pay 2027-01                  # each group's members, weights and pay, as CSV
@@ -92,10 +93,24 @@ has none. A report ends with the counts of the lines that were made while its mo
     nurse,2026-12,2027-01,110.0000,106.6667,0.0000,0.0000,-3.3333
     vet,2026-12,2027-01,,100.0000,,,
 
+## Another base month
+`series --base MONTH` prints each value times 100, divided by the value for MONTH. It goes by the usual
+four-place values, and rounds to four places, with an exact half going to the even digit. For the series
+above, `payindex series pay --base 2026-12` prints:
+
+    month,index,status
+    2026-11,99.5864,final
+    2026-12,100.0000,final
+    2027-01,100.3724,provisional
+
+With `--by`, each index is divided by its own value for MONTH, and one that starts later has `index`
+empty. A MONTH that isn't in the series is refused. While MONTH is provisional, so is every line's
+`status`, since a revision of MONTH would move them all. For values that will stand, choose a final month.
+
 ## How far it's checked
 These are proved for every input. The proofs start where a file's rows are handed to the series, and
 stop before anything is printed. That a good file or command is accepted is only tested. All but the
-last are about the headline.
+last two are about the headline.
 - **Final months.** No command alters or drops a final month's value, or the checksums of its documents.
   `finalize` changes no value, and takes in no month after the one it's given. `init` can't overwrite a
   series, nothing writes over or removes a final month's documents, and a saved series reads back as
@@ -142,6 +157,12 @@ last are about the headline.
 
   That the series hands over the right months and settings, the share of each cause and the order of
   the lines are only tested.
+- **Another base.** Given the usual values, each is divided by its own index's value for the base month,
+  and rounded as above, and only has no result if there's no such value. The base's value gives exactly
+  100. Two values keep their ratio to within that rounding, and never swap order, though they may come
+  out equal. A value is only called final if its month and the base are, and for the headline, no command
+  then changes it. `series` writes no file. That an index has just one value for each month, and that
+  an occupation's or region's final lines stand on another base, are only tested.
 
 Checked on every run that reads them: series.bin and a final month's documents have to match their
 checksums. That catches damage and edits, but not someone who also works out new checksums. For a month
@@ -149,7 +170,8 @@ that the first release marked final, only the value at the top of its report is 
 
 Also only tested: reading the files, that each month is added once and in order, all that's printed, and
 that crashes and simultaneous runs leave the series whole. The headline, each occupation's and region's
-index, the counts of ads and each revision's causes are compared with a slow model, on generated histories.
+index, their values on other bases, the counts of ads and each revision's causes are compared with a slow
+model, on generated histories.
 
 Provisional months keep their ads, and are all worked out again by each `add`, so mark old ones final.
 Three open months of 300,000 ads take a few seconds and about 570 MB, and twelve take about 12 s and 2 GB.
