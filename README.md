@@ -71,6 +71,10 @@ A cell that has never had the minimum count has no firm figure, so a change in i
 dilutes is lost for good, and pay that rises and falls back needn't bring the index back. That's the
 price of steady pay holding a pool still, whatever its mix.
 
+Such a cell also loses its change in pay when it's excluded and its ads replace its figure (step 5), even
+if everyone's pay rose alike. So the index of an occupation or region that has barely the minimum count
+tends to understate growth. REVIEWS.md has examples.
+
 A series that was started before there were firm figures goes without step 7 for life, just as it keeps
 its minimum count, so that none of its values moves unexplained. To use them, start a new series.
 
@@ -108,59 +112,61 @@ empty. A MONTH that isn't in the series is refused. While MONTH is provisional, 
 `status`, since a revision of MONTH would move them all. For values that will stand, choose a final month.
 
 ## How far it's checked
-These are proved for every input. The proofs start where a file's rows are handed to the series, and
-stop before anything is printed. That a good file or command is accepted is only tested. All but the
-last two are about the headline.
-- **Final months.** No command alters or drops a final month's value, or the checksums of its documents.
-  `finalize` changes no value, and takes in no month after the one it's given. `init` can't overwrite a
-  series, nothing writes over or removes a final month's documents, and a saved series reads back as
-  it was. This goes by series.bin: an older copy of it makes months provisional again. That `finalize`
-  then refuses to give one a new value is only tested.
+The rules below are proved for every input, except where they say that a part is only tested. All but the
+last two are about the headline. They show that the method is followed, so its limits, given above, still
+apply. These gaps are common to them:
+- Reading a file of ads, accepting a good file or command, and all that's printed are only tested.
+- So is handing on the right figures and weights to the next month, once every month has been marked final.
+- A month is final if series.bin says so, and an older copy of that file makes months provisional again.
+  That `finalize` then refuses to give one a new value is only tested.
+
+The rules:
+- **Final months.** No command alters or drops a final month's value, its documents or their checksums.
+  `finalize` changes no value, and marks no month final after the one it's given. `init` can't overwrite
+  a series, and a saved series reads back as it was.
 - **The chain.** Each value that's saved is the one before times that month's link, to four places. The
-  link comes from the month's own rows and the figures that the month before left, by the minimum count
-  that `init` saved. The cells' means, the link's arithmetic, and the next month's figures and weights
-  are as in the method above, to within their rounding.
+  link comes from the month's own rows, the remembered figures, and the minimum count that `init` saved.
+  The cells' means, the link's arithmetic, and the new figures and weights are as in the method above, to
+  within their rounding.
 - **Weights and mix.** If each cell's pay equals the figure that it's compared with, the index stays
   exactly where it was, whatever the weights, their renewal and the mix of ads. It can't rise unless
   some cell's pay is above that figure, or fall unless some cell's is below.
 - **Steady pay.** A cell that's counted, or has the minimum count of ads, is remembered at that month's
-  pay. While only such cells advertise, at that pay, the index stands still, for any number of months,
-  until one has the minimum count and a difference from its firm figure to make up (step 7). A cell
-  that was absent or too thin while the index moved can move it when it's next counted, even at its old
-  pay (step 5), and even if what moved it was a making up. So a cell may make up a difference once for
-  each time that it's left out. NOTES.md has an example.
-- **Thin months.** Each month sets, moves and forgets firm figures as step 7 says, to the cent. A cell
-  that has one, and the minimum count, is compared with it in a group of its own, and then has nothing
-  left to make up. No command changes whether a series keeps firm figures. That a cell's growths over
-  a run of thin months multiply to the whole change in its pay is only tested.
+  pay. While only such cells advertise, at that pay, the index stands still for any number of months,
+  unless one makes up a difference from its firm figure (step 7). This doesn't cover a cell that was
+  absent or excluded while the index moved. Its figure moved too (step 5), so it can move the index when
+  it comes back, even at its old pay, and each time that this happens. NOTES.md has examples.
+- **Firm figures.** Each month sets, moves and forgets them as step 7 says, to the cent. A cell that has
+  one, and the minimum count, is compared with it in a group of its own, and then has nothing left to
+  make up. No command changes whether a series keeps firm figures. That such a cell's whole change in pay
+  is counted over a run of thin months is only tested.
 - **Groups.** Every group has at least the series' minimum count of ads, both this month and behind its
-  figures. A cell that has that many stands by itself, and a pool only has the cells that it names. No
-  cell is in two groups, and cells are only left out if they're too thin even all together. The order
-  in which pools are tried is only tested.
-- **Ads.** Each row of a file is filed once: in the month it was posted in if that's open, or else as
-  excluded in its file's month. Each is then counted in one group, which has its cell, or is excluded for
-  a reason that's true of it. A replacement's row is only skipped if it repeats one that the series
-  remembers a final month listing. Remembering those, that a later file has the last word on an ad, and
-  spotting a bad value in a row are only tested.
+  figures. A cell that has that many on both sides stands by itself, and a pool only has the cells that
+  it names. No cell is in two groups. Cells are only excluded as too few if their matched ads fall short
+  even all together. The order in which pools are tried is only tested.
+- **Ads.** Each row of a file is listed once. It goes to the month that it was posted in, if that's
+  provisional and no later than the file's month, and otherwise it's excluded in the file's month. Each
+  row is counted in one group, which has its cell, or is excluded for a reason that's true of it.
+  `--replace` only skips a row that the series has on record as listed by a final month. Keeping that
+  record, and that a later file has the last word on an ad, are only tested.
 - **Revisions.** Every change to a published value is recorded as a revision, with the old value and
   the new. Its three causes add up to it, and each is the step made by changing one more thing: the
-  month before, then the figures, then the month's ads. Its counts of ads, the groups that it names
-  and its appearing in the report are only tested.
-- **Occupations and regions.** No command alters or drops one's final value or a line of its revisions,
-  or gives it a final value except for a month that it's marking final. Given each open month's cells:
-  - An index is worked out from its own cells and figures alone, and starts once they have the minimum
-    count. Its months are measured by the headline's code, so weights alone can't move it, and no group
-    is below the minimum count.
-  - `finalize` fixes just the values that a month had, and each index goes on from there.
-  - A value that an `add` changes, creates or removes gets a line, with the old value and the new. A
-    change's causes add up to it.
+  month before, then the figures, then the month's ads. Its counts of ads and the groups that it names
+  are only tested.
+- **Occupations and regions.** No command alters or drops one of their final values or a line of their
+  revisions, and a value only becomes final with its month. Each index is worked out from its own cells
+  and figures alone, and starts once they have the minimum count. Weights alone can't move it, and none
+  of its groups is below the minimum count.
 
-  That the series hands over the right months and settings, the share of each cause and the order of
-  the lines are only tested.
-- **Another base.** Given the usual values, each is divided by its own index's value for the base month,
-  and rounded as above, and only has no result if there's no such value. The base's value gives exactly
-  100. Two values keep their ratio to within that rounding, and never swap order, though they may come
-  out equal. A value is only called final if its month and the base are, and for the headline, no command
+  The code that marks their values final keeps them as they were. The code that records their revisions
+  gives a line to each value that's changed, created or removed, with the old value and the new, and a
+  change's causes add up to it. But it's only tested that `finalize` and `add` run that code, and that
+  each command gives these indexes the right months and settings. So are the share of each cause and the
+  order of the lines.
+- **Another base.** Each usual value is divided by its own index's value for the base month, and rounded
+  as above. It only has no result if there's no such value. The base's value gives exactly 100. Two values
+  of one index keep their ratio to within that rounding, and never swap order, though they may come out
+  equal. A value is only called final if its month and the base are, and for the headline, no command
   then changes it. `series` writes no file. That an index has just one value for each month, and that
   an occupation's or region's final lines stand on another base, are only tested.
 
@@ -168,10 +174,9 @@ Checked on every run that reads them: series.bin and a final month's documents h
 checksums. That catches damage and edits, but not someone who also works out new checksums. For a month
 that the first release marked final, only the value at the top of its report is checked.
 
-Also only tested: reading the files, that each month is added once and in order, all that's printed, and
-that crashes and simultaneous runs leave the series whole. The headline, each occupation's and region's
-index, their values on other bases, the counts of ads and each revision's causes are compared with a slow
-model, on generated histories.
+Also only tested: that each month is added once and in order, and that crashes and simultaneous runs leave
+the series whole. The headline, each occupation's and region's index, their values on other bases, the
+counts of ads and each revision's causes are compared with a slow model, on generated histories.
 
 Provisional months keep their ads, and are all worked out again by each `add`, so mark old ones final.
 Three open months of 300,000 ads take a few seconds and about 570 MB, and twelve take about 12 s and 2 GB.
