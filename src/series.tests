@@ -144,3 +144,44 @@ test "a correction whose id ends in a non-breaking space isn't a second ad" {
   series.add(in_2026(4), helpers.entries(4, ["c\u{a0} 03 nurse 125000", "d 04 nurse 140000"]))
   expect indexes(series) == [100, 110, 125, 140]
 }
+
+// Four cells have 30 ads at 100,000 in 2020-01. From then on the first pays 110,000, and their
+// numbers of ads go round in a cycle.
+fn after_one_rise(cells: [Str; 4], cycle: [[Int; 4]], months: Int) -> Series {
+  var series = Series(Method {})
+  for at in 0..=months {
+    month = YearMonth { year: 2020, month: 1 }.plus_months(at) else panic("it's soon")
+    var text = "id,posted,occupation,region,salary\n"
+    for position, cell in cells {
+      count = if at == 0 { 30 } else { cycle[(at - 1) % cycle.size][position] }
+      salary = if at > 0 and position == 0 { 110_000 } else { 100_000 }
+      for id in 0..count { text += "{position}-{id},{month}-15,{cell},{salary}\n" }
+    }
+
+    series.add(month, feed.parse(text, month, series.method))
+    series.finalize(month)
+  }
+
+  series
+}
+
+test "after one rise, the index settles, though the numbers of ads go round for years" {
+  series = after_one_rise(
+    ["nurse,wa", "nurse,nsw", "vet,wa", "chef,wa"],
+    [[25, 5, 10, 20], [30, 0, 30, 20], [0, 30, 0, 25]],
+    months: 84,
+  )
+  expect indexes(series)[..3] == [100, 104.1667, 104.5919]
+  expect indexes(series)[3..].all(index => index == 102.5084)
+}
+
+test "so does an occupation's index" {
+  series = after_one_rise(
+    ["vet,wa", "vet,nsw", "vet,qld", "vet,vic"],
+    [[25, 25, 50, 0], [10, 25, 0, 40], [25, 50, 0, 5], [10, 15, 5, 40]],
+    months: 84,
+  )
+  values = series.values_by(:occupation)
+  expect values.all(value => 100 <= value.index <= 110)
+  expect values[12..].all(value => value.index == 101.3086)
+}
