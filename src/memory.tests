@@ -1,3 +1,5 @@
+import random
+
 type Advertised = (Text, Count, Pay)
 
 fn cell_of(occupation: Str) -> Cell { Cell { occupation, region: "wa" } }
@@ -134,4 +136,44 @@ test "a cell with no ads for a calendar year is forgotten" {
   // So is its firm figure.
   _ = run.add([("miner", 1, 300_000), ("clerk", 10, 50_000)])
   expect run.add([("miner", 10, 300_000), ("clerk", 10, 50_000)]) == 100
+}
+
+const jobs: List<Text> = ["chef", "clerk", "miner", "nurse", "vet"]
+
+// Each job is absent, thin or thick, about equally often.
+fn draw_month(edit rng: random.Rng) -> List<Advertised> {
+  var advertised = List<Advertised>()
+  for job in jobs {
+    count = rng.below(22) - 6
+    if count > 0 {
+      advertised.push((job, count, ads.Dollars.units(9_000_000 + rng.below(2_000_000))))
+    }
+  }
+
+  advertised
+}
+
+test "however much a cell makes up, the figures of those that are left out come out the same" (
+  seed: u64,
+) {
+  var rng = random.new(seed)
+  var run = Run {}
+  for _ in 0..18 {
+    advertised = draw_month(edit rng)
+    var other = copy run
+    doubled = advertised.map(((job, count, pay)) => {
+      makes_up = count >= 10
+        and run.memory.figures.get(cell_of(job)) is some(figure)
+        and figure.firm is some(firm)
+        and firm.pay != figure.average.pay
+      if makes_up { (job, count, Pay(pay * 2)) } else { (job, count, pay) }
+    })
+
+    _ = run.add(advertised)
+    _ = other.add(doubled)
+    for cell, figure in run.memory.figures {
+      if advertised.any(ad => ad.0 == cell.occupation and ad.1 >= 10) { continue }
+      expect other.memory.figures[cell] == figure
+    }
+  }
 }

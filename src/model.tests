@@ -19,7 +19,14 @@ const cells = 9
 // Months are numbered from the base, which is November, so that month 2 renews the weights.
 data Advert { id: Int, posted: Int, file: Int, cell: Int, dollars: Int }
 data Sample { ads: Int = 0, cents: Int = 0 }
-data Expected { index: Int, link: (Int, Int), counted: Int, listed: Int }
+
+data Expected {
+  index: Int,
+  link: (Int, Int),
+  supposed: (Int, Int),  // the growth of the cells that are in no group
+  counted: Int,
+  listed: Int,
+}
 
 type Model {
   min_count: Int,
@@ -130,13 +137,16 @@ fn Model.expected(self) -> List<Expected> {
 
     standing: List<Advert> = if month < start { [] } else { @own(month) }
     now = List.filled_by(cells, cell => sample_of(standing, cell))
+    var making_up = List<Int>()
     for cell in 0..cells {
-      if now[cell].ads >= @min_count and firm[cell].ads > 0 { was[cell] = firm[cell] }
+      if now[cell].ads < @min_count or firm[cell].ads == 0 { continue }
+      if firm[cell].cents != was[cell].cents { making_up.push(cell) }
+      was[cell] = firm[cell]
     }
 
     matched = List.filled_by(cells, cell => min(now[cell].ads, was[cell].ads))
     groups = @groups(matched)
-    var before = 0, after = 0
+    var before = 0, after = 0, others_before = 0, others_after = 0
     for group in groups {
       cost = group.sum(cell => weights[cell] * was[cell].cents)
       before += cost
@@ -144,6 +154,21 @@ fn Model.expected(self) -> List<Expected> {
       paid = group.sum(cell => matched[cell] * was[cell].cents)
       after += scaled(cost, pays, paid)
       for cell in group { firm[cell].cents = scaled(firm[cell].cents, pays, paid) }
+      if not group.any(cell => making_up.has(cell)) {
+        others_before += cost
+        others_after += scaled(cost, pays, paid)
+      }
+    }
+
+    supposed = if others_before > 0 { (others_after, others_before) } else { (1, 1) }
+    if not making_up.is_empty() {
+      var left_out = 0
+      for cell in 0..cells {
+        if not groups.any(group => group.has(cell)) { left_out += weights[cell] * was[cell].cents }
+      }
+
+      before += left_out
+      after += scaled(left_out, supposed.0, supposed.1)
     }
 
     if before > 0 { index = scaled(index, after, before) }
@@ -152,20 +177,21 @@ fn Model.expected(self) -> List<Expected> {
       this_year[cell] += now[cell].ads
       if groups.any(group => group.has(cell)) or now[cell].ads > was[cell].ads {
         was[cell] = now[cell]
-      } else if before > 0 {
-        was[cell].cents = scaled(was[cell].cents, after, before)
+      } else {
+        was[cell].cents = scaled(was[cell].cents, supposed.0, supposed.1)
       }
 
       if now[cell].ads >= @min_count {
         firm[cell] = now[cell]
-      } else if before > 0 and not groups.any(group => group.has(cell)) {
-        firm[cell].cents = scaled(firm[cell].cents, after, before)
+      } else if not groups.any(group => group.has(cell)) {
+        firm[cell].cents = scaled(firm[cell].cents, supposed.0, supposed.1)
       }
     }
 
     expected.push(Expected {
       index,
       link: if before > 0 { (after, before) } else { (1, 1) },
+      supposed,
       counted: groups.sum(group => group.sum(cell => now[cell].ads)),
       listed: @adverts.count(advert => advert.posted == month)
         + @refused.count(advert => advert.file == month),
@@ -366,7 +392,7 @@ test "between two months with the minimum count, a cell's growths multiply to it
       printed[model.finals + at] = cells_of(sheets.of_groups(worked))
     }
 
-    indexes = real.points().map(point => F64(point.index.units))
+    supposed = model.expected().map(month => F64(month.supposed.0) / F64(month.supposed.1))
     standing = List.filled_by(model.months, month => model.standing(month))
     for cell in 0..cells {
       // Its pay when it last had the minimum count, times each growth since.
@@ -380,12 +406,12 @@ test "between two months with the minimum count, a cell's growths multiply to it
         now = sample_of(standing[month], cell)
         ads_this_year += now.ads
         grown = grown.map(cents => {
-          cents * (printed_growth(printed[month], cell) else indexes[month] / indexes[month - 1])
+          cents * (printed_growth(printed[month], cell) else supposed[month])
         })
 
         if now.ads < model.min_count { continue }
 
-        // Each of up to 25 months rounds the index by half a part in a million.
+        // Each of up to 25 months rounds a figure by under half a part in a million.
         if grown is some(cents) { expect (cents / F64(now.cents) - 1.0).abs() < 0.00002 }
         grown = F64(now.cents)
       }
