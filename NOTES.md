@@ -14,8 +14,8 @@
 3. Every ad is counted in exactly one group or listed as excluded.
 4. A group below the minimum count never stands alone.
 5. If nobody's pay has changed, the index doesn't move, whichever jobs are advertised. A change is
-   measured from the cell's remembered figure. A cell that was absent or too thin while the index moved
-   is supposed to have moved with it, so the month that next counts it may make up the difference, once
+   measured from the cell's remembered figure. A cell that was absent or too thin while other pay moved
+   is supposed to have moved with it, so the month that next counts it may take in the difference, once
    for each time that it's left out. So may a cell that has the minimum count again, by rule 8.
 6. A published value never changes without the report saying by how much, and why.
 7. A command that's refused or interrupted never leaves the series half changed.
@@ -30,6 +30,9 @@
 13. The choice of base never changes the growth between two months, beyond rounding, and never turns a
     rise into a fall or a fall into a rise.
 14. Asking for a base changes nothing that's saved.
+15. In a new series, one cell's making up never moves the figures of a cell that's left out.
+16. A series that's already been started gives the same values as it did, from the files that it accepts.
+    That includes one that has no months yet.
 
 ## Other rules that a user would notice
 - Months are added in order, with no gaps. None becomes final until someone marks it.
@@ -39,10 +42,14 @@
 - An absent cell grows like the rest, so the index can move in a month when no pay does. With a nurse
   and a driller at 100,000, then only the nurse at 110,000, then the driller back at 100,000 beside her,
   it goes 100, 110, 105.
-- A left-out cell follows the whole index, including another cell's making up. Say 29 vets stay at
-  100,000, while nurses have 500 ads and one ad by turns, at 100,000 in the first month and 110,000 ever
-  after. The index goes 100, 100.33, 110, 100.66, 110, 100.97. The vets are left out when the nurses make
-  up, so they're supposed to have risen too, and the next pool takes that back.
+- Left-out cells only count in the link in a month when some cell makes up, so a rise that's made up and
+  then falls back needn't leave the index where it began. Say 29 vets stay at 100,000, beside 500 nurses at
+  100,000, one at 110,000, 500 at 110,000 and 500 at 100,000. It goes 100, 100.33, 109.47, 99.52.
+- In a series that has firm figures but goes without README.md's step 8, a left-out cell follows the whole
+  index, including another cell's making up. If those nurses stay at 110,000, with 500 ads and one by
+  turns, it goes 100, 100.33, 110, 100.66, 110, 100.97. Some cycles of counts make it run away.
+- `groups` doesn't list left-out cells, even in a month when they count in the link. Their ads are
+  still listed as excluded.
 - A month in which no group reaches the minimum count carries the index forward, and its report says so.
 - A month is refused if it would take the index out of range, or a remembered or firm figure above a
   billion dollars or below a cent. The index, or a pool, has to grow over tenfold to take one that high.

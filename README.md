@@ -66,6 +66,15 @@ spaces around a value or a column's name.
    with the index if it's in no group. When the cell next has the minimum count, it stands alone and is
    compared with its firm figure, which `groups` shows as its remembered ads and pay. That makes up any
    change that a pool diluted. A firm figure is forgotten when its cell is.
+8. A cell *makes up* when it's compared with a firm figure whose pay differs from its remembered figure's.
+   In a month when any does, the remembered cells that are in no group grow like the groups that aren't
+   making up, taken together, or not at all if there are none. Their figures move by that growth in place
+   of the index's (steps 5 and 7). They also count in the link at that growth, by weight × remembered pay
+   before it moves, and their grown total is rounded to the cent. A report scales up those groups' points
+   alike, to include theirs.
+
+No file says what a left-out cell's pay did, so contrived counts of ads can still make an index drift
+while pay stands still.
 
 A cell that has never had the minimum count has no firm figure, so a change in its pay that a pool
 dilutes is lost for good, and pay that rises and falls back needn't bring the index back. That's the
@@ -75,8 +84,11 @@ Such a cell also loses its change in pay when it's excluded and its ads replace 
 if everyone's pay rose alike. So the index of an occupation or region that has barely the minimum count
 tends to understate growth. REVIEWS.md has examples.
 
-A series that was started before there were firm figures goes without step 7 for life, just as it keeps
-its minimum count, so that none of its values moves unexplained. To use them, start a new series.
+## Older series
+A series keeps the rules that it was started with for life, just as it keeps its minimum count, so that
+none of its values moves unexplained. To use the newer ones, start a new series.
+- One that was started before step 8 goes without it, so steady pay can, rarely, make its indexes run away.
+- One that was started before there were firm figures goes without step 7 too, and never makes up.
 
 ## Occupations and regions
 An occupation's index starts at 100 in the first month in which it has the minimum count of usable ads,

@@ -51,7 +51,7 @@ fn SplitMonth.sample_of(self, subject: Subject) -> Sample {
 }
 
 // What these indexes take from their series.
-pub data Rules { min_count: Count, keeps_firm_figures: Bool }
+pub data Rules { min_count: Count, keeps_firm_figures: Bool, confines_making_up: Bool }
 
 pub data Value { subject: Subject, month: YearMonth, index: Index, ads: Int }
 
@@ -83,7 +83,8 @@ pub Breakdown is Bytes
 pub fn Breakdown.new() -> Breakdown { Breakdown {} }
 
 fn Breakdown.standing_of(self, subject: Subject, rules: Rules) -> Standing {
-  @standings.get(subject) else subindex.not_started(rules.keeps_firm_figures)
+  @standings.get(subject)
+    else subindex.not_started(rules.keeps_firm_figures, rules.confines_making_up)
 }
 
 // An index's step in an open month. It depends on that index's own standing and samples alone.

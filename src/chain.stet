@@ -1,4 +1,5 @@
 // Measures one month's link from its groups, and chains it onto the index.
+import big
 import ./ads { Dollars }
 import ./pooling { Group }
 
@@ -108,6 +109,43 @@ pub fn month_link(groups: [Group]) -> Link {
   Link { before, after }
 }
 
+// The remembered cells that are in no group.
+pub data LeftOut {
+  growth: Link,  // what they're supposed to have grown by
+  cost: Cost,    // what they count for in the link, which is 0 unless some cell makes up
+}
+
+pub fn Link.including(self, left_out: LeftOut) -> Link {
+  claim if succeeds { result.adds(left_out, self) }
+  claim if succeeds and left_out.cost == 0 { result == self }
+  claim if succeeds and @after >= @before and left_out.growth.after >= left_out.growth.before {
+    result.after >= result.before
+  }
+
+  claim if succeeds and @after <= @before and left_out.growth.after <= left_out.growth.before {
+    result.after <= result.before
+  }
+
+  growth = left_out.growth
+  cost: Dollars = left_out.cost
+  grown = cost.mul_div_decimal(growth.after, growth.before, :half_even) else fail OutOfRange {}
+  Link {
+    before: cost.checked_add(@before) else fail OutOfRange {},
+    after: grown.checked_add(@after) else fail OutOfRange {},
+  }
+}
+
+// Whether this is the groups' link, with the left-out cells added at their growth, to the cent.
+pub spec fn Link.adds(self, left_out: LeftOut, of_groups: Link) -> Bool {
+  @before.units == of_groups.before.units + left_out.cost.units
+    and is_scaled(
+      @after.units - of_groups.after.units,
+      left_out.cost.units,
+      left_out.growth.after.units,
+      left_out.growth.before.units,
+    )
+}
+
 // Whether `now` is previous × after ÷ before, to within half of its last decimal place.
 pub spec fn Link.takes(self, previous: Index, now: Index) -> Bool {
   is_scaled(now.units, previous.units, @after.units, @before.units)
@@ -122,8 +160,20 @@ pub fn Link.extend(self, previous: Index) -> Index {
   Index.of(points) else fail OutOfRange {}
 }
 
-// The points by which one of this link's groups moves the index.
-pub fn Link.contribution(self, group: Group, previous: Index) -> Points {
+// The points by which one of this link's groups moves the index. Those that the left-out cells grow
+// like are scaled up alike, to include those cells' points.
+pub fn Link.contribution(self, group: Group, left_out: LeftOut, previous: Index) -> Points {
   part = group_link(group)
-  previous.mul_div_decimal(part.after - part.before, @before, :half_even) else fail OutOfRange {}
+  change = part.after - part.before
+  if left_out.cost == 0 or group.is_making_up() {
+    return previous.mul_div_decimal(change, @before, :half_even) else fail OutOfRange {}
+  }
+
+  // It's rounded just once, and the product can be too large for an i128.
+  followed = left_out.growth.before
+  units = big.Integer.from_int(previous.units)
+    .mul_int(change.units)
+    .mul_int((followed + left_out.cost).units)
+    .div_rounded(big.Integer.from_int(@before.units).mul_int(followed.units), :half_even)
+  Points.units(units?.to_int() else fail OutOfRange {})
 }

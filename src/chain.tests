@@ -19,8 +19,24 @@ test "a group counts by its weight, and not by this month's ads" {
 
   expect link == Link { before: 3_000_000, after: 3_150_000 }
   expect link.extend(120) == 126
-  expect link.contribution(retail, 120) == 6
-  expect link.contribution(mining, 120) == 0
+  expect link.contribution(retail, LeftOut { growth: link, cost: 0 }, 120) == 6
+  expect link.contribution(mining, LeftOut { growth: link, cost: 0 }, 120) == 0
+}
+
+test "left-out cells' points go to the groups that aren't making up, in a basket of any size" {
+  (weight, previous) = each((1, Index(100)), (10_000_000_000, Index(100_000_000_000)))
+  rose = group_of([moved((30, 100_000), (30, 112_000), weight)])
+  fell = group_of([moved((30, 100_000), (30, 92_000), weight)])
+  made_up =
+    group_of([Comparison { ..moved((30, 100_000), (30, 120_000), weight), is_making_up: true }])
+  left_out = LeftOut { growth: month_link([rose, fell]), cost: Dollars(100_000) * weight }
+  link = month_link([rose, fell, made_up]).including(left_out)
+
+  in_thousandths = [rose, fell, made_up].map(
+    group => link.contribution(group, left_out, previous).units / (previous.units / 1000)
+  )
+  expect in_thousandths == [45, -30, 50]
+  expect link.extend(previous).units == previous.units / 1000 * 1065
 }
 
 test "a change of mix inside a pool isn't growth" {

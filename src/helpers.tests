@@ -1,3 +1,4 @@
+import bytes
 import time { YearMonth }
 import ./chain { Index }
 import ./feed { Entry }
@@ -22,3 +23,10 @@ pub fn entries(month: Int, lines: [Str]) -> List<Entry> {
 }
 
 pub fn indexes(published: Series) -> List<Index> { published.points().map(point => point.index) }
+
+// As it was saved before making up was confined, with a minimum count of 3 and no months.
+const older_series_file: [u8] = embed "before_confined_making_up/empty.bin"
+
+pub fn older_series() -> Series {
+  bytes.try_decode<Series>(older_series_file[32..]) else panic("it follows its checksum")
+}

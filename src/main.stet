@@ -55,8 +55,7 @@ claim before storage.save(folder, now) {
 // that isn't chained from the one before.
 claim before storage.save(folder, now) {
   last storage.load(folder) returned was
-    and now.method == was.method
-    and now.keeps_firm_figures() == was.keeps_firm_figures()
+    and now.has_rules_of(was)
     and series.reports_changes(was, now)
     and if was.is_chained() { now.is_chained() }
 }

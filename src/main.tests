@@ -362,16 +362,16 @@ test "a series goes through a padded correction, a wrong file and two thin month
       """
 
     expect output_of("add p 2026-05 2026-05.csv") == """
-      Advertised pay index for 2026-05: 106.2410 (provisional, 2026-02 = 100)
+      Advertised pay index for 2026-05: 105.2121 (provisional, 2026-02 = 100)
 
       Change since 2026-04
-        Pay for the same jobs   +4.43%
-        Mix of jobs advertised  -2.09%
+        Pay for the same jobs   +3.42%
+        Mix of jobs advertised  -1.08%
         Plain average of ads    +2.34%  $102,222 to $104,615
 
       Largest contributions
         Group          Ads     Pay   Points
-        nurse in nsw     6  +7.32%  +4.5102
+        nurse in nsw     6  +7.32%  +3.4813
         driller in wa    4  +0.00%  +0.0000
 
       Ads
@@ -391,7 +391,7 @@ test "a series goes through a padded correction, a wrong file and two thin month
       """
 
     expect output_of("add p 2026-06 2026-06.csv") == """
-      Advertised pay index for 2026-06: 100.2274 (provisional, 2026-02 = 100)
+      Advertised pay index for 2026-06: 99.2567 (provisional, 2026-02 = 100)
 
       Change since 2026-05
         Pay for the same jobs   -5.66%
@@ -400,7 +400,7 @@ test "a series goes through a padded correction, a wrong file and two thin month
 
       Largest contributions
         Group          Ads     Pay   Points
-        nurse in nsw     6  -9.09%  -6.0136
+        nurse in nsw     6  -9.09%  -5.9554
         driller in wa    4  +0.00%  +0.0000
 
       Ads
@@ -535,18 +535,18 @@ test "late ads and corrections revise the indexes of occupations and regions" wi
       """
 
     expect output_of("add p 2027-01 2027-01.csv") == """
-      Advertised pay index for 2027-01: 108.1845 (provisional, 2026-11 = 100)
+      Advertised pay index for 2027-01: 108.0413 (provisional, 2026-11 = 100)
 
       Change since 2026-12
-        Pay for the same jobs    +3.63%
-        Mix of jobs advertised  +11.90%
+        Pay for the same jobs    +3.49%
+        Mix of jobs advertised  +12.04%
         Plain average of ads    +15.53%  $101,111 to $116,818
 
       Largest contributions
         Group                   Ads     Pay   Points
-        driller in wa             4  +5.22%  +1.8040
-        vet in nsw                2  +5.00%  +1.1024
-        nurse in nsw              2  +3.13%  +0.8819
+        driller in wa             4  +5.22%  +1.4894
+        vet in nsw                2  +5.00%  +1.1976
+        nurse in nsw              2  +3.13%  +0.9581
         chef in pooled regions    2  +0.00%  +0.0000
 
       The weights were renewed from the ads of 2026. That alone doesn't move the index.
@@ -994,7 +994,7 @@ test "a series that was started before there were firm figures never gets any" w
     }
 
     is_finalized = each(false, true)
-    for (folder, index) in [("new", "110.0000"), ("empty", "105.0000"), ("thin", "105.0000")] {
+    for (folder, index) in [("new", "108.3871"), ("empty", "105.0000"), ("thin", "105.0000")] {
       if is_finalized { _ = output_of("finalize {folder} 2026-02") }
       report = output_of("add {folder} 2026-03 mar")
       expect report.contains("2026-03: {index}") and report.ends_with("No revisions.\n")

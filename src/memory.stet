@@ -1,9 +1,9 @@
 // The figures and weights that are carried from one month to the next, and how a month is measured
 // against them.
 import time { YearMonth }
-import ./ads { Average, Cell, Count, Pay }
-import ./chain { Index, Link, OutOfRange }
-import ./pooling { Comparison, Pooling }
+import ./ads { Average, Cell, Count, Dollars, Pay }
+import ./chain { Index, LeftOut, Link, OutOfRange, Points }
+import ./pooling { Comparison, Group, Pooling }
 
 pub data Figure {
   average: Average,
@@ -17,12 +17,19 @@ pub data Memory {
   figures: Map<Cell, Figure> = Map(),
   // False, for life, in a series that was started before there were firm figures.
   keeps_firm_figures: Bool = false,
+  // False, for life, in a series that was started when left-out cells always followed the index.
+  confines_making_up: Bool = false,
 }
 
 pub data Measurement {
   pooling: Pooling,
+  left_out: LeftOut,
   link: Link,
   next: Memory,  // what the following month is measured against
+}
+
+pub fn Measurement.contribution(self, group: Group, previous: Index) -> Points {
+  @link.contribution(group, @left_out, previous)
 }
 
 pub fn renews_weights(month: YearMonth) -> Bool { month.month == 1 }
@@ -30,6 +37,11 @@ pub fn renews_weights(month: YearMonth) -> Bool { month.month == 1 }
 // What a month's ads should be compared with.
 pub spec fn Figure.due_for(self, now: Average, min_count: Count) -> Average {
   if @firm is some(firm) and now.ads >= min_count { firm } else { @average }
+}
+
+// Whether they're compared with a firm figure whose pay differs from the remembered figure's.
+pub spec fn Figure.is_made_up_by(self, now: Average, min_count: Count) -> Bool {
+  now.ads >= min_count and @firm is some(firm) and firm.pay != @average.pay
 }
 
 pub spec fn Memory.no_pay_fell(self, averages: Map<Cell, Average>, min_count: Count) -> Bool {
@@ -42,6 +54,11 @@ pub spec fn Memory.no_pay_rose(self, averages: Map<Cell, Average>, min_count: Co
   every cell, now in averages {
     if @figures.get(cell) is some(figure) { now.pay <= figure.due_for(now, min_count).pay }
   }
+}
+
+pub spec fn Memory.has_rules_of(self, other: Memory) -> Bool {
+  @keeps_firm_figures == other.keeps_firm_figures
+    and @confines_making_up == other.confines_making_up
 }
 
 // A figure lasts until a January that follows a year with no ads for it.
@@ -59,6 +76,7 @@ pub spec fn Memory.is_source_of(
   @remembers(member.cell, month)
     and @figures.get(member.cell) is some(figure)
     and member.remembered == figure.due_for(member.now, min_count)
+    and member.is_making_up == (@confines_making_up and figure.is_made_up_by(member.now, min_count))
     and member.weight == if month.month == 1 { figure.ads_this_year } else { figure.weight }
 }
 
@@ -79,7 +97,7 @@ pub spec fn Memory.carries_over(
       and if measured.pooling.counts(cell) or (now?.ads else 0) > was.average.ads {
         figure.average == now
       } else {
-        has_followed(figure.average, was.average, measured.link)
+        has_followed(figure.average, was.average, measured.left_out.growth)
       }
   } else {
     is_first_figure(next, now)
@@ -115,12 +133,12 @@ pub spec fn is_next_firm_figure(
   now: Average?,
   min_count: Count,
   pooled: Pooling,
-  link: Link,
+  supposed: Link,
 ) -> Bool {
   if now is some(mean) and mean.ads >= min_count { return next == mean }
   firm = was else return next is none
   moved = next else return false
-  if not pooled.counts(cell) { return has_followed(moved, firm, link) }
+  if not pooled.counts(cell) { return has_followed(moved, firm, supposed) }
   any group in pooled.groups {
     group.members.any(member => member.cell == cell)
       and moved.ads == firm.ads
@@ -169,7 +187,23 @@ pub fn Memory.measure(
   }
 
   claim if succeeds { pooling.comparable_ads(result.pooling.too_thin) < min_count }
-  claim if succeeds { result.link == chain.month_link(result.pooling.groups) }
+
+  // Left-out cells grow like the groups that aren't making up. If none is, as in an older series,
+  // the link is the groups' alone, and those cells follow it.
+  claim if succeeds {
+    result.left_out.growth
+      == chain.month_link(result.pooling.groups.filter(group => not group.is_making_up()))
+  }
+
+  claim if succeeds {
+    result.link.adds(result.left_out, chain.month_link(result.pooling.groups))
+  }
+
+  claim if succeeds
+      and (not @confines_making_up
+        or not result.pooling.groups.any(group => group.is_making_up())) {
+    result.link == chain.month_link(result.pooling.groups) and result.left_out.growth == result.link
+  }
 
   // A thick cell isn't pooled, and a pool only has the cells that it names.
   claim if succeeds {
@@ -198,7 +232,7 @@ pub fn Memory.measure(
   }
 
   // So is every firm figure, unless it's forgotten with its cell. An older series never gets one.
-  claim if succeeds { result.next.keeps_firm_figures == @keeps_firm_figures }
+  claim if succeeds { result.next.has_rules_of(self) }
   claim if succeeds {
     every cell: Cell {
       was = if @remembers(cell, month) { @firm_figure(cell) } else { none }
@@ -211,7 +245,7 @@ pub fn Memory.measure(
           averages.get(cell),
           min_count,
           result.pooling,
-          result.link,
+          result.left_out.growth,
         )
       } else {
         next == was
@@ -232,10 +266,19 @@ pub fn Memory.measure(
     pooling.counted_has_a_place(pooled, member)
   }
 
-  link = chain.month_link(pooled.groups)
-  var next = weighted.updated(averages, pooled, link)
-  if @keeps_firm_figures { next.update_firm_figures(averages, min_count, pooled, link) }
-  Measurement { next, pooling: pooled, link }
+  of_groups = chain.month_link(pooled.groups)
+  left_out = if pooled.groups.any(group => group.is_making_up()) {
+    weighted.left_out_of_making_up(pooled.groups)
+  } else {
+    LeftOut { growth: of_groups, cost: 0 }
+  }
+
+  var next = weighted.updated(averages, pooled, left_out.growth)
+  if @keeps_firm_figures {
+    next.update_firm_figures(averages, min_count, pooled, left_out.growth)
+  }
+
+  Measurement { next, pooling: pooled, left_out, link: of_groups.including(left_out) }
 }
 
 // Changing the weights alone never makes the index jump, and nor does a change in the mix of ads.
@@ -372,7 +415,7 @@ fn Memory.renewed(self) -> Memory {
   }
 
   claim every cell, was in @figures { result.figures.has(cell) == (was.ads_this_year > 0) }
-  claim result.keeps_firm_figures == @keeps_firm_figures
+  claim result.has_rules_of(self)
 
   var figures = Map<Cell, Figure>()
   for cell, figure in @figures {
@@ -390,6 +433,8 @@ fn Memory.compare(self, averages: Map<Cell, Average>, min_count: Count) -> List<
       and @figures.get(member.cell) is some(figure)
       and figure.due_for(member.now, min_count) == member.remembered
       and figure.weight == member.weight
+      and member.is_making_up
+        == (@confines_making_up and figure.is_made_up_by(member.now, min_count))
   }
 
   claim every cell, now in averages {
@@ -399,6 +444,7 @@ fn Memory.compare(self, averages: Map<Cell, Average>, min_count: Count) -> List<
         now,
         remembered: figure.due_for(now, min_count),
         weight: figure.weight,
+        is_making_up: @confines_making_up and figure.is_made_up_by(now, min_count),
       })
     }
   }
@@ -410,8 +456,21 @@ fn Memory.compare(self, averages: Map<Cell, Average>, min_count: Count) -> List<
   averages.filter_map((cell, now) => {
     figure = try @figures.get(cell)
     remembered = if now.ads >= min_count { figure.firm else figure.average } else { figure.average }
-    Comparison { cell, now, remembered, weight: figure.weight }
+    is_making_up = @confines_making_up and remembered.pay != figure.average.pay
+    Comparison { cell, now, remembered, weight: figure.weight, is_making_up }
   })
+}
+
+// What's made up is one cell's past growth, and says nothing of any other's. If left-out cells
+// shared in it, they'd have that to make up in turn, and the index could run away.
+fn Memory.left_out_of_making_up(self, groups: [Group]) -> LeftOut {
+  group_of = pooling.group_by_cell(groups)
+  var cost: Dollars = 0
+  for cell, figure in @figures {
+    if not group_of.has(cell) { cost += figure.average.pay * figure.weight }
+  }
+
+  LeftOut { growth: chain.month_link(groups.filter(group => not group.is_making_up())), cost }
 }
 
 spec fn is_update_of(
@@ -419,7 +478,7 @@ spec fn is_update_of(
   was: Figure,
   now: Average?,
   is_left_out: Bool,
-  link: Link,
+  supposed: Link,
 ) -> Bool {
   figure.weight == was.weight
     and figure.firm == was.firm
@@ -427,15 +486,15 @@ spec fn is_update_of(
     and if now is some(mean) and (not is_left_out or mean.ads > was.average.ads) {
       figure.average == mean
     } else {
-      has_followed(figure.average, was.average, link)
+      has_followed(figure.average, was.average, supposed)
     }
 }
 
-fn Memory.updated(self, averages: Map<Cell, Average>, pooled: Pooling, link: Link) -> Memory {
+fn Memory.updated(self, averages: Map<Cell, Average>, pooled: Pooling, supposed: Link) -> Memory {
   claim if succeeds {
     every cell, was in @figures {
       result.figures.get(cell) is some(figure)
-        and is_update_of(figure, was, averages.get(cell), pooled.leaves_out(cell), link)
+        and is_update_of(figure, was, averages.get(cell), pooled.leaves_out(cell), supposed)
     }
   }
 
@@ -448,7 +507,7 @@ fn Memory.updated(self, averages: Map<Cell, Average>, pooled: Pooling, link: Lin
     }
   }
 
-  claim if succeeds { result.keeps_firm_figures == @keeps_firm_figures }
+  claim if succeeds { result.has_rules_of(self) }
 
   too_thin = Set.of(pooled.too_thin.map(member => member.cell))
   var figures = copy @figures
@@ -460,12 +519,12 @@ fn Memory.updated(self, averages: Map<Cell, Average>, pooled: Pooling, link: Lin
         and if _rest.has(other) {
           held == was
         } else {
-          is_update_of(held, was, averages.get(other), too_thin.has(other), link)
+          is_update_of(held, was, averages.get(other), too_thin.has(other), supposed)
         }
     }
 
     now = averages.get(cell) else {
-      figure.average = followed(figure.average, link)
+      figure.average = followed(figure.average, supposed)
       continue
     }
 
@@ -474,7 +533,7 @@ fn Memory.updated(self, averages: Map<Cell, Average>, pooled: Pooling, link: Lin
     // A cell that was left out keeps its figure, so that its growth is measured later. But it does
     // swap it for one that has more ads, or a thin figure could keep a busy cell out for good.
     if too_thin.has(cell) and now.ads <= figure.average.ads {
-      figure.average = followed(figure.average, link)
+      figure.average = followed(figure.average, supposed)
     } else {
       figure.average = now
     }
@@ -509,9 +568,9 @@ fn Memory.update_firm_figures(
   averages: Map<Cell, Average>,
   min_count: Count,
   pooled: Pooling,
-  link: Link,
+  supposed: Link,
 ) {
-  claim @keeps_firm_figures == old @keeps_firm_figures
+  claim @has_rules_of(old self)
   claim every cell: Cell { @figures.has(cell) == (old @figures).has(cell) }
   claim if succeeds {
     every cell, was in old @figures {
@@ -524,7 +583,7 @@ fn Memory.update_firm_figures(
           averages.get(cell),
           min_count,
           pooled,
-          link,
+          supposed,
         )
     }
   }
@@ -546,7 +605,7 @@ fn Memory.update_firm_figures(
             averages.get(other),
             min_count,
             pooled,
-            link,
+            supposed,
           )
         }
     }
@@ -554,7 +613,7 @@ fn Memory.update_firm_figures(
     if averages.get(cell) is some(now) and now.ads >= min_count {
       figure.firm = now
     } else if figure.firm is some(firm) {
-      growth = if group_of.get(cell) is some(group) { growths[group] } else { link }
+      growth = if group_of.get(cell) is some(group) { growths[group] } else { supposed }
       figure.firm = followed(firm, growth)
     }
   }

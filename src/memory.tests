@@ -6,7 +6,7 @@ fn cell_of(occupation: Str) -> Cell { Cell { occupation, region: "wa" } }
 
 // An index that starts in October, with a minimum count of 10.
 type Run {
-  memory: Memory = Memory { keeps_firm_figures: true },
+  memory: Memory = Memory { keeps_firm_figures: true, confines_making_up: true },
   month: YearMonth = YearMonth { year: 2026, month: 10 },
   index: Index = 100,
 }
@@ -66,13 +66,21 @@ test "a rise that a pool diluted is made up once, and the pool is still until th
   _ = run.add([("nurse", 500, 100_000), ("vet", 9, 100_000)])
   expect run.add([("nurse", 1, 110_000), ("vet", 9, 100_000)]) == 101
   expect run.add([("nurse", 9, 110_000), ("vet", 2, 100_000)]) == 101
-  expect run.add([("nurse", 10, 110_000), ("vet", 9, 100_000)]) == 110
-  expect run.add([("nurse", 500, 110_000), ("vet", 9, 100_000)]) == 110
+  expect run.add([("nurse", 10, 110_000), ("vet", 9, 100_000)]) == 109.6636
+  expect run.add([("nurse", 500, 110_000), ("vet", 9, 100_000)]) == 109.6636
 }
 
-// This is the open question in NOTES.md.
-test "a cell that's left out follows another's making up, and its next pool takes that back" {
+test "a cell that's left out holds still while another makes up, and counts in the link" {
   var run = Run {}
+  _ = run.add([("nurse", 500, 100_000), ("vet", 9, 100_000)])
+  _ = run.add([("nurse", 1, 110_000), ("vet", 9, 100_000)])
+  for nurses in [500, 1, 500] {
+    expect run.add([("nurse", nurses, 110_000), ("vet", 9, 100_000)]) == 109.8424
+  }
+}
+
+test "in an older series, a left-out cell follows another's making up, and its pool takes it back" {
+  var run = Run { memory: Memory { keeps_firm_figures: true } }
   _ = run.add([("nurse", 500, 100_000), ("vet", 9, 100_000)])
   _ = run.add([("nurse", 1, 110_000), ("vet", 9, 100_000)])
   expect run.add([("nurse", 500, 110_000), ("vet", 9, 100_000)]) == 110

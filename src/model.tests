@@ -7,6 +7,7 @@ import ./ads { Cell }
 import ./breakdown { Kind }
 import ./documents { Document }
 import ./feed
+import ./helpers
 import ./memory { Measurement }
 import ./method { Method }
 import ./series { Series }
@@ -30,6 +31,7 @@ data Expected {
 
 type Model {
   min_count: Int,
+  is_older: Bool = false,  // its left-out cells always follow the index
   months: Int = 0,
   finals: Int = 0,
   adverts: List<Advert> = [],
@@ -140,7 +142,7 @@ fn Model.expected(self) -> List<Expected> {
     var making_up = List<Int>()
     for cell in 0..cells {
       if now[cell].ads < @min_count or firm[cell].ads == 0 { continue }
-      if firm[cell].cents != was[cell].cents { making_up.push(cell) }
+      if not @is_older and firm[cell].cents != was[cell].cents { making_up.push(cell) }
       was[cell] = firm[cell]
     }
 
@@ -258,10 +260,15 @@ fn deliver(edit real: Series, file: Int, adverts: [Advert]) {
 }
 
 // Adds, replaces and finalizes months at random, and shows `look` the series around each step.
-fn play(seed: u64, pay_varies: Bool, look: fn(Series, Series, Model)) {
+fn play(seed: u64, pay_varies: Bool, look: fn(Series, Series, Model), is_older: Bool = false) {
   var rng = random.new(seed)
-  var model = Model { min_count: 1 + rng.below(5) }
-  var real = Series(Method { min_count: model.min_count })
+  var real = if is_older {
+    helpers.older_series()
+  } else {
+    Series(Method { min_count: 1 + rng.below(5) })
+  }
+
+  var model = Model { min_count: real.method.min_count, is_older }
   for _ in 0..rng.below(26) {
     was = copy real
     open = model.months - model.finals
@@ -294,6 +301,29 @@ test "the index and the counts of ads match the model" (seed: u64) {
         counted = worked.fates.count(fate => fate == :counted(position))
         expect counted == group.ad_count() and counted >= model.min_count
       }
+    }
+  })
+}
+
+test "in an older series, every index's left-out cells still follow it" (seed: u64, kind: Kind) {
+  play(seed, pay_varies: true, (_, real, model) => {
+    expect real.points().map(point => point.index.units)
+      == model.expected().map(month => month.index)
+    expect real.values_by(kind).map(value => value.index.units)
+      == model.parts(kind).flat_map(own => own.expected()[own.start()..].map(month => month.index))
+  }, is_older: true)
+}
+
+test "a month's groups' points add up to its change, with those of left-out cells" (seed: u64) {
+  play(seed, pay_varies: true, (_, real, model) => {
+    for at, worked in real.outcomes() {
+      previous = real.points().get(model.finals + at - 1)?.index else 100
+      groups = worked.measured.pooling.groups
+      total = groups.sum(group => worked.measured.contribution(group, previous).units)
+
+      // Each is rounded, and so are the index and the left-out cells' grown total.
+      change = real.provisional[at].point.index.units - previous.units
+      expect 2 * (total - change).abs() <= groups.size + 2
     }
   })
 }

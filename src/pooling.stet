@@ -2,7 +2,13 @@
 import ./ads { Average, Cell, Count }
 
 // A cell's pay this month, beside its remembered figure.
-pub data Comparison { cell: Cell, now: Average, remembered: Average, weight: Count }
+pub data Comparison {
+  cell: Cell,
+  now: Average,
+  remembered: Average,
+  weight: Count,
+  is_making_up: Bool = false,  // only marked in a series that confines making up
+}
 
 // A comparison is only as good as its thinner side: a thousand ads that are compared with one
 // remembered ad say as little as that ad does.
@@ -24,6 +30,9 @@ pub data Group { scope: Scope, members: List<Comparison> }
 pub data Pooling { groups: List<Group>, too_thin: List<Comparison> }
 
 pub fn Group.ad_count(self) -> Int { @members.sum(member => member.now.ads) }
+
+// A cell that makes up has the minimum count, so it's alone in its group.
+pub fn Group.is_making_up(self) -> Bool { @members.any(member => member.is_making_up) }
 
 // The position of each counted cell's group.
 pub fn group_by_cell(groups: [Group]) -> Map<Cell, Size> {

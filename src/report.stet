@@ -63,10 +63,9 @@ fn growth(previous: Point, point: Point) -> Text {
 }
 
 fn contributions(previous: Point, worked: Outcome) -> Text {
-  link = worked.measured.link
-  ranked = worked.measured.pooling.groups.sorted_by(
-    group => -link.contribution(group, previous.index).abs()
-  )
+  measured = worked.measured
+  ranked =
+    measured.pooling.groups.sorted_by(group => -measured.contribution(group, previous.index).abs())
   var lines: List<List<Text>> = [["Group", "Ads", "Pay", "Points"]]
   for group in ranked.first_items(groups_shown) {
     own = chain.group_link(group)
@@ -74,7 +73,7 @@ fn contributions(previous: Point, worked: Outcome) -> Text {
       group.scope.title(),
       group.ad_count().with_commas(),
       percent(change(own.before.units, own.after.units)),
-      signed(link.contribution(group, previous.index)),
+      signed(measured.contribution(group, previous.index)),
     ])
   }
 

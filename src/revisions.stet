@@ -120,10 +120,10 @@ pub fn split(was: Index, old_link: Link, previous: Index, old_ads: Link, new_ads
 
 fn movers(was: Measurement, now: Measurement, previous: Index) -> List<Mover> {
   var moved = Map<Scope, Points>()
-  for group in now.pooling.groups { moved[group.scope] = now.link.contribution(group, previous) }
+  for group in now.pooling.groups { moved[group.scope] = now.contribution(group, previous) }
   for group in was.pooling.groups {
     edit points = moved.get_or_insert(group.scope, 0)
-    points = points.checked_sub(was.link.contribution(group, previous)) else fail OutOfRange {}
+    points = points.checked_sub(was.contribution(group, previous)) else fail OutOfRange {}
   }
 
   var ranked =

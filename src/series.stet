@@ -38,8 +38,7 @@ pub type Series {
   claim every method { keeps_finals(old self, self) }
 
   // The other rules that every change keeps. Their terms are in series_rules.stet.
-  claim every method { @method == old @method }
-  claim every method { @keeps_firm_figures() == (old self).keeps_firm_figures() }
+  claim every method { @has_rules_of(old self) }
   claim every method { reports_changes(old self, self) }
   claim every method {
     if (old self).is_chained() { @is_chained() }
@@ -71,9 +70,12 @@ pub Refusal is Shown {
 
 pub fn Series.new(chosen: Method) -> Series {
   claim result.method == chosen and result.is_chained()
-  claim result.keeps_firm_figures() and result.firm_figures_meet_minimum()
+  claim result.has_every_rule() and result.firm_figures_meet_minimum()
 
-  Series { method: chosen, remembered: Memory { keeps_firm_figures: true } }
+  Series {
+    method: chosen,
+    remembered: Memory { keeps_firm_figures: true, confines_making_up: true },
+  }
 }
 
 // Every published month, oldest first.
@@ -391,7 +393,11 @@ fn Series.split_months(self, outcomes: [Outcome]) -> List<SplitMonth> {
 }
 
 fn Series.breakdown_rules(self) -> Rules {
-  Rules { min_count: @method.min_count, keeps_firm_figures: @remembered.keeps_firm_figures }
+  Rules {
+    min_count: @method.min_count,
+    keeps_firm_figures: @remembered.keeps_firm_figures,
+    confines_making_up: @remembered.confines_making_up,
+  }
 }
 
 // Marks a month final, along with all those that it's chained onto. Their rows are dropped.

@@ -129,14 +129,21 @@ fn nurses_and_vets(month: Int, nurses: Int, salary: Int) -> List<Entry> {
   helpers.entries(month, lines.map(line => line[..]))
 }
 
-test "a rise that a pool diluted is made up, so the index comes back when pay does" {
-  var series = Series(Method { min_count: 30 })
+// The vets are left out in March and April. In a new series they count in March's link.
+test "a rise that a pool diluted is made up, so a fall back isn't all that's counted" {
+  (confines_making_up, march, april) =
+    each((true, Index(109.4717), Index(99.5197)), (false, Index(110), Index(100)))
+  var series = Series {
+    method: Method { min_count: 30 },
+    remembered: Memory { keeps_firm_figures: true, confines_making_up },
+  }
+
   series.add(in_2026(1), nurses_and_vets(1, 500, 100_000))
   series.add(in_2026(2), nurses_and_vets(2, 1, 110_000))
   if each(false, true) { series.finalize(in_2026(2)) }
   series.add(in_2026(3), nurses_and_vets(3, 500, 110_000))
   series.add(in_2026(4), nurses_and_vets(4, 500, 100_000))
-  expect indexes(series) == [100, 100.3333, 110, 100]
+  expect indexes(series) == [100, 100.3333, march, april]
 }
 
 test "a correction whose id ends in a non-breaking space isn't a second ad" {

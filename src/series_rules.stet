@@ -3,7 +3,14 @@ part of series
 
 pub spec fn Series.history(self) -> [Point] { @finals + @provisional.map(open => open.point) }
 
-pub spec fn Series.keeps_firm_figures(self) -> Bool { @remembered.keeps_firm_figures }
+// Whether it goes without none of the rules that an older series does.
+pub spec fn Series.has_every_rule(self) -> Bool {
+  @remembered.keeps_firm_figures and @remembered.confines_making_up
+}
+
+pub spec fn Series.has_rules_of(self, other: Series) -> Bool {
+  @method == other.method and @remembered.has_rules_of(other.remembered)
+}
 
 pub spec fn Series.firm_figures_meet_minimum(self) -> Bool {
   @remembered.firm_figures_meet(@method.min_count)

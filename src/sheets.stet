@@ -82,7 +82,8 @@ fn cells_of(change: Change) -> List<Text> {
   }
 }
 
-// Has a line for each cell that was compared, with all that's needed to work out the link by hand.
+// Has a line for each cell that was compared. That's all that's needed to work out the link by
+// hand, unless a cell makes up while others are left out.
 pub fn of_groups(worked: Outcome) -> Text {
   var sheet = with_header([
     "group", "occupation", "region", "weight", "remembered_ads", "remembered_pay", "ads", "pay",

@@ -15,11 +15,11 @@ pub fn Sample.can_start_an_index(self, min_count: Count) -> Bool {
 // Where an index stands at the end of a month.
 pub data Standing { has_started: Bool, index: Index, remembered: Memory }
 
-pub fn not_started(keeps_firm_figures: Bool) -> Standing {
+pub fn not_started(keeps_firm_figures: Bool, confines_making_up: Bool) -> Standing {
   Standing {
     has_started: false,
     index: chain.base_index,
-    remembered: Memory { keeps_firm_figures },
+    remembered: Memory { keeps_firm_figures, confines_making_up },
   }
 }
 

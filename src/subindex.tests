@@ -13,7 +13,8 @@ fn samples(months: [List<(Text, Pay)>]) -> List<Sample> {
 }
 
 fn steps_of(months: [List<(Text, Pay)>]) -> List<Step> {
-  not_started(keeps_firm_figures: true).steps(samples(months), min_count: 2)
+  not_started(keeps_firm_figures: true, confines_making_up: true)
+    .steps(samples(months), min_count: 2)
 }
 
 test "an index starts when all its regions have the minimum count, and earlier ads play no part" {
@@ -53,7 +54,8 @@ test "the steps stop at a month that takes the index out of range" {
 fn change_between(was: [List<(Text, Pay)>], now: [List<(Text, Pay)>]) -> Change? {
   last = was.size - 1
   steps = steps_of(now)
-  before = steps.get(last - 1)?.next else not_started(keeps_firm_figures: true)
+  before =
+    steps.get(last - 1)?.next else not_started(keeps_firm_figures: true, confines_making_up: true)
   before.change(steps_of(was).get(last), samples(was)[last], steps[last], min_count: 2)
 }
 
