@@ -270,6 +270,27 @@ test "a file is refused just if more of its rows are dated after its month than 
   expect (published == was) == (after > within and not options.allow_empty)
 }
 
+fn file_of_ranges(month: Str, top_column: Str) -> Text {
+  var text = "id,posted,occupation,region,salary,{top_column}\n"
+  for id in 0..30 { text += "{id},{month}-15,nurse,wa,90000,110000\n" }
+  text
+}
+
+test "a renamed column isn't published as a fall in pay" with scenarios {
+  scenarios.run(main, autostart: false, () => {
+    write_file("jan", file_of_ranges("2026-01", "salary_max"))
+    write_file("feb", file_of_ranges("2026-02", "Salary Max"))
+    _ = output_of("init pay")
+    _ = output_of("add pay 2026-01 jan")
+    if each(false, true) { _ = output_of("finalize pay 2026-01") }
+    expect_refusal(
+      "add pay 2026-02 feb{each("", " --dry-run")}",
+      "the file has no salary_max column, unlike the file for 2026-01. If it's the right file, add --allow-empty",
+    )
+    expect output_of("add pay 2026-02 feb --allow-empty").contains("2026-02: 90.0000")
+  })
+}
+
 // Beside the nurses, there are always three vets and four drillers at 100,000.
 fn seasonal_file(month: Int, nurses: Int, salary: Int) -> Text {
   var text = "id,posted,occupation,region,salary\n"
