@@ -291,6 +291,54 @@ test "a renamed column isn't published as a fall in pay" with scenarios {
   })
 }
 
+data DrawnFile {
+  has_top: Bool,
+  has_period: Bool,
+  is_shouted: Bool,  // its columns are in capitals and another order, which changes nothing
+  months_back: u8?,  // which open month it replaces, if any
+  allow_empty: Bool,
+  is_finalized: Bool,
+}
+
+fn DrawnFile.text(self, month: YearMonth) -> Text {
+  var columns: List<(Text, Text)> = [
+    ("id,posted,occupation,region,salary", "a,{month}-15,nurse,wa,90000"),
+    (if @has_top { "salary_max" } else { "top" }, ""),
+    (if @has_period { "period" } else { "per" }, "year"),
+  ]
+  if @is_shouted {
+    columns = columns.reversed().map(column => (column.0.upper_ascii(), column.1))
+  }
+
+  "{columns.map(column => column.0).join(",")}\n{columns.map(column => column.1).join(",")}\n"
+}
+
+test "a file is refused just if its optional columns aren't those of the latest month's file" (
+  files: [DrawnFile; 8],
+) {
+  var published = Series(Method {}), accepted = List<DrawnFile>()
+  for file in files {
+    open = published.provisional.size
+    back = if open > 0 and file.months_back is some(drawn) { 1 + Int(drawn) % open } else { 0 }
+    at = accepted.size - back
+    month = in_2026(at + 1)
+    latest = accepted.last() else file
+    is_alike = file.has_top == latest.has_top and file.has_period == latest.has_period
+    options = AddOptions { replace: back > 0, dry_run: false, allow_empty: file.allow_empty }
+    was = copy published
+    add_file(edit published, month, file.text(month), options) catch e {
+      expect not is_alike and not file.allow_empty and published == was
+      expect "{e}".contains("salary_max") == (file.has_top != latest.has_top)
+      expect "{e}".contains("period") == (file.has_period != latest.has_period)
+      continue
+    }
+
+    expect is_alike or file.allow_empty
+    if back > 0 { accepted[at] = file } else { accepted.push(file) }
+    if file.is_finalized { published.finalize(month) }
+  }
+}
+
 // Beside the nurses, there are always three vets and four drillers at 100,000.
 fn seasonal_file(month: Int, nurses: Int, salary: Int) -> Text {
   var text = "id,posted,occupation,region,salary\n"
