@@ -67,6 +67,11 @@
 - The base month's ads are listed as excluded, since they have nothing to be compared with.
 - A row with a bad value is excluded, but a file with a torn row, or a missing or repeated column, is
   refused whole. Even a month with no ads needs a header.
+- A replacement's columns are compared with the latest month's file too, even if that's the file being
+  replaced, or an earlier month is. Only a new file for the latest month changes the columns on record,
+  with or without `--allow-empty`.
+- A refusal gives all that's doubtful about a file's dates and columns. Only if nothing is does it say
+  that there are no usable ads.
 - A row that's dated after its file's month is excluded, and has to come again in its own month's file.
   It's listed under its file's month, as is one with a bad date or one that's too late.
 - Replacing a file takes back the late ads and corrections that came in it, except from final months.

@@ -9,15 +9,18 @@ import ./rows { Content, Exclusion, Row }
 
 pub data Entry { posted: YearMonth?, row: Row }
 
-table Column | is_needed: Bool {
-  id         | true
-  posted     | true
-  occupation | true
-  region     | true
-  salary     | true
-  salary_max | false
-  period     | false
+pub table Column | is_needed: Bool {
+  id             | true
+  posted         | true
+  occupation     | true
+  region         | true
+  salary         | true
+  salary_max     | false
+  period         | false
 }
+
+// The columns that are read from a month's file.
+pub data Header { file: YearMonth, columns: List<Column> }
 
 pub type BadHeader = missing(Column) | repeated(Column)
 
@@ -62,7 +65,7 @@ pub fn parse(text: Str, file: YearMonth, limits: Method) -> List<Entry> {
   }
 
   var reader = csv.reader(text, ','), entries = List<Entry>()
-  header: List<Text> = if reader.next() { copy reader.row } else { [] }
+  header = first_row(edit reader)
   positions = find_columns(header)
   while reader.next() {
     line = reader.line
@@ -76,6 +79,16 @@ pub fn parse(text: Str, file: YearMonth, limits: Method) -> List<Entry> {
   }
 
   entries
+}
+
+pub fn parse_header(text: Str, file: YearMonth) -> Header {
+  var reader = csv.reader(text, ',')
+  positions = find_columns(first_row(edit reader))
+  Header { file, columns: Column.all.filter(column => positions.has(column)) }
+}
+
+fn first_row(edit reader: csv.Reader) -> List<Text> {
+  if reader.next() { copy reader.row } else { [] }
 }
 
 // Other columns are ignored, even if they share a name, which `csv.named_reader` would refuse.

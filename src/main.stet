@@ -6,7 +6,7 @@ import system
 import time { YearMonth }
 import ./breakdown { Kind }
 import ./documents { Document }
-import ./feed { Entry }
+import ./feed { Column, Entry, Header }
 import ./method { Method }
 import ./rows
 import ./series { Series }
@@ -29,7 +29,7 @@ type Command =
 data AddOptions {
   replace: Bool,      // swap a provisional month's file for this one
   dry_run: Bool,      // print the report, but save nothing
-  allow_empty: Bool,  // accept a file with no usable ads for its month, or more rows after it
+  allow_empty: Bool,  // accept a file whose dates, columns or lack of usable ads make it look wrong
 }
 
 data SeriesOptions {
@@ -104,26 +104,47 @@ fn add(folder: Path, month: YearMonth, ads: Path, options: AddOptions) -> Text {
 
 fn add_file(edit published: Series, month: YearMonth, text: Str, options: AddOptions) {
   entries = feed.parse(text, month, published.method)
-
-  // The wrong file, or a mistyped month, would otherwise be published as a month with no growth.
-  if not options.allow_empty { check_month(entries, month) }
+  header = feed.parse_header(text, month)
+  if not options.allow_empty { check_file(entries, header, published.latest_header) }
   if options.replace { published.replace(month, entries) } else { published.add(month, entries) }
+  published.note_header(header)
 }
 
-fn check_month(entries: [Entry], month: YearMonth) {
-  within = entries.count(entry => entry.posted == month)
-  after = entries.count(entry => entry.posted is some(posted) and posted > month)
-  if after > within {
-    fail error.other(
-      "the file has more rows dated after {month} ({after}) than in it ({within}). If it's the right file, add --allow-empty"
-    )
+// One option overrides every doubt, so they're all given at once.
+fn check_file(entries: [Entry], header: Header, latest: Header?) {
+  var doubts = doubts_about_dates(entries, header.file)
+  if latest is some(earlier) { doubts.append(doubts_about_columns(header, earlier)) }
+  if not doubts.is_empty() {
+    listed = system.unquoted_line(doubts.join(", and "))
+    fail error.other("the file has {listed}. If it's the right file, add --allow-empty")
   }
 
-  if not has_usable_ads(entries, month) {
+  if not has_usable_ads(entries, header.file) {
     fail error.other(
       "the file has no usable ads for that month. To see why, add --allow-empty --dry-run"
     )
   }
+}
+
+// The wrong file, or a mistyped month, would otherwise be published as a month with no growth.
+fn doubts_about_dates(entries: [Entry], month: YearMonth) -> List<Text> {
+  within = entries.count(entry => entry.posted == month)
+  after = entries.count(entry => entry.posted is some(posted) and posted > month)
+  var doubts = List<Text>()
+  if after > within {
+    doubts.push("more rows dated after {month} ({after}) than in it ({within})")
+  }
+
+  doubts
+}
+
+// A renamed column would otherwise be ignored, and published as a change in pay.
+fn doubts_about_columns(header: Header, latest: Header) -> List<Text> {
+  Column.all.filter_map(column => {
+    is_present = header.columns.has(column)
+    if is_present == latest.columns.has(column) { return none }
+    "{if is_present { "a" } else { "no" }} {column.name} column, unlike the file for {latest.file}"
+  })
 }
 
 fn has_usable_ads(entries: [Entry], month: YearMonth) -> Bool {

@@ -1150,6 +1150,20 @@ test "an older series that has an index out of range can be read and mended" wit
   })
 }
 
+test "an older series accepts any columns, until its latest month's are on record" with scenarios {
+  with_series(() => {
+    write_file("pay/series.bin", older_open_series)
+    write_file("feb", file_of_ranges("2026-02", "salary_max"))
+    write_file("apr", file_of_ranges("2026-04", "period"))
+    _ = output_of("add pay 2026-02 feb --replace")
+    _ = output_of("add pay 2026-03 mar --replace")
+    expect_refusal(
+      "add pay 2026-04 apr",
+      "the file has a period column, unlike the file for 2026-03. If it's the right file, add --allow-empty",
+    )
+  })
+}
+
 table Concurrent | arguments: Str {
   add            | "add pay 2026-03 mar"
   replace        | "add pay 2026-02 feb-mended --replace"

@@ -7,7 +7,7 @@ import ./ads { Average, Count }
 import ./breakdown { Breakdown, Kind, Rules, SplitMonth, Value }
 import ./chain { Index }
 import ./documents { Document }
-import ./feed { Entry }
+import ./feed { Entry, Header }
 import ./memory { Memory }
 import ./method { Method }
 import ./outcome { Outcome }
@@ -33,6 +33,8 @@ pub type Series {
   // The late rows that final months list, while the file that they came in can still be replaced.
   settled: List<Entry> = [],
   pub readonly breakdown: Breakdown = Breakdown(),
+  // That of the latest month's file, unless an earlier release took that in.
+  pub readonly latest_header: Header? = none,
 }
   // A month marked final keeps its published value forever.
   claim every method { keeps_finals(old self, self) }
@@ -128,6 +130,11 @@ pub fn Series.replace(edit self, month: YearMonth, entries: [Entry]) {
   if not @has(month) { fail Refusal.not_added(month) }
   if @status(month) is :final { fail Refusal.is_final(month) }
   @take_in(month, without_settled(entries, @settled_from(month)), @open_months())
+}
+
+// Call this with the header of each file that's been added or swapped in.
+pub fn Series.note_header(edit self, header: Header) {
+  if @open_months().last() == header.file { @latest_header = header }
 }
 
 fn Series.settled_from(self, file: YearMonth) -> List<Entry> {
