@@ -220,6 +220,24 @@ test "next month's file isn't taken for this month's because it has a late ad" w
   })
 }
 
+fn is_earlier_file(month: Str, before: Int, within: Int) -> Text {
+  "the file has more than ten times as many rows dated before {month} ({before}) as in it ({within}). "
+    + "If it's the right file, add --allow-empty"
+}
+
+test "last month's file isn't taken for this month's because it has a stray row" with scenarios {
+  with_series(() => {
+    lines = List.filled_by(40, id => "{id} 02 nurse 110000") + ["c 03 nurse 121000"]
+    write_file("again", ad_file(lines.map(line => line[..])))
+    expect_refusal("add pay 2026-03 again", is_earlier_file("2026-03", 40, 1))
+    expect_refusal("add pay 2026-03 again --dry-run", is_earlier_file("2026-03", 40, 1))
+
+    _ = output_of("add pay 2026-03 mar")
+    expect_refusal("add pay 2026-03 again --replace", is_earlier_file("2026-03", 40, 1))
+    _ = output_of("add pay 2026-03 again --replace --allow-empty")
+  })
+}
+
 data DrawnRow { id: Bool, is_late: Bool, has_salary: Bool }
 
 test "--allow-empty is needed just if the month would have no usable ads" (drawn: List<DrawnRow>) {
