@@ -265,8 +265,9 @@ table Posted | date: Str {
   unreadable | "2026-04-31"
 }
 
-test "a file is refused just if more of its rows are dated after its month than in it" (
+test "a file is refused just if too many of its rows are dated after its month, or before it" (
   drawn: List<(Posted, Bool, Bool)>,
+  late: u8,
   options: AddOptions,
 ) {
   // The first row makes sure that there's a usable ad. The others may be repeats, or have no
@@ -278,14 +279,25 @@ test "a file is refused just if more of its rows are dated after its month than 
 
   within = 1 + drawn.count(row => row.0 is :first_day | :last_day)
   after = drawn.count(row => row.0 is :next_month | :next_year)
+
+  // More late rows may bring those to just under the limit, up to it or just over it.
+  var before = drawn.count(row => row.0 is :last_year | :last_month)
+  while late % 4 > 0 and before < 10 * within + Int(late % 4) - 2 {
+    text += "late,2026-02-15,nurse,wa,\n"
+    before += 1
+  }
+
   var published = Series(Method {})
   if options.replace { published.add(in_2026(3), []) }
   was = copy published
   add_file(edit published, in_2026(3), text, options) catch e {
-    expect "{e}".contains("after 2026-03 ({after}) than in it ({within})") and published == was
+    expect "{e}".contains("after 2026-03 ({after}) than in it ({within})") == (after > within)
+    expect "{e}".contains("before 2026-03 ({before}) as in it ({within})") == (before > 10 * within)
+    expect "{e}".contains("--allow-empty") and published == was
   }
 
-  expect (published == was) == (after > within and not options.allow_empty)
+  expect (published == was)
+    == ((after > within or before > 10 * within) and not options.allow_empty)
 }
 
 fn file_of_ranges(month: Str, top_column: Str) -> Text {
