@@ -32,9 +32,11 @@ January has three times as many ads for drillers, and one late ad for December. 
 series. `add` takes `--dry-run` to see the report without saving, `--replace` to swap a provisional
 month's file, and `--allow-empty` to accept a file that looks like the wrong one. That's a file with:
 - no usable ads for the month given
-- more rows dated after that month than in it, usable or not
+- more rows dated after that month than in it, or over ten times as many dated before it, usable or not
 - a `salary_max` or `period` column that the latest saved month's file didn't have, or without one that it
   had. If an earlier release saved that month, its columns aren't on record, and any are accepted.
+
+A file that's cut short between rows goes unnoticed, so check the report's total of ads.
 
 The exit code is 1 for a refusal or a failure, 2 for a wrong command line, and 3 if the work was done
 but its output was lost, or 141 if that was because a pipe closed.

@@ -130,9 +130,16 @@ fn check_file(entries: [Entry], header: Header, latest: Header?) {
 fn doubts_about_dates(entries: [Entry], month: YearMonth) -> List<Text> {
   within = entries.count(entry => entry.posted == month)
   after = entries.count(entry => entry.posted is some(posted) and posted > month)
+  before = entries.count(entry => entry.posted is some(posted) and posted < month)
   var doubts = List<Text>()
   if after > within {
     doubts.push("more rows dated after {month} ({after}) than in it ({within})")
+  }
+
+  if before > 10 * within {
+    doubts.push(
+      "more than ten times as many rows dated before {month} ({before}) as in it ({within})"
+    )
   }
 
   doubts

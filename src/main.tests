@@ -166,8 +166,10 @@ test "a refused command says why, and changes nothing" with scenarios {
       "add pay 2026-04 mar --allow-empty",
       "months are added in order, and the next is 2026-03",
     )
+    expect_refusal("add pay 2026-03 feb", is_earlier_file("2026-03", 1, 0))
+    write_file("none", ad_file([]))
     expect_refusal(
-      "add pay 2026-03 feb",
+      "add pay 2026-03 none",
       "the file has no usable ads for that month. To see why, add --allow-empty --dry-run",
     )
     expect_refusal("add pay 2026-03 apr", "\"apr\": no such file or folder")
@@ -240,7 +242,9 @@ test "last month's file isn't taken for this month's because it has a stray row"
 
 data DrawnRow { id: Bool, is_late: Bool, has_salary: Bool }
 
-test "--allow-empty is needed just if the month would have no usable ads" (drawn: List<DrawnRow>) {
+test "--allow-empty is needed just if the month would have no usable ads, or too many late rows" (
+  drawn: List<DrawnRow>,
+) {
   var text = ad_file([])
   for row in drawn {
     month = if row.is_late { "02" } else { "03" }
@@ -251,7 +255,9 @@ test "--allow-empty is needed just if the month would have no usable ads" (drawn
   options = AddOptions { replace: false, dry_run: false, allow_empty: false }
   add_file(edit forced, in_2026(3), text, AddOptions { ..options, allow_empty: true })
   add_file(edit careful, in_2026(3), text, options) catch _ {}
-  expect careful.has(in_2026(3)) == (forced.points()[0].plain_average is not none)
+  late = drawn.count(row => row.is_late)
+  expect careful.has(in_2026(3))
+    == (forced.points()[0].plain_average is not none and late <= 10 * (drawn.size - late))
 }
 
 // These are seen from March 2026.
