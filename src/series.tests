@@ -192,3 +192,19 @@ test "so does an occupation's index" {
   expect values.all(value => 100 <= value.index <= 110)
   expect values[12..].all(value => value.index == 101.3086)
 }
+
+test "a placeholder range doesn't count as pay, though its midpoint is within the limits" {
+  var series = Series(Method {})
+  for month in [in_2026(1), in_2026(2)] {
+    var text = "id,posted,occupation,region,salary,salary_max\n"
+    for id in 0..30 { text += "{id},{month}-15,nurse,wa,100000,\n" }
+    if month.month == 2 {
+      text += "x,{month}-15,nurse,wa,{each("1,999999", "50000,1900000")}\n"
+    }
+
+    series.add(month, feed.parse(text, month, series.method))
+  }
+
+  expect indexes(series) == [100, 100]
+  expect series.outcomes()[1].fates.last() == :excluded(:implausible_pay)
+}
