@@ -52,6 +52,30 @@ test "the limits on pay are inclusive" {
     == :excluded(:implausible_pay)
 }
 
+// A rate in millionths of a dollar, whose yearly pay is close to a limit or anywhere around them.
+fn draw_rate(edit rng: random.Rng, period: Period) -> Int {
+  if rng.below(3) == 0 { return rng.below(1_200_000_000_000) / period.in_a_year }
+  limit = if rng.below(2) == 0 { 20_000_000_000 } else { 1_000_000_000_000 }
+  (limit + 2500 * (rng.below(9) - 4)) / period.in_a_year
+}
+
+fn printed_rate(rate: Int) -> Text { "{rate / 1_000_000}.{(rate % 1_000_000).zero_pad(6)}" }
+
+test "a range counts just if both its ends, as yearly pay to the cent, are within the limits" (
+  seed: u64,
+  period: Period,
+) {
+  var rng = random.new(seed)
+  ends = [draw_rate(edit rng, period), draw_rate(edit rng, period)].sorted()
+  are_within = ends.all(rate => {
+    rate.mul_div(period.in_a_year, 10_000, :half_even) is some(cents)
+      and 2_000_000 <= cents <= 100_000_000
+  })
+
+  content = paying("{printed_rate(ends[0])},{printed_rate(ends[1])},{period.name}")
+  if are_within { expect content is :ad(_) } else { expect content == :excluded(:implausible_pay) }
+}
+
 test "a row with a bad value is excluded, with the reason" {
   expect paying(",90000,") == :excluded(:no_salary)
   expect paying(each("lots,,", "nan,,", "inf,,", "80000,more,", "90000,80000,"))
