@@ -31,7 +31,8 @@
     rise into a fall or a fall into a rise.
 14. Asking for a base changes nothing that's saved.
 15. In a new series, one cell's making up never moves the figures of a cell that's left out.
-16. A series that's already been started gives the same values as it did, from the files that it accepts.
+16. A new series never counts an ad with either end of its range outside the limits.
+17. A series that's already been started gives the same values as it did, from the files that it accepts.
     That includes one that has no months yet.
 
 ## Other rules that a user would notice

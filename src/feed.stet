@@ -59,7 +59,8 @@ table Period | in_a_year: Int {
 // With this many places, rounding an hourly rate costs a year's pay far less than a cent.
 type Rate = Decimal(8)
 
-pub fn parse(text: Str, file: YearMonth, limits: Method) -> List<Entry> {
+// It's only not strict for an older series, which holds just a range's midpoint to the limits.
+pub fn parse(text: Str, file: YearMonth, limits: Method, is_strict: Bool = true) -> List<Entry> {
   claim if succeeds {
     every entry in result { entry.row.file == file }
   }
@@ -74,7 +75,7 @@ pub fn parse(text: Str, file: YearMonth, limits: Method) -> List<Entry> {
 
     fields = Fields { cells: reader.row, positions }
     posted = time.Date.parse(fields.get(:posted)).map(date => date.year_month())
-    content = Content.ad(fields.ad(limits)) catch reason { Content.excluded(reason) }
+    content = Content.ad(fields.ad(limits, is_strict)) catch reason { Content.excluded(reason) }
     entries.push(Entry { posted, row: Row { file, line, id: fields.get(:id), content } })
   }
 
@@ -107,8 +108,9 @@ fn find_columns(header: [Text]) -> Map<Column, Size> {
   positions
 }
 
-fn Fields.ad(self, limits: Method) -> Ad {
+fn Fields.ad(self, limits: Method, is_strict: Bool) -> Ad {
   claim if succeeds { limits.min_pay <= result.pay <= limits.max_pay }
+  claim if succeeds and is_strict { @offer() returns offer and offer.is_within(limits) }
 
   cell = Cell {
     occupation: unicode.name_key(@get(:occupation)),
@@ -119,13 +121,26 @@ fn Fields.ad(self, limits: Method) -> Ad {
   if cell.occupation.is_empty() { fail Exclusion.no_occupation }
   if cell.region.is_empty() { fail Exclusion.no_region }
 
-  pay = @yearly_pay()
+  // A range counts as its midpoint, which can look like a salary even if an end is a placeholder.
+  offer = @offer()
+  if is_strict and not offer.has_plausible_ends(limits) { fail Exclusion.implausible_pay }
+  pay = yearly_midpoint(offer.low, offer.high, offer.period) else fail Exclusion.implausible_pay
   if pay < limits.min_pay or pay > limits.max_pay { fail Exclusion.implausible_pay }
   Ad { cell, pay }
 }
 
-// A range counts as its midpoint.
-fn Fields.yearly_pay(self) -> Pay {
+// A single salary is a range whose ends are the same.
+data Offer { low: Rate, high: Rate, period: Period }
+
+// Whether neither end, as yearly pay, is over half a cent outside the limits.
+spec fn Offer.is_within(self, limits: Method) -> Bool {
+  least = limits.min_pay.units * 1_000_000 - 500_000
+  most = limits.max_pay.units * 1_000_000 + 500_000
+  least <= @low.units * @period.in_a_year <= most
+    and least <= @high.units * @period.in_a_year <= most
+}
+
+fn Fields.offer(self) -> Offer {
   if @get(:salary).is_empty() { fail Exclusion.no_salary }
   low = read_rate(@get(:salary))
   high = if @get(:salary_max).is_empty() { low } else { read_rate(@get(:salary_max)) }
@@ -140,13 +155,25 @@ fn Fields.yearly_pay(self) -> Pay {
     Period.from_name(@get(:period).lower_ascii()) else fail Exclusion.bad_period
   }
 
-  yearly_midpoint(low, high, period) else fail Exclusion.implausible_pay
+  Offer { low, high, period }
 }
 
 // This goes by way of a float, since `Rate.read` refuses a number that it would have to round.
 fn read_rate(text: Str) -> Rate {
   number = text.to_float() else fail Exclusion.bad_salary
   Rate.from_float(number, :half_even) else fail Exclusion.implausible_pay
+}
+
+fn Offer.has_plausible_ends(self, limits: Method) -> Bool {
+  claim if result { @is_within(limits) }
+
+  is_plausible(@low, @period, limits) and is_plausible(@high, @period, limits)
+}
+
+fn is_plausible(rate: Rate, period: Period, limits: Method) -> Bool {
+  yearly = rate.mul_div(period.in_a_year, 1, :half_even) else return false
+  ads.Dollars.from_decimal(yearly, :half_even) is some(pay)
+    and limits.min_pay <= pay <= limits.max_pay
 }
 
 fn yearly_midpoint(low: Rate, high: Rate, period: Period) -> Pay? {

@@ -103,7 +103,12 @@ fn add(folder: Path, month: YearMonth, ads: Path, options: AddOptions) -> Text {
 }
 
 fn add_file(edit published: Series, month: YearMonth, text: Str, options: AddOptions) {
-  entries = feed.parse(text, month, published.method)
+  // A file is read by its series' own rules.
+  claim before feed.parse(_, _, limits, is_strict) {
+    limits == (old published).method and is_strict == (old published).reads_strictly
+  }
+
+  entries = feed.parse(text, month, published.method, published.reads_strictly)
   header = feed.parse_header(text, month)
   if not options.allow_empty { check_file(entries, header, published.latest_header) }
   if options.replace { published.replace(month, entries) } else { published.add(month, entries) }

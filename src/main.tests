@@ -1200,6 +1200,21 @@ test "an older series accepts any columns, until its latest month's are on recor
   })
 }
 
+// The month's only ad is in the last cells of this row.
+fn content_in(take published: Series, cells: Str) -> rows.Content {
+  text = "id,posted,occupation,region,salary,salary_max\na,2026-01-15,{cells}\n"
+  options = AddOptions { replace: false, dry_run: false, allow_empty: true }
+  add_file(edit published, in_2026(1), text, options)
+  published.provisional[0].rows[0].content
+}
+
+test "an older series holds just a range's midpoint to the limits" {
+  expect content_in(Series(Method {}), "nurse,wa,1,999999") == :excluded(:implausible_pay)
+  expect content_in(helpers.older_series(), "nurse,wa,1,999999") is :ad(ad) and ad.pay == 500_000
+  expect content_in(helpers.older_series(), each("nurse,wa,0,999999", "nurse,wa,1,2000000"))
+    == :excluded(:implausible_pay)
+}
+
 table Concurrent | arguments: Str {
   add            | "add pay 2026-03 mar"
   replace        | "add pay 2026-02 feb-mended --replace"

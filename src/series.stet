@@ -35,6 +35,8 @@ pub type Series {
   pub readonly breakdown: Breakdown = Breakdown(),
   // That of the latest month's file, unless an earlier release took that in.
   pub readonly latest_header: Header? = none,
+  // False, for life, in a series that was started before files were read strictly.
+  pub readonly reads_strictly: Bool = false,
 }
   // A month marked final keeps its published value forever.
   claim every method { keeps_finals(old self, self) }
@@ -77,6 +79,7 @@ pub fn Series.new(chosen: Method) -> Series {
   Series {
     method: chosen,
     remembered: Memory { keeps_firm_figures: true, confines_making_up: true },
+    reads_strictly: true,
   }
 }
 

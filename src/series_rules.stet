@@ -5,11 +5,13 @@ pub spec fn Series.history(self) -> [Point] { @finals + @provisional.map(open =>
 
 // Whether it goes without none of the rules that an older series does.
 pub spec fn Series.has_every_rule(self) -> Bool {
-  @remembered.keeps_firm_figures and @remembered.confines_making_up
+  @remembered.keeps_firm_figures and @remembered.confines_making_up and @reads_strictly
 }
 
 pub spec fn Series.has_rules_of(self, other: Series) -> Bool {
-  @method == other.method and @remembered.has_rules_of(other.remembered)
+  @method == other.method
+    and @reads_strictly == other.reads_strictly
+    and @remembered.has_rules_of(other.remembered)
 }
 
 pub spec fn Series.firm_figures_meet_minimum(self) -> Bool {
