@@ -1,3 +1,4 @@
+import ./feed
 import ./helpers { entries, in_2026 }
 import ./method { Method }
 import ./series { Series }
@@ -45,4 +46,18 @@ test "a late ad can't start an index in a final month" {
   published.finalize(in_2026(1))
   published.add(in_2026(2), entries(2, ["b 01 vet 90000", "a 02 vet 99000", "b 02 vet 99000"]))
   expect listed(published, :occupation) == ["vet 2 100.0000"]
+}
+
+test "an occupation or region has one index, however its name is spaced" {
+  january = """
+    id,posted,occupation,region,salary
+    a,2026-01-15,Registered Nurse,Western Australia,90000
+    b,2026-01-15,Registered  Nurse,Western\u{a0}Australia,90000
+    c,2026-01-15,Registered\u{a0}Nurse\u{200b},Western\t Australia,90000
+    """
+
+  var published = Series(Method { min_count: 1 })
+  published.add(in_2026(1), feed.parse(january, in_2026(1), published.method))
+  expect listed(published, :occupation) == ["registered nurse 1 100.0000"]
+  expect listed(published, :region) == ["western australia 1 100.0000"]
 }
