@@ -135,6 +135,54 @@ test "a space inside a value, or another kind around an id, still counts" {
   expect paying("80\u{a0}000,,") == :excluded(:bad_salary)
 }
 
+// Writes the words with any gaps between them, any or none at the ends, and zero-width spaces
+// anywhere.
+fn spaced(words: [Text], edit rng: random.Rng) -> Text {
+  var name = gap(0, edit rng)
+  for at, word in words {
+    name += word + gap(if at + 1 < words.size { 1 } else { 0 }, edit rng)
+  }
+
+  var text = ""
+  for char in name.chars { text += "{"\u{200b}".repeat(rng.below(5) / 3)}{char}" }
+  text + "\u{200b}".repeat(rng.below(2))
+}
+
+fn gap(least: Int, edit rng: random.Rng) -> Text {
+  spaces: List<Text> = [" ", "\t", "\u{a0}"]
+  var text = ""
+  for _ in 0..least + rng.below(4) { text += spaces[rng.below(3)] }
+  text
+}
+
+table Word | typed: Str    | kept: Str {
+  plain    | "Nurse"       | "nurse"
+  accented | "Cafe\u{301}" | "caf\u{e9}"
+  em_space | "a\u{2003}b"  | "a\u{2003}b"
+}
+
+test "a name is its words with one space between each, however it was spaced" (
+  occupation: List<Word>,
+  region: List<Word>,
+  seed: u64,
+) {
+  var rng = random.new(seed)
+  job = spaced(occupation.map(word => copy word.typed), edit rng)
+  place = spaced(region.map(word => copy word.typed), edit rng)
+  content = content_of("1,2026-03-02,{job},{place},80000,,")
+  if occupation.is_empty() {
+    expect content == :excluded(:no_occupation)
+  } else if region.is_empty() {
+    expect content == :excluded(:no_region)
+  } else {
+    expect content is :ad(ad)
+      and ad.cell == Cell {
+        occupation: occupation.map(word => word.kept).join(" "),
+        region: region.map(word => word.kept).join(" "),
+      }
+  }
+}
+
 test "a date that doesn't exist isn't read" {
   expect parse("{header}1,2026-02-30,nurse,wa,80000,,", march, Method {})[0].posted is none
 }
