@@ -49,7 +49,7 @@ spaces around a value or a column's name.
 |-|-|
 | `id` | The ad's id. A later row with the same id and month corrects the ad, or withdraws it if it has no salary |
 | `posted` | A date, as 2027-01-31. An ad posted in an earlier month revises that month, unless it's final |
-| `occupation`, `region` | Any names or codes |
+| `occupation`, `region` | Any names or codes. Zero-width spaces (U+200B) are dropped, and then a run of spaces, tabs and non-breaking spaces counts as one space, or as none at either end |
 | `salary` | A plain number, with any number of decimal places, and no $ or commas |
 | `salary_max` (optional) | The top of a range, which counts as its midpoint. It's excluded unless both ends, as yearly pay to the cent, are within the series' limits |
 | `period` (optional) | `year` (the default), `month`, `fortnight`, `week`, `day` (260 a year) or `hour` (1,976) |
@@ -94,7 +94,8 @@ tends to understate growth. REVIEWS.md has examples.
 A series keeps the rules that it was started with for life, just as it keeps its minimum count, so that
 none of its values moves unexplained. To use the newer ones, start a new series.
 - One that was started before step 8 goes without it, so steady pay can, rarely, make its indexes run away.
-  It also holds just a range's midpoint to the limits, so an ad for 1 to 999,999 counts.
+  It also holds just a range's midpoint to the limits, so an ad for 1 to 999,999 counts. And it keeps
+  zero-width spaces and the spacing inside a name, so names that look alike can have separate indexes.
 - One that was started before there were firm figures goes without step 7 too, and never makes up.
 
 ## Occupations and regions

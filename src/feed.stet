@@ -33,9 +33,9 @@ pub BadHeader is Shown {
   }
 }
 
-pub fn unpadded(value: Str) -> Str {
-  unicode.trim_where(value, char => char is ' ' | '\t' | '\u{a0}')
-}
+fn is_padding(char: Char) -> Bool { char is ' ' | '\t' | '\u{a0}' }
+
+pub fn unpadded(value: Str) -> Str { unicode.trim_where(value, is_padding) }
 
 // A row's cells, and which of them each column is.
 data Fields { cells: [Text], positions: read Map<Column, Size> }
@@ -44,6 +44,23 @@ data Fields { cells: [Text], positions: read Map<Column, Size> }
 fn Fields.get(self, column: Column) -> Str {
   at = @positions.get(column) else return ""
   unpadded(@cells[at])
+}
+
+fn Fields.name(self, column: Column, is_strict: Bool) -> Text {
+  typed = @get(column)
+  if is_strict { unicode.name_key(evenly_spaced(typed)) } else { unicode.name_key(typed) }
+}
+
+fn evenly_spaced(name: Str) -> Text {
+  var text = "", is_after_gap = false
+  for char in name.chars {
+    if char == '\u{200b}' { continue }
+    if is_after_gap and not is_padding(char) and not text.is_empty() { text.push(' ') }
+    is_after_gap = is_padding(char)
+    if not is_after_gap { text.push_char(char) }
+  }
+
+  text
 }
 
 // Full-time work in Australia is 38 hours a week.
@@ -59,7 +76,8 @@ table Period | in_a_year: Int {
 // With this many places, rounding an hourly rate costs a year's pay far less than a cent.
 type Rate = Decimal(8)
 
-// It's only not strict for an older series, which holds just a range's midpoint to the limits.
+// An older series isn't strict. It holds just a range's midpoint to the limits, and keeps the
+// spacing inside a name.
 pub fn parse(text: Str, file: YearMonth, limits: Method, is_strict: Bool = true) -> List<Entry> {
   claim if succeeds {
     every entry in result { entry.row.file == file }
@@ -112,10 +130,7 @@ fn Fields.ad(self, limits: Method, is_strict: Bool) -> Ad {
   claim if succeeds { limits.min_pay <= result.pay <= limits.max_pay }
   claim if succeeds and is_strict { @offer() returns offer and offer.is_within(limits) }
 
-  cell = Cell {
-    occupation: unicode.name_key(@get(:occupation)),
-    region: unicode.name_key(@get(:region)),
-  }
+  cell = Cell { occupation: @name(:occupation, is_strict), region: @name(:region, is_strict) }
 
   if @get(:id).is_empty() { fail Exclusion.no_id }
   if cell.occupation.is_empty() { fail Exclusion.no_occupation }

@@ -1215,6 +1215,14 @@ test "an older series holds just a range's midpoint to the limits" {
     == :excluded(:implausible_pay)
 }
 
+test "an older series keeps the spacing inside a name" {
+  cells = "Night  Nurse,W\u{200b}A,90000,"
+  expect content_in(Series(Method {}), cells) is :ad(ad)
+    and (ad.cell.occupation, ad.cell.region) == ("night nurse", "wa")
+  expect content_in(helpers.older_series(), cells) is :ad(ad)
+    and (ad.cell.occupation, ad.cell.region) == ("night  nurse", "w\u{200b}a")
+}
+
 table Concurrent | arguments: Str {
   add            | "add pay 2026-03 mar"
   replace        | "add pay 2026-02 feb-mended --replace"
