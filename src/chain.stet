@@ -109,6 +109,23 @@ pub fn month_link(groups: [Group]) -> Link {
   Link { before, after }
 }
 
+// The growth of the groups that aren't making up, taken together.
+pub fn growth_apart_from_making_up(groups: [Group]) -> Link {
+  claim if succeeds and groups.all(group => group.is_making_up() or no_pay_fell(group)) {
+    result.after >= result.before
+  }
+
+  claim if succeeds and groups.all(group => group.is_making_up() or no_pay_rose(group)) {
+    result.after <= result.before
+  }
+
+  claim if succeeds and not groups.any(group => group.is_making_up()) {
+    month_link(groups) returns link and result == link
+  }
+
+  month_link(groups.filter(group => not group.is_making_up()))
+}
+
 // The remembered cells that are in no group.
 pub data LeftOut {
   growth: Link,  // what they're supposed to have grown by

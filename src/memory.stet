@@ -56,6 +56,21 @@ pub spec fn Memory.no_pay_rose(self, averages: Map<Cell, Average>, min_count: Co
   }
 }
 
+// Whether each cell is at the pay that it's compared with, apart from any whose making up is
+// confined.
+pub spec fn Memory.only_making_up_changes(
+  self,
+  averages: Map<Cell, Average>,
+  min_count: Count,
+) -> Bool {
+  every cell, now in averages {
+    if @figures.get(cell) is some(figure) {
+      now.pay == figure.due_for(now, min_count).pay
+        or (@confines_making_up and figure.is_made_up_by(now, min_count))
+    }
+  }
+}
+
 pub spec fn Memory.has_rules_of(self, other: Memory) -> Bool {
   @keeps_firm_figures == other.keeps_firm_figures
     and @confines_making_up == other.confines_making_up
@@ -170,6 +185,8 @@ pub fn Memory.measure(
     every group in result.pooling.groups { group.meets(min_count) }
   }
 
+  claim if succeeds and @figures.is_empty() { result.pooling.groups.is_empty() }
+
   // The cells that are compared are just those that have both ads and a figure.
   claim if succeeds {
     every member: Comparison {
@@ -191,8 +208,11 @@ pub fn Memory.measure(
   // Left-out cells grow like the groups that aren't making up. If none is, as in an older series,
   // the link is the groups' alone, and those cells follow it.
   claim if succeeds {
-    result.left_out.growth
-      == chain.month_link(result.pooling.groups.filter(group => not group.is_making_up()))
+    result.left_out.growth == chain.growth_apart_from_making_up(result.pooling.groups)
+  }
+
+  claim if succeeds and @only_making_up_changes(averages, min_count) {
+    result.left_out.growth.after == result.left_out.growth.before
   }
 
   claim if succeeds {
@@ -266,11 +286,30 @@ pub fn Memory.measure(
     pooling.counted_has_a_place(pooled, member)
   }
 
-  of_groups = chain.month_link(pooled.groups)
-  left_out = if pooled.groups.any(group => group.is_making_up()) {
-    weighted.left_out_of_making_up(pooled.groups)
-  } else {
-    LeftOut { growth: of_groups, cost: 0 }
+  prove if compared.first() is some(member) { @figures.has(member.cell) }
+  prove if pooled.groups.first() is some(group) {
+    group.members.first() is some(member) and compared.has(member)
+  }
+
+  prove if @no_pay_fell(averages, min_count) { pooled.groups.all(chain.no_pay_fell) }
+  prove if @no_pay_rose(averages, min_count) { pooled.groups.all(chain.no_pay_rose) }
+  prove if @only_making_up_changes(averages, min_count) {
+    every group in pooled.groups {
+      every member in group.members {
+        member.is_making_up or member.now.pay == member.remembered.pay
+      }
+    }
+  }
+
+  left_out = weighted.left_out_of(pooled.groups)
+  prove if @no_pay_fell(averages, min_count) { left_out.growth.after >= left_out.growth.before }
+  prove if @no_pay_rose(averages, min_count) { left_out.growth.after <= left_out.growth.before }
+  prove every cell, _ in averages {
+    if weighted.figures.has(cell) { pooled.counts(cell) == not pooled.leaves_out(cell) }
+  }
+
+  prove every cell: Cell {
+    if pooled.counts(cell) { averages.has(cell) }
   }
 
   var next = weighted.updated(averages, pooled, left_out.growth)
@@ -278,7 +317,8 @@ pub fn Memory.measure(
     next.update_firm_figures(averages, min_count, pooled, left_out.growth)
   }
 
-  Measurement { next, pooling: pooled, left_out, link: of_groups.including(left_out) }
+  link = chain.month_link(pooled.groups).including(left_out)
+  Measurement { next, pooling: pooled, left_out, link }
 }
 
 // Changing the weights alone never makes the index jump, and nor does a change in the mix of ads.
@@ -353,6 +393,52 @@ pub proof fn figures_catch_up(
       and remembered.measure(month, averages, min_count) returns measured {
     measured.next.has_nothing_to_make_up(averages, min_count)
   }
+
+  prove if remembered.measure(month, averages, min_count) returns measured {
+    every member in measured.pooling.too_thin {
+      min(member.now.ads, member.remembered.ads) < min_count
+    }
+  }
+
+  prove if remembered.measure(month, averages, min_count) returns measured {
+    every group in measured.pooling.groups {
+      every member in group.members {
+        averages.get(member.cell) == member.now
+          and remembered.is_source_of(member, month, min_count)
+      }
+    }
+  }
+
+  prove if remembered.measure(month, averages, min_count) returns measured {
+    every cell, now in averages {
+      if now.ads >= min_count
+          and remembered.remembers(cell, month)
+          and remembered.firm_figure(cell) is not none {
+        measured.pooling.counts(cell)
+      }
+    }
+  }
+}
+
+// However much some cells make up, if no other pay changes then nor does a left-out cell's figure,
+// unless its own ads replace it.
+pub proof fn making_up_moves_no_left_out_figure(
+  remembered: Memory,
+  month: YearMonth,
+  averages: Map<Cell, Average>,
+  min_count: Count,
+) {
+  require remembered.confines_making_up and remembered.only_making_up_changes(averages, min_count)
+  claim if remembered.measure(month, averages, min_count) returns measured {
+    every cell, was in remembered.figures {
+      if remembered.remembers(cell, month) and not measured.pooling.counts(cell) {
+        now = averages.get(cell)
+        measured.next.figures.get(cell) is some(figure)
+          and (figure.average == was.average or figure.average == now)
+          and (figure.firm == was.firm or figure.firm == now)
+      }
+    }
+  }
 }
 
 // From then on, the index stands still for as long as those cells' pay does, however many months go
@@ -385,8 +471,13 @@ pub fn steady_pay_keeps_the_index(
       }
     }
 
+    prove every cell, now in averages {
+      if carried.figures.get(cell) is some(figure) { now.pay == figure.due_for(now, min_count).pay }
+    }
+
     measured = carried.measure(month, averages, min_count)
     prove measured.link.after == measured.link.before
+    prove measured.left_out.growth.after == measured.left_out.growth.before
     prove every group in measured.pooling.groups {
       every member in group.members { member.now.pay == member.remembered.pay }
     }
@@ -394,6 +485,12 @@ pub fn steady_pay_keeps_the_index(
     prove every group in measured.pooling.groups {
       chain.matched_pay_now(group) == chain.matched_pay_before(group)
         and chain.matched_pay_before(group) > 0
+    }
+
+    prove every cell, _ in steady {
+      if measured.next.firm_figure(cell) is some(firm) {
+        averages.get(cell) == firm or firm.pay == carried.firm_figure(cell)?.pay
+      }
     }
 
     index = measured.link.extend(index)
@@ -463,14 +560,32 @@ fn Memory.compare(self, averages: Map<Cell, Average>, min_count: Count) -> List<
 
 // What's made up is one cell's past growth, and says nothing of any other's. If left-out cells
 // shared in it, they'd have that to make up in turn, and the index could run away.
-fn Memory.left_out_of_making_up(self, groups: [Group]) -> LeftOut {
+fn Memory.left_out_of(self, groups: [Group]) -> LeftOut {
+  claim if succeeds {
+    chain.growth_apart_from_making_up(groups) returns growth and result.growth == growth
+  }
+
+  claim if succeeds and not groups.any(group => group.is_making_up()) { result.cost == 0 }
+  claim if succeeds and groups.any(group => group.is_making_up()) {
+    result.cost.units
+      == @figures.entry_list().sum(entry => cost_if_left_out(entry.key, entry.value, groups))
+  }
+
+  growth = chain.growth_apart_from_making_up(groups)
+  if not groups.any(group => group.is_making_up()) { return LeftOut { growth, cost: 0 } }
+
   group_of = pooling.group_by_cell(groups)
   var cost: Dollars = 0
   for cell, figure in @figures {
     if not group_of.has(cell) { cost += figure.average.pay * figure.weight }
   }
 
-  LeftOut { growth: chain.month_link(groups.filter(group => not group.is_making_up())), cost }
+  LeftOut { growth, cost }
+}
+
+spec fn cost_if_left_out(cell: Cell, figure: Figure, groups: [Group]) -> Int {
+  is_counted = any group in groups { group.members.any(member => member.cell == cell) }
+  if is_counted { 0 } else { figure.average.pay.units * figure.weight }
 }
 
 spec fn is_update_of(
