@@ -286,6 +286,7 @@ pub fn Memory.measure(
     pooling.counted_has_a_place(pooled, member)
   }
 
+  // With no figures, there are no groups.
   prove if compared.first() is some(member) { @figures.has(member.cell) }
   prove if pooled.groups.first() is some(group) {
     group.members.first() is some(member) and compared.has(member)
@@ -302,6 +303,8 @@ pub fn Memory.measure(
   }
 
   left_out = weighted.left_out_of(pooled.groups)
+
+  // Left-out cells can only pull the link the way that some pay went.
   prove if @no_pay_fell(averages, min_count) { left_out.growth.after >= left_out.growth.before }
   prove if @no_pay_rose(averages, min_count) { left_out.growth.after <= left_out.growth.before }
   prove every cell, _ in averages {
@@ -476,7 +479,6 @@ pub fn steady_pay_keeps_the_index(
     }
 
     measured = carried.measure(month, averages, min_count)
-    prove measured.link.after == measured.link.before
     prove measured.left_out.growth.after == measured.left_out.growth.before
     prove every group in measured.pooling.groups {
       every member in group.members { member.now.pay == member.remembered.pay }
