@@ -58,3 +58,34 @@ END
 [ "$(wc -l < listed.csv)" -eq $((ads + late + 1)) ]
 "$PROGRAM" ads pay 2027-01 > listed.csv
 [ "$(wc -l < listed.csv)" -eq $((ads + 1)) ]
+
+# Of 10,000 cells, 8,000 are thin in April, when half of those rise by 10%. In May that half makes
+# up, the other half is absent, and the 2,000 that were never thin rise by 2%.
+awk 'function write(month, count, pay) {
+  for (at = 0; at < count; at++) {
+    printf "%d-%d,%s-15,job %d,region %d,%d\n", cell, at, month, cell / 50, cell % 50, pay > (month ".csv")
+  }
+}
+BEGIN {
+  for (month = 3; month <= 5; month++) print "id,posted,occupation,region,salary" > ("2026-0" month ".csv")
+  for (cell = 0; cell < 10000; cell++) {
+    write("2026-03", 30, 100000)
+    if (cell % 5 == 0) { write("2026-04", 30, 100000); write("2026-05", 50, 102000) }
+    else if (cell % 5 <= 2) { write("2026-04", 15, 110000); write("2026-05", 50, 110000) }
+    else write("2026-04", 15, 100000)
+  }
+}'
+
+"$PROGRAM" init thin > /dev/null
+for month in 2026-03 2026-04 2026-05; do
+  "$PROGRAM" add thin "$month" "$month.csv" > /dev/null
+done
+
+# May's link is (102 + 2 × 110 + 2 × 102) ÷ (100 + 2 × 105 + 2 × 100).
+"$PROGRAM" series thin > series.csv
+diff - series.csv <<END
+month,index,status
+2026-03,100.0000,provisional
+2026-04,104.0000,provisional
+2026-05,107.2627,provisional
+END
