@@ -1,14 +1,11 @@
 # Notes
 
 ## Open questions about the spec
-- What should `series --base` print for a final month, if the base month is still provisional? That value
-  moves whenever the base is revised, and tables are published as they're printed, so calling it final
-  would break rule 1. Taken to be printed as the ticket says, but with the status `provisional`, until the
-  base is final too. The alternative is to refuse such a base.
+None.
 
 ## Rules that must always hold
 1. A month marked final keeps its published value forever. So on any base, a line that's printed as
-   `final` never changes.
+   `final` never changes. While the base is provisional, so is every line.
 2. Changing the weights alone never makes the index jump. A difference in pay is made up at the weights
    then in force, January's too, which is pay moving the index.
 3. Every ad is counted in exactly one group or listed as excluded.
@@ -81,8 +78,9 @@
   an ad with its id, so that a correction which can't be made isn't lost in silence. So a later
   file's exact repeat of a final month's ad is counted in one month and listed as too late in another.
 - A correction with a bad value withdraws the ad, just as one with no salary does.
-- Occupations and regions are compared without regard to case, and are printed in lower case. Ids are
-  compared exactly, apart from the spaces, tabs and non-breaking spaces around them.
+- Occupations and regions are compared without regard to case, and are printed in lower case. Other kinds
+  of space inside one, such as an em space, still count. Ids are compared exactly, apart from the spaces,
+  tabs and non-breaking spaces around them.
 - An id that an earlier release saved with a non-breaking space keeps it until a file has another row for
   that ad. The revision then counts one ad as withdrawn and one as added. Rows that were excluded, or
   counted twice, for such a space stay so until their file is replaced.
