@@ -135,7 +135,8 @@ empty. A MONTH that isn't in the series is refused. While MONTH is provisional, 
 The rules below are proved for every input, except where they say that a part is only tested. All but the
 last two are about the headline. They show that the method is followed, so its limits, given above, still
 apply. These gaps are common to them:
-- Reading a file of ads, accepting a good file or command, and all that's printed are only tested.
+- Reading a file of ads, refusing one that looks wrong, accepting a good file or command, and all that's
+  printed are only tested.
 - So is handing on the right figures and weights to the next month, once every month has been marked final.
 - A month is final if series.bin says so, and an older copy of that file makes months provisional again.
   That `finalize` then refuses to give one a new value is only tested.
@@ -147,19 +148,28 @@ The rules:
 - **The chain.** Each value that's saved is the one before times that month's link, to four places. The
   link comes from the month's own rows, the remembered figures, and the minimum count that `init` saved.
   The cells' means, the link's arithmetic, and the new figures and weights are as in the method above, to
-  within their rounding.
+  within their rounding. That step 8 is given that month's weights, and the pay before it moves, is only
+  tested.
 - **Weights and mix.** If each cell's pay equals the figure that it's compared with, the index stays
   exactly where it was, whatever the weights, their renewal and the mix of ads. It can't rise unless
   some cell's pay is above that figure, or fall unless some cell's is below.
 - **Steady pay.** A cell that's counted, or has the minimum count of ads, is remembered at that month's
   pay. While only such cells advertise, at that pay, the index stands still for any number of months,
   unless one makes up a difference from its firm figure (step 7). This doesn't cover a cell that was
-  absent or excluded while the index moved. Its figure moved too (step 5), so it can move the index when
+  absent or excluded while other pay moved. Its figure moved too (step 5), so it can move the index when
   it comes back, even at its old pay, and each time that this happens. NOTES.md has examples.
 - **Firm figures.** Each month sets, moves and forgets them as step 7 says, to the cent. A cell that has
   one, and the minimum count, is compared with it in a group of its own, and then has nothing left to
-  make up. No command changes whether a series keeps firm figures. That such a cell's whole change in pay
-  is counted over a run of thin months is only tested.
+  make up. That such a cell's whole change in pay is counted over a run of thin months is only tested.
+- **Making up.** In a new series, a left-out cell's figures move by the growth of the groups that aren't
+  making up, unless its own ads replace them. So if no other pay changes, they stay exactly as they were,
+  however much is made up. The groups' points are only tested. Nothing shows that an index can't drift.
+- **Limits on pay.** A row is only read as an ad if its pay is within the series' limits. In a new series,
+  neither end of its range is over half a cent outside them. Reading the numbers, and which way an exact
+  half goes, are only tested.
+- **Older series.** No command changes which rules a series has, and `add` reads a file by those. Without
+  step 8, the link is the groups' alone, and left-out cells follow it. That a series which an earlier
+  release saved is read as an older one, and gives the values that it did, is only tested.
 - **Groups.** Every group has at least the series' minimum count of ads, both this month and behind its
   figures. A cell that has that many on both sides stands by itself, and a pool only has the cells that
   it names. No cell is in two groups. Cells are only excluded as too few if their matched ads fall short
