@@ -123,6 +123,13 @@ pub fn growth_apart_from_making_up(groups: [Group]) -> Link {
     month_link(groups) returns link and result == link
   }
 
+  // Every group that isn't making up is added in, once.
+  spec others = groups.filter(group => every member in group.members { not member.is_making_up })
+  claim if succeeds and not others.is_empty() {
+    result.before.units == others.sum(group => known_link(group)?.before.units else 0)
+      and result.after.units == others.sum(group => known_link(group)?.after.units else 0)
+  }
+
   month_link(groups.filter(group => not group.is_making_up()))
 }
 

@@ -3,7 +3,7 @@ part of series
 
 pub spec fn Series.history(self) -> [Point] { @finals + @provisional.map(open => open.point) }
 
-// Whether it goes without none of the rules that an older series does.
+// Whether it has all the rules that an older series may go without.
 pub spec fn Series.has_every_rule(self) -> Bool {
   @remembered.keeps_firm_figures and @remembered.confines_making_up and @reads_strictly
 }
