@@ -563,11 +563,19 @@ fn Memory.compare(self, averages: Map<Cell, Average>, min_count: Count) -> List<
 // What's made up is one cell's past growth, and says nothing of any other's. If left-out cells
 // shared in it, they'd have that to make up in turn, and the index could run away.
 fn Memory.left_out_of(self, groups: [Group]) -> LeftOut {
-  claim if succeeds {
-    chain.growth_apart_from_making_up(groups) returns growth and result.growth == growth
+  claim if succeeds { result.growth == chain.growth_apart_from_making_up(groups) }
+  claim if succeeds and groups.all(group => group.is_making_up() or chain.no_pay_fell(group)) {
+    result.growth.after >= result.growth.before
   }
 
-  claim if succeeds and not groups.any(group => group.is_making_up()) { result.cost == 0 }
+  claim if succeeds and groups.all(group => group.is_making_up() or chain.no_pay_rose(group)) {
+    result.growth.after <= result.growth.before
+  }
+
+  claim if succeeds and not groups.any(group => group.is_making_up()) {
+    result.cost == 0 and result.growth == chain.month_link(groups)
+  }
+
   claim if succeeds and groups.any(group => group.is_making_up()) {
     result.cost.units
       == @figures.entry_list().sum(entry => cost_if_left_out(entry.key, entry.value, groups))
