@@ -233,5 +233,11 @@ fn gather(comparisons: [Comparison], level: Level) -> List<Group> {
     )
   }
 
+  // The widest level has just one scope, so there can't be a second key.
+  prove if level is :everywhere {
+    every scope, _ in by_scope { scope == :everywhere }
+  }
+
+  prove if by_scope.size > 1 { by_scope.key_at(0) != by_scope.key_at(1) }
   by_scope.entry_list().map(entry => Group { scope: entry.key, members: entry.value })
 }

@@ -77,6 +77,14 @@ pub fn Standing.step(self, own: Sample, min_count: Count) -> Step {
   }
 
   measured = @remembered.measure(own.month, own.averages, min_count)
+
+  // One group is enough to reach the minimum count.
+  prove if measured.pooling.groups.first() is some(first) {
+    min_count
+      <= first.members.sum(member => member.now.ads)
+      <= measured.pooling.groups.sum(group => group.members.sum(member => member.now.ads))
+  }
+
   index = measured.link.extend(@index)
   Step {
     link: measured.link,
