@@ -1,0 +1,170 @@
+// Series that earlier releases saved.
+import server/scenarios { write_file }
+import ../helpers { ad_file }
+import ../main { expect_refusal, on_empty_machine, output_of, with_series }
+import ./occupations_and_regions { revisions_header }
+import ./refusals { has_changed, is_earlier_file, vets_out_of_range }
+import ./transcripts/untidy_files { write_untidy_files }
+import ./wrong_files { file_of_ranges }
+
+// January and February of with_series, both final, as the first release saved them.
+const first_release_series: [u8] = embed "../first_release/series.bin"
+const first_release_report: [u8] = embed "../first_release/2026-02-report.txt"
+
+test "a series from the first release goes on, and its final values are checked" with scenarios {
+  with_series(() => {
+    write_file("pay/series.bin", first_release_series)
+    write_file("pay/final/2026-02-report.txt", first_release_report)
+    expect output_of("add pay 2026-03 mar").contains("2026-03: 121.0000")
+    _ = output_of("finalize pay 2026-03")
+    expect output_of("report pay 2026-02").bytes == first_release_report
+
+    write_file("pay/final/2026-02-report.txt", first_release_report.replace("110.0", "150.0"))
+    expect_refusal("report pay 2026-02", has_changed("2026-02-report.txt"))
+  })
+}
+
+// From before there were firm figures, with a minimum count of 2. One has no months. In the other,
+// January has two nurses and a vet at 100,000, and February has the vet and one nurse at 110,000.
+const older_empty_series: [u8] = embed "../before_firm_figures/empty.bin"
+const older_thin_series: [u8] = embed "../before_firm_figures/thin.bin"
+
+test "a series that was started before there were firm figures never gets any" with scenarios {
+  with_series(() => {
+    write_file("jan", ad_file(["a 01 nurse 100000", "b 01 nurse 100000", "v 01 vet 100000"]))
+    write_file("feb", ad_file(["a 02 nurse 110000", "v 02 vet 100000"]))
+    write_file("mar", ad_file(["a 03 nurse 110000", "b 03 nurse 110000", "v 03 vet 100000"]))
+    for folder in ["new", "empty", "thin"] { _ = output_of("init {folder} --min-count 2") }
+    write_file("empty/series.bin", older_empty_series)
+    write_file("thin/series.bin", older_thin_series)
+    for folder in ["new", "empty"] {
+      _ = output_of("add {folder} 2026-01 jan")
+      _ = output_of("add {folder} 2026-02 feb")
+    }
+
+    is_finalized = each(false, true)
+    for (folder, index) in [("new", "108.3871"), ("empty", "105.0000"), ("thin", "105.0000")] {
+      if is_finalized { _ = output_of("finalize {folder} 2026-02") }
+      report = output_of("add {folder} 2026-03 mar")
+      expect report.contains("2026-03: {index}") and report.ends_with("No revisions.\n")
+      expect output_of("series {folder} --by region").contains("wa,2026-03,{index},")
+    }
+  })
+}
+
+// From before non-breaking spaces were ignored. January is final, and February's file was as below.
+const older_padded_series: [u8] = embed "../before_firm_figures/padded.bin"
+
+test "an id that was saved with a non-breaking space still names its ad" with scenarios {
+  with_series(() => {
+    write_file("pay/series.bin", older_padded_series)
+    write_file("feb", ad_file(["x\u{a0} 01 nurse 100000", "b\u{a0} 02 nurse 110000"]))
+    _ = output_of("add pay 2026-02 feb --replace")
+    expect output_of("ads pay").lines()[1..] == ["b,2026-02,3,nurse in wa,"]
+
+    write_file("pay/series.bin", older_padded_series)
+    expect output_of("add pay 2026-03 mar").ends_with("No revisions.\n")
+
+    id = each("b", "b\u{a0}")
+    write_file("apr", ad_file(["{id} 02 nurse 120000", "d 04 nurse 130000"]))
+    expect output_of("add pay 2026-04 apr").contains("2026-04: 110.0000 to 120.0000")
+  })
+}
+
+// From before there were indexes by occupation and region. It has the three months of with_series'
+// files, and January is final.
+const older_open_series: [u8] = embed "../before_breakdown/open.bin"
+
+test "an older series has indexes from its oldest open month, and that's no revision"
+    with scenarios {
+  with_series(() => {
+    write_file("pay/series.bin", older_open_series)
+    for status in ["provisional", "final"] {
+      expect output_of("series pay --by occupation").lines()[1..]
+        == ["nurse,2026-02,100.0000,{status},0", "nurse,2026-03,110.0000,{status},1"]
+      expect output_of("revisions pay --by occupation") == "occupation,{revisions_header}\n"
+      _ = output_of("finalize pay 2026-03")
+    }
+
+    // The first add only lists what it changes itself.
+    write_file("pay/series.bin", older_open_series)
+    write_file("apr", ad_file(["c 03 nurse 132000", "d 04 nurse 132000"]))
+    _ = output_of("add pay 2026-04 apr")
+    expect output_of("revisions pay --by occupation").lines()[1..]
+      == ["nurse,2026-03,2026-04,110.0000,120.0000,0.0000,0.0000,10.0000"]
+  })
+}
+
+test "an older series takes a base from before its indexes by occupation start" with scenarios {
+  with_series(() => {
+    write_file("pay/series.bin", older_open_series)
+    expect output_of("series pay --base 2026-03").lines()[1..] == [
+      "2026-01,82.6446,provisional", "2026-02,90.9091,provisional", "2026-03,100.0000,provisional",
+    ]
+    expect output_of("series pay --base 2026-01 --by occupation").lines()[1..]
+      == ["nurse,2026-02,,provisional,0", "nurse,2026-03,,provisional,1"]
+  })
+}
+
+// Its one vet is at 100,000,000 in January and a cent in February, beside a nurse at 100,000.
+const older_wild_series: [u8] = embed "../before_breakdown/wild.bin"
+
+test "an older series that has an index out of range can be read and mended" with scenarios {
+  with_series(() => {
+    write_file("pay/series.bin", older_wild_series)
+    for command in ["series pay", "report pay", "series pay --by region", "finalize pay 2026-01"] {
+      _ = output_of(command)
+    }
+
+    for command in ["series pay --by occupation", "finalize pay 2026-02", "add pay 2026-03 mar"] {
+      expect_refusal(command, vets_out_of_range)
+    }
+
+    _ = output_of("series pay --base 2026-01")
+    expect_refusal("series pay --base 2026-01 --by occupation", vets_out_of_range)
+
+    write_file("feb", ad_file(["a 02 vet 99000000", "b 02 nurse 100000"]))
+    _ = output_of("add pay 2026-02 feb --replace")
+    expect output_of("revisions pay --by occupation").lines()[1..]
+      == ["vet,2026-02,2026-02,,99.0000,,,"]
+  })
+}
+
+test "an older series accepts any columns, until its latest month's are on record" with scenarios {
+  with_series(() => {
+    write_file("pay/series.bin", older_open_series)
+    write_file("feb", file_of_ranges("2026-02", "salary_max"))
+    write_file("apr", file_of_ranges("2026-04", "period"))
+    _ = output_of("add pay 2026-02 feb --replace")
+    _ = output_of("add pay 2026-03 mar --replace")
+    expect_refusal(
+      "add pay 2026-04 apr",
+      "the file has a period column, unlike the file for 2026-03. If it's the right file, add --allow-empty",
+    )
+  })
+}
+
+// From before making up was confined. It has February, which is final, and March of those files.
+const older_untidy_series: [u8] = embed "../before_confined_making_up/open.bin"
+
+// These values are the ones that its own release gives.
+test "a series that was already started gives the values that it would have" with scenarios {
+  on_empty_machine(() => {
+    write_untidy_files()
+    _ = output_of("init pay")
+    write_file("pay/series.bin", older_untidy_series)
+    expect_refusal("add pay 2026-03 again.csv --replace", is_earlier_file("2026-03", 19, 1))
+    for arguments in [
+      "2026-03 2026-03.csv --replace",
+      "2026-04 2026-04.csv",
+      "2026-05 2026-05.csv",
+    ] {
+      expect output_of("add pay {arguments}").ends_with("No revisions.\n")
+      if each(false, true) { _ = output_of("finalize pay {arguments[..7]}") }
+    }
+
+    expect output_of("series pay").lines()[1..].map(line => copy line.cut_last(',').0)
+      == ["2026-02,100.0000", "2026-03,111.6584", "2026-04,59.5676", "2026-05,66.3892"]
+    expect output_of("series pay --by region").contains("\nwestern australia,2026-05,61.8164,")
+  })
+}
