@@ -2,7 +2,7 @@
 import server/scenarios { read_file, write_file }
 import ../documents { Document }
 import ../main { expect_refusal, output_of, with_series }
-import ./refusals { has_changed, has_other_documents }
+import ./refusals { changed_document_message, other_documents_message }
 
 test "a damaged series isn't overwritten" with scenarios {
   with_series(() => {
@@ -25,7 +25,7 @@ test "a final month's report isn't printed with another value" with scenarios {
   with_series(() => {
     _ = output_of("finalize pay 2026-02")
     write_file("pay/final/2026-02-report.txt", output_of("report pay").replace("110.0", "150.0"))
-    expect_refusal("report pay", has_changed("2026-02-report.txt"))
+    expect_refusal("report pay", changed_document_message("2026-02-report.txt"))
   })
 }
 
@@ -45,7 +45,7 @@ test "a final document that's edited, cut or swapped is refused until it's put b
     january = output_of("{document.name} pay 2026-01")
     for changed in [edited[..], original.bytes[..at], january.bytes] {
       write_file("pay/final/{name}", changed)
-      expect_refusal(command, has_changed(name))
+      expect_refusal(command, changed_document_message(name))
     }
 
     write_file("pay/final/{name}", original)
@@ -61,7 +61,7 @@ test "a final month's documents outlast a series.bin that has forgotten it" with
 
     write_file("pay/series.bin", backup)
     _ = output_of("add pay 2026-02 feb-mended --replace")
-    expect_refusal("finalize pay 2026-02", has_other_documents("2026-02"))
+    expect_refusal("finalize pay 2026-02", other_documents_message("2026-02"))
     expect read_file("pay/final/2026-02-report.txt") == published
 
     // From the same ads, the series can be made again.

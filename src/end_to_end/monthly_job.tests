@@ -2,7 +2,7 @@
 import server/scenarios { run_command, write_file }
 import ../helpers { ad_file }
 import ../main { expect_refusal, output_of, with_series }
-import ./refusals { is_earlier_file }
+import ./refusals { earlier_file_message }
 
 test "the series is kept between runs, and a dry run leaves it alone" with scenarios {
   with_series(() => {
@@ -140,7 +140,7 @@ test "a refused command says why, and changes nothing" with scenarios {
       "add pay 2026-04 mar --allow-empty",
       "months are added in order, and the next is 2026-03",
     )
-    expect_refusal("add pay 2026-03 feb", is_earlier_file("2026-03", 1, 0))
+    expect_refusal("add pay 2026-03 feb", earlier_file_message("2026-03", 1, 0))
     write_file("none", ad_file([]))
     expect_refusal(
       "add pay 2026-03 none",

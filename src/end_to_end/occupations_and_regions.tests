@@ -2,7 +2,7 @@
 import server/scenarios { write_file }
 import ../helpers { ad_file }
 import ../main { expect_refusal, on_empty_machine, output_of, with_series }
-import ./refusals { vets_out_of_range }
+import ./refusals { vets_out_of_range_message }
 
 test "each occupation and region has an index, whose values stay when they're final"
     with scenarios {
@@ -64,7 +64,7 @@ test "a month that takes only an occupation's index out of range is refused, nam
     write_file("jan", ad_file(["a 01 vet 100000000", "b 01 nurse 100000"]))
     write_file("feb", ad_file(["a 02 vet 0.01", "b 02 nurse 100000"]))
     _ = output_of("add wild 2026-01 jan")
-    expect_refusal("add wild 2026-02 feb", vets_out_of_range)
+    expect_refusal("add wild 2026-02 feb", vets_out_of_range_message)
     expect output_of("series wild") == "month,index,status\n2026-01,100.0000,provisional\n"
   })
 }

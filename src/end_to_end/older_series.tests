@@ -3,7 +3,7 @@ import server/scenarios { write_file }
 import ../helpers { ad_file }
 import ../main { expect_refusal, on_empty_machine, output_of, with_series }
 import ./occupations_and_regions { revisions_header }
-import ./refusals { has_changed, is_earlier_file, vets_out_of_range }
+import ./refusals { changed_document_message, earlier_file_message, vets_out_of_range_message }
 import ./transcripts/untidy_files { write_untidy_files }
 import ./wrong_files { file_of_ranges }
 
@@ -20,7 +20,7 @@ test "a series from the first release goes on, and its final values are checked"
     expect output_of("report pay 2026-02").bytes == first_release_report
 
     write_file("pay/final/2026-02-report.txt", first_release_report.replace("110.0", "150.0"))
-    expect_refusal("report pay 2026-02", has_changed("2026-02-report.txt"))
+    expect_refusal("report pay 2026-02", changed_document_message("2026-02-report.txt"))
   })
 }
 
@@ -117,11 +117,11 @@ test "an older series that has an index out of range can be read and mended" wit
     }
 
     for command in ["series pay --by occupation", "finalize pay 2026-02", "add pay 2026-03 mar"] {
-      expect_refusal(command, vets_out_of_range)
+      expect_refusal(command, vets_out_of_range_message)
     }
 
     _ = output_of("series pay --base 2026-01")
-    expect_refusal("series pay --base 2026-01 --by occupation", vets_out_of_range)
+    expect_refusal("series pay --base 2026-01 --by occupation", vets_out_of_range_message)
 
     write_file("feb", ad_file(["a 02 vet 99000000", "b 02 nurse 100000"]))
     _ = output_of("add pay 2026-02 feb --replace")
@@ -153,7 +153,7 @@ test "a series that was already started gives the values that it would have" wit
     write_untidy_files()
     _ = output_of("init pay")
     write_file("pay/series.bin", older_untidy_series)
-    expect_refusal("add pay 2026-03 again.csv --replace", is_earlier_file("2026-03", 19, 1))
+    expect_refusal("add pay 2026-03 again.csv --replace", earlier_file_message("2026-03", 19, 1))
     for arguments in [
       "2026-03 2026-03.csv --replace",
       "2026-04 2026-04.csv",

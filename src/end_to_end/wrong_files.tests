@@ -2,7 +2,7 @@
 import server/scenarios { write_file }
 import ../helpers { ad_file }
 import ../main { expect_refusal, on_empty_machine, output_of, with_series }
-import ./refusals { is_earlier_file, is_later_file }
+import ./refusals { earlier_file_message, later_file_message }
 
 test "a file with no rows still needs its columns" with scenarios {
   with_series(() => {
@@ -29,12 +29,12 @@ test "a file that withdraws its only ad isn't taken for a month with no growth" 
 test "next month's file isn't taken for this month's because it has a late ad" with scenarios {
   with_series(() => {
     write_file("apr", ad_file(["late 03 nurse 121000", "d 04 nurse 130000", "e 04 nurse "]))
-    expect_refusal("add pay 2026-03 apr", is_later_file("2026-03", 2, 1))
-    expect_refusal("add pay 2026-03 apr --dry-run", is_later_file("2026-03", 2, 1))
-    expect_refusal("add pay 2026-02 apr --replace", is_later_file("2026-02", 3, 0))
+    expect_refusal("add pay 2026-03 apr", later_file_message("2026-03", 2, 1))
+    expect_refusal("add pay 2026-03 apr --dry-run", later_file_message("2026-03", 2, 1))
+    expect_refusal("add pay 2026-02 apr --replace", later_file_message("2026-02", 3, 0))
 
     _ = output_of("add pay 2026-03 mar")
-    expect_refusal("add pay 2026-03 apr --replace", is_later_file("2026-03", 2, 1))
+    expect_refusal("add pay 2026-03 apr --replace", later_file_message("2026-03", 2, 1))
     expect output_of("add pay 2026-03 apr --replace --allow-empty")
       .contains("posted after the file's month")
   })
@@ -44,11 +44,11 @@ test "last month's file isn't taken for this month's because it has a stray row"
   with_series(() => {
     lines = List.filled_by(40, id => "{id} 02 nurse 110000") + ["c 03 nurse 121000"]
     write_file("again", ad_file(lines.map(line => line[..])))
-    expect_refusal("add pay 2026-03 again", is_earlier_file("2026-03", 40, 1))
-    expect_refusal("add pay 2026-03 again --dry-run", is_earlier_file("2026-03", 40, 1))
+    expect_refusal("add pay 2026-03 again", earlier_file_message("2026-03", 40, 1))
+    expect_refusal("add pay 2026-03 again --dry-run", earlier_file_message("2026-03", 40, 1))
 
     _ = output_of("add pay 2026-03 mar")
-    expect_refusal("add pay 2026-03 again --replace", is_earlier_file("2026-03", 40, 1))
+    expect_refusal("add pay 2026-03 again --replace", earlier_file_message("2026-03", 40, 1))
     _ = output_of("add pay 2026-03 again --replace --allow-empty")
   })
 }

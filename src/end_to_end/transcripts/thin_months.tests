@@ -1,6 +1,6 @@
 import server/scenarios { CommandResult, run_command, write_file }
 import /src/main { on_empty_machine, output_of }
-import ../refusals { is_later_file }
+import ../refusals { later_file_message }
 
 // Beside the nurses, there are always three vets and four drillers at 100,000.
 fn seasonal_file(month: Int, nurses: Int, salary: Int) -> Text {
@@ -49,7 +49,7 @@ test "a series goes through a padded correction, a wrong file and two thin month
       """
 
     expect run_command("add p 2026-03 next.csv")
-      == CommandResult { exit_code: 1, stderr: "payindex: {is_later_file("2026-03", 2, 1)}\n" }
+      == CommandResult { exit_code: 1, stderr: "payindex: {later_file_message("2026-03", 2, 1)}\n" }
 
     expect output_of("add p 2026-03 2026-03.csv") == """
       Advertised pay index for 2026-03: 101.7308 (provisional, 2026-02 = 100)

@@ -1,6 +1,6 @@
 import server/scenarios { write_file }
 import /src/main { expect_refusal, on_empty_machine, output_of }
-import ../refusals { is_earlier_file }
+import ../refusals { earlier_file_message }
 
 // Names are spaced unevenly, some ranges are placeholders, and cells make up in April and May.
 pub fn write_untidy_files() {
@@ -117,7 +117,7 @@ test "a series goes through untidy files, two wrong ones and two months of makin
       "add pay 2026-03 renamed.csv",
       "the file has no salary_max column, unlike the file for 2026-02. If it's the right file, add --allow-empty",
     )
-    expect_refusal("add pay 2026-03 again.csv", is_earlier_file("2026-03", 19, 1))
+    expect_refusal("add pay 2026-03 again.csv", earlier_file_message("2026-03", 19, 1))
     expect output_of("add pay 2026-03 2026-03.csv") == """
       Advertised pay index for 2026-03: 101.3192 (provisional, 2026-02 = 100)
 
