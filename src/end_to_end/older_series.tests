@@ -1,5 +1,5 @@
 // Series that earlier releases saved.
-import server/scenarios { write_file }
+import server/scenarios { run_command, write_file }
 import ../helpers { ad_file }
 import ../main { expect_refusal, on_empty_machine, output_of, with_series }
 import ./occupations_and_regions { revisions_header }
@@ -166,5 +166,34 @@ test "a series that was already started gives the values that it would have" wit
     expect output_of("series pay").lines()[1..].map(line => copy line.cut_last(',').0)
       == ["2026-02,100.0000", "2026-03,111.6584", "2026-04,59.5676", "2026-05,66.3892"]
     expect output_of("series pay --by region").contains("\nwestern australia,2026-05,61.8164,")
+  })
+}
+
+// The same two months, in a series that has every rule.
+const untidy_series_with_every_rule: [u8] = embed "../before_editions/open.bin"
+
+test "a series that was saved with every rule goes on just as a new one does" with scenarios {
+  on_empty_machine(() => {
+    write_untidy_files()
+    for folder in ["new", "saved"] { _ = output_of("init {folder} --min-count 3") }
+    write_file("saved/series.bin", untidy_series_with_every_rule)
+    _ = output_of("add new 2026-02 2026-02.csv")
+    _ = output_of("add new 2026-03 2026-03.csv")
+    _ = output_of("finalize new 2026-02")
+    for command in [
+      "add FOLDER 2026-04 renamed.csv",
+      "add FOLDER 2026-03 2026-02.csv --replace --allow-empty --dry-run",
+      "add FOLDER 2026-03 2026-03.csv --replace",
+      "add FOLDER 2026-04 2026-04.csv",
+      "finalize FOLDER 2026-04",
+      "add FOLDER 2026-05 2026-05.csv",
+      "series FOLDER --by occupation",
+      "series FOLDER --by region",
+    ] {
+      expect run_command(command.replace("FOLDER", "saved"))
+        == run_command(command.replace("FOLDER", "new"))
+    }
+
+    expect output_of("series saved").ends_with("2026-05,103.7227,provisional\n")
   })
 }
