@@ -1,12 +1,12 @@
 import ./feed
-import ./helpers { entries, in_2026 }
+import ./helpers { file_for, in_2026 }
 import ./method { Method }
 import ./series { Series }
 
 // Each month's lines are as for helpers.ad_file, and the first month is January.
 fn series_of(min_count: Count, months: [List<Str>]) -> Series {
   var published = Series(Method { min_count })
-  for at, lines in months { published.add(in_2026(at + 1), entries(at + 1, lines)) }
+  for at, lines in months { published.add(file_for(at + 1, lines)) }
   published
 }
 
@@ -44,7 +44,7 @@ test "an ad that was withdrawn, or moved to another occupation, doesn't help to 
 test "a late ad can't start an index in a final month" {
   var published = series_of(2, [["a 01 vet 90000"]])
   published.finalize(in_2026(1))
-  published.add(in_2026(2), entries(2, ["b 01 vet 90000", "a 02 vet 99000", "b 02 vet 99000"]))
+  published.add(file_for(2, ["b 01 vet 90000", "a 02 vet 99000", "b 02 vet 99000"]))
   expect listed(published, :occupation) == ["vet 2 100.0000"]
 }
 
@@ -57,7 +57,7 @@ test "an occupation or region has one index, however its name is spaced" {
     """
 
   var published = Series(Method { min_count: 1 })
-  published.add(in_2026(1), feed.parse(january, in_2026(1), published.method))
+  published.add(feed.parse(january, in_2026(1), published.method))
   expect listed(published, :occupation) == ["registered nurse 1 100.0000"]
   expect listed(published, :region) == ["western australia 1 100.0000"]
 }

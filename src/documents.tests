@@ -13,12 +13,8 @@ test "whatever an ad says, each document is safe to print" (
     var file = csv.Writer.for_programs(',')
     file.write_row(["id", "posted", "occupation", "region", "salary"])
     file.write_row(["a{id}", "2026-0{month}-15", "b{occupation}", "c{region}", salary])
-    entries = feed.parse(file.take_text(), in_2026(month), published.method)
-    if published.has(in_2026(month)) {
-      published.replace(in_2026(month), entries)
-    } else {
-      published.add(in_2026(month), entries)
-    }
+    parsed = feed.parse(file.take_text(), in_2026(month), published.method)
+    if published.has(in_2026(month)) { published.replace(parsed) } else { published.add(parsed) }
   }
 
   for document in Document.all {

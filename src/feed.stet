@@ -22,6 +22,11 @@ pub table Column | is_needed: Bool {
 // The columns that are read from a month's file.
 pub data Header { file: YearMonth, columns: List<Column> }
 
+// A month's file of ads, as it was read.
+pub data AdFile { header: Header, entries: List<Entry> }
+
+pub fn AdFile.month(self) -> YearMonth { @header.file }
+
 pub type BadHeader = missing(Column) | repeated(Column)
 
 pub BadHeader is Shown {
@@ -78,17 +83,17 @@ type Rate = Decimal(8)
 
 // An older series isn't strict. It holds just a range's midpoint to the limits, and keeps the
 // spacing inside a name.
-pub fn parse(text: Str, file: YearMonth, limits: Method, is_strict: Bool = true) -> List<Entry> {
+pub fn parse(text: Str, file: YearMonth, limits: Method, is_strict: Bool = true) -> AdFile {
   claim if succeeds {
-    every entry in result { entry.row.file == file }
+    result.header.file == file and every entry in result.entries { entry.row.file == file }
   }
 
   var reader = csv.reader(text, ','), entries = List<Entry>()
-  header = first_row(edit reader)
-  positions = find_columns(header)
+  names: List<Text> = if reader.next() { copy reader.row } else { [] }
+  positions = find_columns(names)
   while reader.next() {
     line = reader.line
-    if reader.row.size != header.size { fail csv.ParseError { line, kind: :wrong_cell_count } }
+    if reader.row.size != names.size { fail csv.ParseError { line, kind: :wrong_cell_count } }
     if reader.row.all(cell => cell.is_blank()) { continue }
 
     fields = Fields { cells: reader.row, positions }
@@ -97,23 +102,14 @@ pub fn parse(text: Str, file: YearMonth, limits: Method, is_strict: Bool = true)
     entries.push(Entry { posted, row: Row { file, line, id: fields.get(:id), content } })
   }
 
-  entries
-}
-
-pub fn parse_header(text: Str, file: YearMonth) -> Header {
-  var reader = csv.reader(text, ',')
-  positions = find_columns(first_row(edit reader))
-  Header { file, columns: Column.all.filter(column => positions.has(column)) }
-}
-
-fn first_row(edit reader: csv.Reader) -> List<Text> {
-  if reader.next() { copy reader.row } else { [] }
+  header = Header { file, columns: Column.all.filter(column => positions.has(column)) }
+  AdFile { header, entries }
 }
 
 // Other columns are ignored, even if they share a name, which `csv.named_reader` would refuse.
-fn find_columns(header: [Text]) -> Map<Column, Size> {
+fn find_columns(names: [Text]) -> Map<Column, Size> {
   var positions = Map<Column, Size>()
-  for at, name in header {
+  for at, name in names {
     column = Column.from_name(unpadded(name.trim()).lower_ascii()) else continue
     if positions.has(column) { fail BadHeader.repeated(column) }
     positions[column] = at

@@ -3,7 +3,10 @@ import random
 const march = YearMonth { year: 2026, month: 3 }
 const header = "id,posted,occupation,region,salary,salary_max,period\n"
 
-fn content_of(line: Str) -> Content { parse("{header}{line}", march, Method {})[0].row.content }
+fn content_of(line: Str) -> Content {
+  parse("{header}{line}", march, Method {}).entries[0].row.content
+}
+
 fn paying(salary: Str) -> Content { content_of("1,2026-03-02,nurse,wa,{salary}") }
 
 fn nurse(pay: Pay) -> Content {
@@ -89,7 +92,7 @@ test "a row with a bad value is excluded, with the reason" {
 test "a spreadsheet's export is read, whatever its case, spaces and extra columns" {
   text = "\u{feff}Salary, Region,Title,Occupation,Posted,ID\r\n,,,,,\r\n"
     + "80000, WA ,\"RN, nights\",Nurse,2026-02-28, A1\r\n"
-  expect parse(text, march, Method {}) == [
+  expect parse(text, march, Method {}).entries == [
     Entry {
       posted: YearMonth { year: 2026, month: 2 },
       row: Row { file: march, line: 3, id: "A1", content: nurse(80_000) },
@@ -98,7 +101,8 @@ test "a spreadsheet's export is read, whatever its case, spaces and extra column
 }
 
 test "a date or a salary may have a non-breaking space beside it" {
-  expect parse("{header}1,2026-03-02\u{a0},nurse,wa,80000,,", march, Method {})[0].posted == march
+  expect parse("{header}1,2026-03-02\u{a0},nurse,wa,80000,,", march, Method {}).entries[0].posted
+    == march
   expect paying("\u{a0}80000,,") == nurse(80_000)
 }
 
@@ -131,7 +135,7 @@ test "padding around any cell changes nothing that's read" (seed: u64) {
 
 test "a space inside a value, or another kind around an id, still counts" {
   id = each("a\u{a0}1", "a1\u{2003}")
-  expect parse("{header}{id},2026-03-02,nurse,wa,80000,,", march, Method {})[0].row.id == id
+  expect parse("{header}{id},2026-03-02,nurse,wa,80000,,", march, Method {}).entries[0].row.id == id
   expect paying("80\u{a0}000,,") == :excluded(:bad_salary)
 }
 
@@ -184,7 +188,7 @@ test "a name is its words with one space between each, however it was spaced" (
 }
 
 test "a date that doesn't exist isn't read" {
-  expect parse("{header}1,2026-02-30,nurse,wa,80000,,", march, Method {})[0].posted is none
+  expect parse("{header}1,2026-02-30,nurse,wa,80000,,", march, Method {}).entries[0].posted is none
 }
 
 test "a file with a missing or repeated column, or a torn row, is refused" {
@@ -229,13 +233,13 @@ test "a file is read just if it names each column that's needed once, and no opt
   names = columns.map(column => column.0.trim().lower_ascii())
   is_sound = needed.all(sought => names.count(name => name == sought) == 1)
     and ["salary_max", "period"].all(sought => names.count(name => name == sought) <= 1)
-  entries = parse(text, march, Method {}) catch _ {
+  file = parse(text, march, Method {}) catch _ {
     expect not is_sound
     return
   }
 
   expect is_sound
-  expect entries.map(entry => entry.row.content) == if has_row { [nurse(80_000)] } else { [] }
+  expect file.entries.map(entry => entry.row.content) == if has_row { [nurse(80_000)] } else { [] }
 }
 
 test "a damaged file is read or refused, and never panics" (position: u16, new_byte: u8?) {

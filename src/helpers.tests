@@ -1,7 +1,7 @@
 import bytes
 import time { YearMonth }
 import ./chain { Index }
-import ./feed { Entry }
+import ./feed { AdFile }
 import ./method { Method }
 import ./series { Series }
 
@@ -18,7 +18,7 @@ pub fn ad_file(lines: [Str]) -> Text {
   text
 }
 
-pub fn entries(month: Int, lines: [Str]) -> List<Entry> {
+pub fn file_for(month: Int, lines: [Str]) -> AdFile {
   feed.parse(ad_file(lines), in_2026(month), Method {})
 }
 

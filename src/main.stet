@@ -108,11 +108,12 @@ fn add_file(edit published: Series, month: YearMonth, text: Str, options: AddOpt
     limits == (old published).method and is_strict == (old published).reads_strictly
   }
 
-  entries = feed.parse(text, month, published.method, published.reads_strictly)
-  header = feed.parse_header(text, month)
-  if not options.allow_empty { check_file(entries, header, published.latest_header) }
-  if options.replace { published.replace(month, entries) } else { published.add(month, entries) }
-  published.note_header(header)
+  file = feed.parse(text, month, published.method, published.reads_strictly)
+  if not options.allow_empty {
+    check_file(file.entries, file.header, published.latest_header)
+  }
+
+  if options.replace { published.replace(file) } else { published.add(file) }
 }
 
 // One option overrides every doubt, so they're all given at once.

@@ -2,7 +2,7 @@
 // of what the commands do are in end_to_end/, with a file for each subject. Its transcripts/ has
 // the owner's cases, each a whole session with all that it prints.
 import server/scenarios { CommandResult, run_command, write_file }
-import ./helpers { ad_file, in_2026 }
+import ./helpers { ad_file, file_for, in_2026 }
 
 pub fn on_empty_machine(scene: fn()) { scenarios.run(main, autostart: false, scene) }
 
@@ -121,7 +121,7 @@ test "a file is refused just if too many of its rows are dated after its month, 
   }
 
   var published = Series(Method {})
-  if options.replace { published.add(in_2026(3), []) }
+  if options.replace { published.add(file_for(3, [])) }
   was = copy published
   add_file(edit published, in_2026(3), text, options) catch e {
     expect "{e}".contains("after 2026-03 ({after}) than in it ({within})") == (after > within)

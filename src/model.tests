@@ -255,8 +255,8 @@ fn deliver(edit real: Series, file: Int, adverts: [Advert]) {
   }
 
   month = month_at(file)
-  entries = feed.parse(text, month, real.method)
-  if real.has(month) { real.replace(month, entries) } else { real.add(month, entries) }
+  parsed = feed.parse(text, month, real.method)
+  if real.has(month) { real.replace(parsed) } else { real.add(parsed) }
 }
 
 // Adds, replaces and finalizes months at random, and shows `look` the series around each step.

@@ -1,4 +1,4 @@
-import ./helpers { entries, in_2026 }
+import ./helpers { file_for, in_2026 }
 import ./method { Method }
 
 fn printed(index: Index, base: Index) -> Text { "{level(index, base)}" }
@@ -24,9 +24,9 @@ test "a base reads 100, and a base of 100 prints a value as usual" (index: Index
 // Nurses rise by a quarter in February and are absent in March, which is when vets start.
 fn three_months() -> Series {
   var published = Series(Method { min_count: 1 })
-  published.add(in_2026(1), entries(1, ["a 01 nurse 80000"]))
-  published.add(in_2026(2), entries(2, ["a 02 nurse 100000"]))
-  published.add(in_2026(3), entries(3, ["b 03 vet 90000"]))
+  published.add(file_for(1, ["a 01 nurse 80000"]))
+  published.add(file_for(2, ["a 02 nurse 100000"]))
+  published.add(file_for(3, ["b 03 vet 90000"]))
   published
 }
 

@@ -1,6 +1,6 @@
 import time { YearMonth }
 import ./feed
-import ./helpers { entries, in_2026 }
+import ./helpers { file_for, in_2026 }
 import ./method { Method }
 
 fn report_at(published: Series, at: Int) -> Text {
@@ -9,14 +9,11 @@ fn report_at(published: Series, at: Int) -> Text {
 
 fn mining_boom() -> Series {
   var published = Series(Method { min_count: 1 })
-  published.add(in_2026(1), entries(1, ["a 01 clerk 50000", "b 01 miner 150000"]))
-  published.add(
-    in_2026(2),
-    entries(2, [
-      "c 02 clerk 52000", "d 02 miner 150000", "e 02 miner 150000", "f 02 miner 150000",
-      "g 02 miner ",
-    ]),
-  )
+  published.add(file_for(1, ["a 01 clerk 50000", "b 01 miner 150000"]))
+  published.add(file_for(2, [
+    "c 02 clerk 52000", "d 02 miner 150000", "e 02 miner 150000", "f 02 miner 150000",
+    "g 02 miner ",
+  ]))
   published
 }
 
@@ -46,7 +43,7 @@ test "the report separates pay from the mix of jobs, and accounts for every ad" 
 
 test "a revision is explained in the new month's report, and in the revised month's" {
   var published = mining_boom()
-  published.add(in_2026(3), entries(3, ["x 02 clerk 50000"]))
+  published.add(file_for(3, ["x 02 clerk 50000"]))
   revision = """
     Revision of 2026-02 by the file for 2026-03: 101.0000 to 100.5000
       Its ads: 1 added, 0 corrected, 0 withdrawn  -0.5000
@@ -65,26 +62,23 @@ fn others_revised(counts: Str) -> Text {
 
 test "a report counts the other values that were revised by every add while it was the latest" {
   var published = Series(Method { min_count: 1 })
-  published.add(in_2026(1), entries(1, ["a 01 nurse 100000"]))
+  published.add(file_for(1, ["a 01 nurse 100000"]))
   late = List.filled_by(600, id => "x{id} 01 job{id} 100000")
-  published.add(in_2026(2), entries(2, late.map(line => line[..])))
+  published.add(file_for(2, late.map(line => line[..])))
   expect report_at(published, 1).ends_with(others_revised("600 by occupation, 0 by region"))
 
-  published.replace(in_2026(2), [])
-  published.add(in_2026(3), [])
+  published.replace(file_for(2, []))
+  published.add(file_for(3, []))
   expect report_at(published, 1).ends_with(others_revised("1,800 by occupation, 0 by region"))
   expect not report_at(published, each(0, 2)).contains("Other values")
 }
 
 test "a revision's causes are each printed by their own name" {
   var published = Series(Method { min_count: 1 })
-  published.add(in_2026(1), entries(1, ["a 01 nurse 100000", "b 01 vet 100000"]))
-  published.add(in_2026(2), entries(2, ["c 02 nurse 100000", "d 02 vet 100000"]))
-  published.add(in_2026(3), entries(3, ["e 03 nurse 110000"]))
-  published.add(
-    in_2026(4),
-    entries(4, ["c 02 nurse 110000", "d 02 vet 130000", "e 03 nurse 115500"]),
-  )
+  published.add(file_for(1, ["a 01 nurse 100000", "b 01 vet 100000"]))
+  published.add(file_for(2, ["c 02 nurse 100000", "d 02 vet 100000"]))
+  published.add(file_for(3, ["e 03 nurse 110000"]))
+  published.add(file_for(4, ["c 02 nurse 110000", "d 02 vet 130000", "e 03 nurse 115500"]))
   expect report_at(published, 2).ends_with("""
     Revision of 2026-03 by the file for 2026-04: 110.0000 to 126.0000
       The month before was revised                    +22.0000
@@ -98,10 +92,10 @@ test "a revision's causes are each printed by their own name" {
 
 test "the report says when a month is the base, is carried forward or renews the weights" {
   var published = mining_boom()
-  for month in 3..=12 { published.add(in_2026(month), []) }
+  for month in 3..=12 { published.add(file_for(month, [])) }
   january = YearMonth { year: 2027, month: 1 }
   text = "id,posted,occupation,region,salary\nz,2027-01-04,miner,wa,150000"
-  published.add(january, feed.parse(text, january, Method {}))
+  published.add(feed.parse(text, january, Method {}))
 
   expect report_at(published, 0).contains("This is the base month")
   expect report_at(published, 11).contains("the index is carried forward")

@@ -1,6 +1,6 @@
 import ./ads { Cell }
 import ./feed
-import ./helpers { entries, in_2026 }
+import ./helpers { file_for, in_2026 }
 import ./method { Method }
 import ./series { Series }
 
@@ -8,21 +8,21 @@ const nurses = Scope.cell(Cell { occupation: "nurse", region: "wa" })
 
 fn three_months() -> Series {
   var published = Series(Method { min_count: 1 })
-  published.add(in_2026(1), entries(1, ["a 01 nurse 100000"]))
-  published.add(in_2026(2), entries(2, ["b 02 nurse 110000", "c 02 nurse 110000"]))
-  published.add(in_2026(3), entries(3, ["d 03 nurse 121000"]))
+  published.add(file_for(1, ["a 01 nurse 100000"]))
+  published.add(file_for(2, ["b 02 nurse 110000", "c 02 nurse 110000"]))
+  published.add(file_for(3, ["d 03 nurse 121000"]))
   published
 }
 
 test "a month that changes nothing earlier brings no revision, even if it repeats an ad" {
   var published = three_months()
-  published.add(in_2026(4), entries(4, ["d 03 nurse 121000", "e 04 nurse 130000"]))
+  published.add(file_for(4, ["d 03 nurse 121000", "e 04 nurse 130000"]))
   expect published.revisions.is_empty()
 }
 
 test "a revision names the ads and the group that caused it" {
   var published = three_months()
-  published.add(in_2026(4), entries(4, ["b 02 nurse 115000", "c 02 nurse ", "x 02 nurse 125000"]))
+  published.add(file_for(4, ["b 02 nurse 115000", "c 02 nurse ", "x 02 nurse 125000"]))
   expect published.revisions == [
     Revision {
       month: in_2026(2),
@@ -43,10 +43,10 @@ test "a revision names the ads and the group that caused it" {
 
 test "a month with the same ads is revised by the level and the figures that it follows" {
   var published = Series(Method { min_count: 1 })
-  published.add(in_2026(1), entries(1, ["a 01 nurse 100000", "b 01 vet 100000"]))
-  published.add(in_2026(2), entries(2, ["c 02 nurse 100000", "d 02 vet 100000"]))
-  published.add(in_2026(3), entries(3, ["e 03 nurse 110000"]))
-  published.replace(in_2026(2), entries(2, ["c 02 nurse 110000", "d 02 vet 130000"]))
+  published.add(file_for(1, ["a 01 nurse 100000", "b 01 vet 100000"]))
+  published.add(file_for(2, ["c 02 nurse 100000", "d 02 vet 100000"]))
+  published.add(file_for(3, ["e 03 nurse 110000"]))
+  published.replace(file_for(2, ["c 02 nurse 110000", "d 02 vet 130000"]))
 
   // February goes from 100 to 120, and March's rise of a tenth turns out to have come in February.
   [_, march] = published.revisions else panic("two months are revised")
@@ -57,23 +57,20 @@ test "a month with the same ads is revised by the level and the figures that it 
 
 test "a revision names the three groups that moved most, up or down" {
   var published = Series(Method { min_count: 1 })
-  published.add(
-    in_2026(1),
-    entries(1, ["a 01 chef 50000", "b 01 nurse 50000", "c 01 pilot 50000", "d 01 vet 50000"]),
-  )
-  published.add(
-    in_2026(2),
-    entries(2, ["a 02 chef 50000", "b 02 nurse 50000", "c 02 pilot 50000", "d 02 vet 50000"]),
-  )
-  published.replace(
-    in_2026(2),
-    entries(2, ["a 02 chef 52000", "b 02 nurse 54000", "c 02 pilot 42000", "d 02 vet 56000"]),
-  )
+  published.add(file_for(1, [
+    "a 01 chef 50000", "b 01 nurse 50000", "c 01 pilot 50000", "d 01 vet 50000",
+  ]))
+  published.add(file_for(2, [
+    "a 02 chef 50000", "b 02 nurse 50000", "c 02 pilot 50000", "d 02 vet 50000",
+  ]))
+  published.replace(file_for(2, [
+    "a 02 chef 52000", "b 02 nurse 54000", "c 02 pilot 42000", "d 02 vet 56000",
+  ]))
   expect published.revisions[0].effect.movers.map(mover => "{mover.scope.title()} {mover.points}")
     == ["pilot in wa -4.0000", "vet in wa 3.0000", "nurse in wa 2.0000"]
 }
 
-fn wild_file(month: YearMonth, salaries: [(Str, Str)]) -> List<feed.Entry> {
+fn wild_file(month: YearMonth, salaries: [(Str, Str)]) -> feed.AdFile {
   var text = "id,posted,occupation,region,salary\n"
   for (job, salary) in salaries { text += "{job},{month}-15,{job},wa,{salary}\n" }
   feed.parse(text, month, Method { min_pay: 0.01, max_pay: 100_000_000 })
@@ -85,17 +82,14 @@ test "a revision whose groups move too far to be represented is refused" {
   // The index reaches 900 million million, once the chef has been forgotten.
   var published = Series(Method { min_count: 1, min_pay: 0.01, max_pay: 100_000_000 })
   for at in 0..=25 {
-    published.add(
-      months_on(at),
-      wild_file(months_on(at), match at {
-        0 => [("chef", "0.01")]
-        1 => [("chef", "100000000")]
-        24 => [("nurse", "9"), ("vet", "1000")]
-        else => [("nurse", "0.01")]
-      }),
-    )
+    published.add(wild_file(months_on(at), match at {
+      0 => [("chef", "0.01")]
+      1 => [("chef", "100000000")]
+      24 => [("nurse", "9"), ("vet", "1000")]
+      else => [("nurse", "0.01")]
+    }))
   }
 
   mended = wild_file(months_on(25), [("nurse", "50"), ("vet", "1")])
-  expect published.replace(months_on(25), mended) fails chain.OutOfRange {}
+  expect published.replace(mended) fails chain.OutOfRange {}
 }

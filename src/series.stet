@@ -7,7 +7,7 @@ import ./ads { Average, Count }
 import ./breakdown { Breakdown, Kind, Rules, SplitMonth, Value }
 import ./chain { Index }
 import ./documents { Document }
-import ./feed { Entry, Header }
+import ./feed { AdFile, Entry, Header }
 import ./memory { Memory }
 import ./method { Method }
 import ./outcome { Outcome }
@@ -103,41 +103,47 @@ pub fn Series.point_before(self, month: YearMonth, months: Int = 1) -> Point? {
 pub fn Series.has(self, month: YearMonth) -> Bool { @points().any(point => point.month == month) }
 
 // Extends the series by a month. The first month is the base.
-pub fn Series.add(edit self, month: YearMonth, entries: [Entry]) {
+pub fn Series.add(edit self, file: AdFile) {
   claim if fails { identical(self, old self) }
   claim if succeeds {
-    @has_filed(old self, month, entries, (old self).open_months() + [month])
+    @has_filed(old self, file.month(), file.entries, (old self).open_months() + [file.month()])
   }
 
+  claim if succeeds { @latest_header == file.header }
+
+  month = file.month()
   if @has(month) { fail Refusal.already_added(month) }
   if @points().last() is some(latest) {
     next = latest.month.plus_months(1) else fail Refusal.calendar_ends
     if month != next { fail Refusal.out_of_order(next) }
   }
 
-  @take_in(month, entries, @open_months() + [month])
+  @take_in(month, file.entries, @open_months() + [month])
+  @latest_header = file.header
 }
 
 // Swaps the file of a provisional month for another, as if the old one had never come.
-pub fn Series.replace(edit self, month: YearMonth, entries: [Entry]) {
+pub fn Series.replace(edit self, file: AdFile) {
   claim if fails { identical(self, old self) }
   claim if succeeds {
     @has_filed(
       old self,
-      month,
-      without_settled(entries, (old self).settled_from(month)),
+      file.month(),
+      without_settled(file.entries, (old self).settled_from(file.month())),
       (old self).open_months(),
     )
   }
 
+  claim if succeeds {
+    is_latest = @open_months().last() == file.month()
+    @latest_header == if is_latest { some(file.header) } else { old @latest_header }
+  }
+
+  month = file.month()
   if not @has(month) { fail Refusal.not_added(month) }
   if @status(month) is :final { fail Refusal.is_final(month) }
-  @take_in(month, without_settled(entries, @settled_from(month)), @open_months())
-}
-
-// Call this with the header of each file that's been added or swapped in.
-pub fn Series.note_header(edit self, header: Header) {
-  if @open_months().last() == header.file { @latest_header = header }
+  @take_in(month, without_settled(file.entries, @settled_from(month)), @open_months())
+  if @open_months().last() == month { @latest_header = file.header }
 }
 
 fn Series.settled_from(self, file: YearMonth) -> List<Entry> {

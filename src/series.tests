@@ -1,11 +1,11 @@
-import ./helpers { in_2026, indexes }
+import ./helpers { file_for, in_2026, indexes }
 
 // A nurse's pay rises by a tenth in February, and again in March.
 fn three_months() -> Series {
   var series = Series(Method { min_count: 1 })
-  series.add(in_2026(1), helpers.entries(1, ["a 01 nurse 100000"]))
-  series.add(in_2026(2), helpers.entries(2, ["b 02 nurse 110000"]))
-  series.add(in_2026(3), helpers.entries(3, ["c 03 nurse 121000"]))
+  series.add(file_for(1, ["a 01 nurse 100000"]))
+  series.add(file_for(2, ["b 02 nurse 110000"]))
+  series.add(file_for(3, ["c 03 nurse 121000"]))
   series
 }
 
@@ -15,15 +15,16 @@ test "each link is chained onto the month before" {
 
 test "a month can't be skipped, repeated or put before the base" {
   var series = three_months()
-  expect series.add(in_2026(5), []) fails Refusal.out_of_order(_)
-  expect series.add(YearMonth { year: 2025, month: 12 }, []) fails Refusal.out_of_order(_)
-  expect series.add(in_2026(3), []) fails Refusal.already_added(_)
+  expect series.add(file_for(5, [])) fails Refusal.out_of_order(_)
+  december = feed.parse(helpers.ad_file([]), YearMonth { year: 2025, month: 12 }, Method {})
+  expect series.add(december) fails Refusal.out_of_order(_)
+  expect series.add(file_for(3, [])) fails Refusal.already_added(_)
   expect series == three_months()
 }
 
 test "a misdated ad is listed in the month whose file it came in" {
   var series = Series(Method { min_count: 1 })
-  series.add(in_2026(2), helpers.entries(2, ["a 01 vet 90000", "b 03 vet 90000", "c 13 vet 90000"]))
+  series.add(file_for(2, ["a 01 vet 90000", "b 03 vet 90000", "c 13 vet 90000"]))
   expect series.outcomes()[0].fates
     == [:excluded(:too_late), :excluded(:posted_later), :excluded(:bad_date)]
 }
@@ -40,8 +41,8 @@ test "marking a month final takes in the months before it, and changes no value"
 test "a late ad revises a provisional month, and not a final one" {
   var series = three_months()
   series.finalize(in_2026(2))
-  april = helpers.entries(4, ["x 02 nurse 130000", "y 03 nurse 129000", "d 04 nurse 140000"])
-  series.add(in_2026(4), april)
+  april = file_for(4, ["x 02 nurse 130000", "y 03 nurse 129000", "d 04 nurse 140000"])
+  series.add(april)
 
   expect indexes(series) == [100, 110, 125, 140]
   expect series.outcomes()[1].fates == [:excluded(:too_late), :counted(0)]
@@ -49,25 +50,25 @@ test "a late ad revises a provisional month, and not a final one" {
 
 test "replacing a file takes back the corrections that came in it" {
   var series = three_months()
-  series.add(in_2026(4), helpers.entries(4, ["b 02 nurse 150000", "d 04 nurse 140000"]))
+  series.add(file_for(4, ["b 02 nurse 150000", "d 04 nurse 140000"]))
   expect indexes(series) == [100, 150, 121, 140]
 
-  series.replace(in_2026(4), helpers.entries(4, ["d 04 nurse 130000"]))
+  series.replace(file_for(4, ["d 04 nurse 130000"]))
   expect indexes(series) == [100, 110, 121, 130]
 }
 
 test "a later file's correction outlasts the replacement of an earlier file" {
   var series = three_months()
-  series.add(in_2026(4), helpers.entries(4, ["b 02 nurse 150000", "d 04 nurse 140000"]))
-  series.replace(in_2026(2), helpers.entries(2, ["b 02 nurse 105000"]))
+  series.add(file_for(4, ["b 02 nurse 150000", "d 04 nurse 140000"]))
+  series.replace(file_for(2, ["b 02 nurse 105000"]))
   expect indexes(series) == [100, 150, 121, 140]
 }
 
 // February's file has a late ad for January, and then January is marked final.
 fn with_late_ad(late: [Str]) -> Series {
   var series = Series(Method { min_count: 1 })
-  series.add(in_2026(1), helpers.entries(1, ["a 01 nurse 100000"]))
-  series.add(in_2026(2), helpers.entries(2, late + ["b 02 nurse 110000"]))
+  series.add(file_for(1, ["a 01 nurse 100000"]))
+  series.add(file_for(2, late + ["b 02 nurse 110000"]))
   series.finalize(in_2026(1))
   series
 }
@@ -76,35 +77,35 @@ fn listed_ids(series: Series) -> List<Text> { series.provisional[0].rows.map(row
 
 test "a late ad that a final month lists isn't listed again when its file is replaced" {
   var series = with_late_ad(["x 01 nurse 100000"])
-  series.replace(in_2026(2), helpers.entries(2, ["x 01 nurse 100000", "b 02 nurse 110000"]))
+  series.replace(file_for(2, ["x 01 nurse 100000", "b 02 nurse 110000"]))
   expect series == with_late_ad(["x 01 nurse 100000"])
 
   // Nor is it if a file without it comes in between, and it comes back on another line.
-  series.replace(in_2026(2), helpers.entries(2, ["b 02 nurse 110000"]))
-  series.replace(in_2026(2), helpers.entries(2, ["b 02 nurse 110000", "x 01 nurse 100000"]))
+  series.replace(file_for(2, ["b 02 nurse 110000"]))
+  series.replace(file_for(2, ["b 02 nurse 110000", "x 01 nurse 100000"]))
   expect listed_ids(series) == ["b"]
 }
 
 test "a replacement's row that the final month doesn't list is listed as too late" {
   var series = with_late_ad(["x 01 nurse 100000"])
   extra = each("x 01 nurse 100000", "x 01 nurse 90000", "y 01 nurse 100000", "a 01 nurse 100000")
-  series.replace(in_2026(2), helpers.entries(2, [extra, "x 01 nurse 100000", "b 02 nurse 110000"]))
+  series.replace(file_for(2, [extra, "x 01 nurse 100000", "b 02 nurse 110000"]))
   expect series.outcomes()[0].fates == [:excluded(:too_late), :counted(0)]
 }
 
 test "a final month's late row only stands for a copy in the file that it came in" {
   var series = three_months()
-  series.add(in_2026(4), helpers.entries(4, ["x 01 nurse 100000", "d 04 nurse 140000"]))
+  series.add(file_for(4, ["x 01 nurse 100000", "d 04 nurse 140000"]))
   series.finalize(in_2026(1))
-  series.replace(in_2026(2), helpers.entries(2, ["x 01 nurse 100000", "b 02 nurse 110000"]))
+  series.replace(file_for(2, ["x 01 nurse 100000", "b 02 nurse 110000"]))
   expect series.outcomes()[0].fates == [:excluded(:too_late), :counted(0)]
 }
 
 test "only a provisional month's file can be replaced" {
   var series = three_months()
   series.finalize(in_2026(2))
-  expect series.replace(in_2026(2), []) fails Refusal.is_final(_)
-  expect series.replace(in_2026(4), []) fails Refusal.not_added(_)
+  expect series.replace(file_for(2, [])) fails Refusal.is_final(_)
+  expect series.replace(file_for(4, [])) fails Refusal.not_added(_)
 }
 
 test "whatever pay a cell was left at, a month is accepted in which the index grows up to tenfold" (
@@ -117,16 +118,16 @@ test "whatever pay a cell was left at, a month is accepted in which the index gr
   january = helpers.ad_file(["a 01 nurse 100000", "b 01 chief {left_at}"])
 
   var series = Series(limits)
-  series.add(in_2026(1), feed.parse(january, in_2026(1), limits))
-  series.add(in_2026(2), feed.parse(helpers.ad_file(["c 02 nurse {nurse}"]), in_2026(2), limits))
+  series.add(feed.parse(january, in_2026(1), limits))
+  series.add(feed.parse(helpers.ad_file(["c 02 nurse {nurse}"]), in_2026(2), limits))
   expect indexes(series)[1].units == 10 * nurse
 }
 
 // The vets never change, and are too few to stand alone.
-fn nurses_and_vets(month: Int, nurses: Int, salary: Int) -> List<Entry> {
+fn nurses_and_vets(month: Int, nurses: Int, salary: Int) -> AdFile {
   lines = List.filled_by(nurses, id => "n{id} 0{month} nurse {salary}")
     + List.filled_by(29, id => "v{id} 0{month} vet 100000")
-  helpers.entries(month, lines.map(line => line[..]))
+  file_for(month, lines.map(line => line[..]))
 }
 
 // The vets are left out in March and April. In a new series they count in March's link.
@@ -138,17 +139,17 @@ test "a rise that a pool diluted is made up, so a fall back isn't all that's cou
     remembered: Memory { keeps_firm_figures: true, confines_making_up },
   }
 
-  series.add(in_2026(1), nurses_and_vets(1, 500, 100_000))
-  series.add(in_2026(2), nurses_and_vets(2, 1, 110_000))
+  series.add(nurses_and_vets(1, 500, 100_000))
+  series.add(nurses_and_vets(2, 1, 110_000))
   if each(false, true) { series.finalize(in_2026(2)) }
-  series.add(in_2026(3), nurses_and_vets(3, 500, 110_000))
-  series.add(in_2026(4), nurses_and_vets(4, 500, 100_000))
+  series.add(nurses_and_vets(3, 500, 110_000))
+  series.add(nurses_and_vets(4, 500, 100_000))
   expect indexes(series) == [100, 100.3333, march, april]
 }
 
 test "a correction whose id ends in a non-breaking space isn't a second ad" {
   var series = three_months()
-  series.add(in_2026(4), helpers.entries(4, ["c\u{a0} 03 nurse 125000", "d 04 nurse 140000"]))
+  series.add(file_for(4, ["c\u{a0} 03 nurse 125000", "d 04 nurse 140000"]))
   expect indexes(series) == [100, 110, 125, 140]
 }
 
@@ -165,7 +166,7 @@ fn after_one_rise(cells: [Str; 4], cycle: [[Int; 4]], months: Int) -> Series {
       for id in 0..count { text += "{position}-{id},{month}-15,{cell},{salary}\n" }
     }
 
-    series.add(month, feed.parse(text, month, series.method))
+    series.add(feed.parse(text, month, series.method))
     series.finalize(month)
   }
 
@@ -202,7 +203,7 @@ test "a placeholder range doesn't count as pay, though its midpoint is within th
       text += "x,{month}-15,nurse,wa,{each("1,999999", "50000,1900000")}\n"
     }
 
-    series.add(month, feed.parse(text, month, series.method))
+    series.add(feed.parse(text, month, series.method))
   }
 
   expect indexes(series) == [100, 100]
