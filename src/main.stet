@@ -6,10 +6,9 @@ import system
 import time { YearMonth }
 import ./breakdown { Kind }
 import ./documents { Document }
-import ./feed { Column, Entry, Header }
+import ./intake
 import ./method { Method }
-import ./rows
-import ./series { Series }
+import ./series
 import ./sheets
 import ./storage
 
@@ -94,75 +93,11 @@ fn add(folder: Path, month: YearMonth, ads: Path, options: AddOptions) -> Text {
   claim if options.dry_run { io.save never called and io.save_new never called }
 
   text = io.read_text(ads)
-  extended = storage.change(
-    folder,
-    options.dry_run,
-    (edit saved) => add_file(edit saved, month, text, options),
-  )
-  Document.report.of_provisional(extended, extended.provisional.size - 1)
-}
-
-fn add_file(edit published: Series, month: YearMonth, text: Str, options: AddOptions) {
-  // A file is read by its series' own rules.
-  claim before feed.parse(_, _, limits, is_strict) {
-    limits == (old published).method and is_strict == (old published).reads_strictly
-  }
-
-  file = feed.parse(text, month, published.method, published.reads_strictly)
-  if not options.allow_empty {
-    check_file(file.entries, file.header, published.latest_header)
-  }
-
-  if options.replace { published.replace(file) } else { published.add(file) }
-}
-
-// One option overrides every doubt, so they're all given at once.
-fn check_file(entries: [Entry], header: Header, latest: Header?) {
-  var doubts = doubts_about_dates(entries, header.file)
-  if latest is some(earlier) { doubts.append(doubts_about_columns(header, earlier)) }
-  if not doubts.is_empty() {
-    listed = system.unquoted_line(doubts.join(", and "))
-    fail error.other("the file has {listed}. If it's the right file, add --allow-empty")
-  }
-
-  if not has_usable_ads(entries, header.file) {
-    fail error.other(
-      "the file has no usable ads for that month. To see why, add --allow-empty --dry-run"
-    )
-  }
-}
-
-// The wrong file, or a mistyped month, would otherwise be published as a month with no growth.
-fn doubts_about_dates(entries: [Entry], month: YearMonth) -> List<Text> {
-  within = entries.count(entry => entry.posted == month)
-  after = entries.count(entry => entry.posted is some(posted) and posted > month)
-  before = entries.count(entry => entry.posted is some(posted) and posted < month)
-  var doubts = List<Text>()
-  if after > within {
-    doubts.push("more rows dated after {month} ({after}) than in it ({within})")
-  }
-
-  if before > 10 * within {
-    doubts.push(
-      "more than ten times as many rows dated before {month} ({before}) as in it ({within})"
-    )
-  }
-
-  doubts
-}
-
-// A renamed column would otherwise be ignored, and published as a change in pay.
-fn doubts_about_columns(header: Header, latest: Header) -> List<Text> {
-  Column.all.filter_map(column => {
-    is_present = header.columns.has(column)
-    if is_present == latest.columns.has(column) { return none }
-    "{if is_present { "a" } else { "no" }} {column.name} column, unlike the file for {latest.file}"
+  extended = storage.change(folder, options.dry_run, (edit saved) => {
+    intake.add_file(edit saved, month, text, options.replace, options.allow_empty)
   })
-}
 
-fn has_usable_ads(entries: [Entry], month: YearMonth) -> Bool {
-  own = entries.filter_map(entry => if entry.posted == month { entry.row } else { none })
-  rows.without_repeats(own).any(content => content is :ad(_))
+  Document.report.of_provisional(extended, extended.provisional.size - 1)
 }
 
 fn show_series(folder: Path, options: SeriesOptions) -> Text {
