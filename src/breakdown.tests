@@ -1,14 +1,6 @@
-import ./feed
-import ./helpers { file_for, in_2026 }
+import ./helpers { deliver, file_for, in_2026, series_of }
 import ./method { Method }
 import ./series { Series }
-
-// Each month's lines are as for helpers.ad_file, and the first month is January.
-fn series_of(min_count: Count, months: [List<Str>]) -> Series {
-  var published = Series(Method { min_count })
-  for at, lines in months { published.add(file_for(at + 1, lines)) }
-  published
-}
 
 fn listed(published: Series, kind: Kind) -> List<Text> {
   published.values_by(kind).map(value => "{value.subject.name} {value.month.month} {value.index}")
@@ -57,7 +49,7 @@ test "an occupation or region has one index, however its name is spaced" {
     """
 
   var published = Series(Method { min_count: 1 })
-  published.add(feed.parse(january, in_2026(1), published.method))
+  deliver(edit published, in_2026(1), january)
   expect listed(published, :occupation) == ["registered nurse 1 100.0000"]
   expect listed(published, :region) == ["western australia 1 100.0000"]
 }

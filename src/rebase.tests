@@ -1,5 +1,4 @@
-import ./helpers { file_for, in_2026 }
-import ./method { Method }
+import ./helpers { in_2026, series_of }
 
 fn printed(index: Index, base: Index) -> Text { "{level(index, base)}" }
 
@@ -22,23 +21,19 @@ test "a base reads 100, and a base of 100 prints a value as usual" (index: Index
 }
 
 // Nurses rise by a quarter in February and are absent in March, which is when vets start.
-fn three_months() -> Series {
-  var published = Series(Method { min_count: 1 })
-  published.add(file_for(1, ["a 01 nurse 80000"]))
-  published.add(file_for(2, ["a 02 nurse 100000"]))
-  published.add(file_for(3, ["b 03 vet 90000"]))
-  published
+fn nurses_then_vets() -> Series {
+  series_of(1, [["a 01 nurse 80000"], ["a 02 nurse 100000"], ["b 03 vet 90000"]])
 }
 
 test "the headline is divided by its value for the base month, which it has to have" {
-  points = three_months().points()
+  points = nurses_then_vets().points()
   expect of_points(points, in_2026(2)).map(found => "{found}")
     == ["80.0000", "100.0000", "100.0000"]
   expect of_points(points, in_2026(4)) fails Refusal.not_added(_)
 }
 
 test "each index is divided by its own value, even a start or a carried one, if it has any" {
-  values = three_months().values_by(:occupation)
+  values = nurses_then_vets().values_by(:occupation)
   (month, expected) = each(
     (1, "100.0000 125.0000 125.0000 none"),
     (2, "80.0000 100.0000 100.0000 none"),
@@ -49,7 +44,7 @@ test "each index is divided by its own value, even a start or a carried one, if 
 }
 
 test "a level is only final if its own month and the base month are" {
-  var published = three_months()
+  var published = nurses_then_vets()
   published.finalize(in_2026(2))
   expect status(published, in_2026(1), base_month: in_2026(2)) == :final
   expect status(published, in_2026(3), base_month: in_2026(2)) == :provisional

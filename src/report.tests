@@ -1,6 +1,5 @@
 import time { YearMonth }
-import ./feed
-import ./helpers { file_for, in_2026 }
+import ./helpers { Posting, csv_of, deliver, file_for }
 import ./method { Method }
 
 fn report_at(published: Series, at: Int) -> Text {
@@ -94,8 +93,8 @@ test "the report says when a month is the base, is carried forward or renews the
   var published = mining_boom()
   for month in 3..=12 { published.add(file_for(month, [])) }
   january = YearMonth { year: 2027, month: 1 }
-  text = "id,posted,occupation,region,salary\nz,2027-01-04,miner,wa,150000"
-  published.add(feed.parse(text, january, Method {}))
+  miner = Posting { id: "z", month: "{january}", occupation: "miner", salary: "150000" }
+  deliver(edit published, january, csv_of([miner]))
 
   expect report_at(published, 0).contains("This is the base month")
   expect report_at(published, 11).contains("the index is carried forward")

@@ -1,27 +1,26 @@
 import ./ads { Cell }
-import ./feed
-import ./helpers { file_for, in_2026 }
+import ./helpers { Posting, csv_of, deliver, file_for, in_2026, series_of }
 import ./method { Method }
 import ./series { Series }
 
 const nurses = Scope.cell(Cell { occupation: "nurse", region: "wa" })
 
-fn three_months() -> Series {
-  var published = Series(Method { min_count: 1 })
-  published.add(file_for(1, ["a 01 nurse 100000"]))
-  published.add(file_for(2, ["b 02 nurse 110000", "c 02 nurse 110000"]))
-  published.add(file_for(3, ["d 03 nurse 121000"]))
-  published
+fn with_two_ads_in_february() -> Series {
+  series_of(1, [
+    ["a 01 nurse 100000"],
+    ["b 02 nurse 110000", "c 02 nurse 110000"],
+    ["d 03 nurse 121000"],
+  ])
 }
 
 test "a month that changes nothing earlier brings no revision, even if it repeats an ad" {
-  var published = three_months()
+  var published = with_two_ads_in_february()
   published.add(file_for(4, ["d 03 nurse 121000", "e 04 nurse 130000"]))
   expect published.revisions.is_empty()
 }
 
 test "a revision names the ads and the group that caused it" {
-  var published = three_months()
+  var published = with_two_ads_in_february()
   published.add(file_for(4, ["b 02 nurse 115000", "c 02 nurse ", "x 02 nurse 125000"]))
   expect published.revisions == [
     Revision {
@@ -70,26 +69,26 @@ test "a revision names the three groups that moved most, up or down" {
     == ["pilot in wa -4.0000", "vet in wa 3.0000", "nurse in wa 2.0000"]
 }
 
-fn wild_file(month: YearMonth, salaries: [(Str, Str)]) -> feed.AdFile {
-  var text = "id,posted,occupation,region,salary\n"
-  for (job, salary) in salaries { text += "{job},{month}-15,{job},wa,{salary}\n" }
-  feed.parse(text, month, Method { min_pay: 0.01, max_pay: 100_000_000 })
-}
-
 fn months_on(count: Int) -> YearMonth { in_2026(1).plus_months(count) else panic("it's soon") }
+
+fn ad_in(month: YearMonth, occupation: Str, salary: Str) -> Posting {
+  Posting { id: occupation, month: "{month}", occupation, salary }
+}
 
 test "a revision whose groups move too far to be represented is refused" {
   // The index reaches 900 million million, once the chef has been forgotten.
   var published = Series(Method { min_count: 1, min_pay: 0.01, max_pay: 100_000_000 })
   for at in 0..=25 {
-    published.add(wild_file(months_on(at), match at {
-      0 => [("chef", "0.01")]
-      1 => [("chef", "100000000")]
-      24 => [("nurse", "9"), ("vet", "1000")]
-      else => [("nurse", "0.01")]
+    month = months_on(at)
+    deliver(edit published, month, csv_of(match at {
+      0 => [ad_in(month, "chef", "0.01")]
+      1 => [ad_in(month, "chef", "100000000")]
+      24 => [ad_in(month, "nurse", "9"), ad_in(month, "vet", "1000")]
+      else => [ad_in(month, "nurse", "0.01")]
     }))
   }
 
-  mended = wild_file(months_on(25), [("nurse", "50"), ("vet", "1")])
-  expect published.replace(mended) fails chain.OutOfRange {}
+  last = months_on(25)
+  mended = csv_of([ad_in(last, "nurse", "50"), ad_in(last, "vet", "1")])
+  expect deliver(edit published, last, mended) fails chain.OutOfRange {}
 }

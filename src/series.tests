@@ -1,25 +1,23 @@
-import ./helpers { file_for, in_2026, indexes }
+import ./helpers {
+  Posting, ad_file, csv_of, deliver, file_for, in_2026, indexes, posting, series_of,
+}
 
 // A nurse's pay rises by a tenth in February, and again in March.
-fn three_months() -> Series {
-  var series = Series(Method { min_count: 1 })
-  series.add(file_for(1, ["a 01 nurse 100000"]))
-  series.add(file_for(2, ["b 02 nurse 110000"]))
-  series.add(file_for(3, ["c 03 nurse 121000"]))
-  series
+fn rising_by_tenths() -> Series {
+  series_of(1, [["a 01 nurse 100000"], ["b 02 nurse 110000"], ["c 03 nurse 121000"]])
 }
 
 test "each link is chained onto the month before" {
-  expect indexes(three_months()) == [100, 110, 121]
+  expect indexes(rising_by_tenths()) == [100, 110, 121]
 }
 
 test "a month can't be skipped, repeated or put before the base" {
-  var series = three_months()
+  var series = rising_by_tenths()
   expect series.add(file_for(5, [])) fails Refusal.out_of_order(_)
-  december = feed.parse(helpers.ad_file([]), YearMonth { year: 2025, month: 12 }, Method {})
+  december = feed.parse(ad_file([]), YearMonth { year: 2025, month: 12 }, Method {})
   expect series.add(december) fails Refusal.out_of_order(_)
   expect series.add(file_for(3, [])) fails Refusal.already_added(_)
-  expect series == three_months()
+  expect series == rising_by_tenths()
 }
 
 test "a misdated ad is listed in the month whose file it came in" {
@@ -30,16 +28,16 @@ test "a misdated ad is listed in the month whose file it came in" {
 }
 
 test "marking a month final takes in the months before it, and changes no value" {
-  var series = three_months()
+  var series = rising_by_tenths()
   series.finalize(in_2026(2))
   series.finalize(in_2026(1))
   expect series.finals.map(point => point.month) == [in_2026(1), in_2026(2)]
-  expect series.points() == three_months().points()
-  expect series.outcomes() == three_months().outcomes()[2..]
+  expect series.points() == rising_by_tenths().points()
+  expect series.outcomes() == rising_by_tenths().outcomes()[2..]
 }
 
 test "a late ad revises a provisional month, and not a final one" {
-  var series = three_months()
+  var series = rising_by_tenths()
   series.finalize(in_2026(2))
   april = file_for(4, ["x 02 nurse 130000", "y 03 nurse 129000", "d 04 nurse 140000"])
   series.add(april)
@@ -49,7 +47,7 @@ test "a late ad revises a provisional month, and not a final one" {
 }
 
 test "replacing a file takes back the corrections that came in it" {
-  var series = three_months()
+  var series = rising_by_tenths()
   series.add(file_for(4, ["b 02 nurse 150000", "d 04 nurse 140000"]))
   expect indexes(series) == [100, 150, 121, 140]
 
@@ -58,7 +56,7 @@ test "replacing a file takes back the corrections that came in it" {
 }
 
 test "a later file's correction outlasts the replacement of an earlier file" {
-  var series = three_months()
+  var series = rising_by_tenths()
   series.add(file_for(4, ["b 02 nurse 150000", "d 04 nurse 140000"]))
   series.replace(file_for(2, ["b 02 nurse 105000"]))
   expect indexes(series) == [100, 150, 121, 140]
@@ -94,7 +92,7 @@ test "a replacement's row that the final month doesn't list is listed as too lat
 }
 
 test "a final month's late row only stands for a copy in the file that it came in" {
-  var series = three_months()
+  var series = rising_by_tenths()
   series.add(file_for(4, ["x 01 nurse 100000", "d 04 nurse 140000"]))
   series.finalize(in_2026(1))
   series.replace(file_for(2, ["x 01 nurse 100000", "b 02 nurse 110000"]))
@@ -102,7 +100,7 @@ test "a final month's late row only stands for a copy in the file that it came i
 }
 
 test "only a provisional month's file can be replaced" {
-  var series = three_months()
+  var series = rising_by_tenths()
   series.finalize(in_2026(2))
   expect series.replace(file_for(2, [])) fails Refusal.is_final(_)
   expect series.replace(file_for(4, [])) fails Refusal.not_added(_)
@@ -115,22 +113,15 @@ test "whatever pay a cell was left at, a month is accepted in which the index gr
   limits = Method { min_count: 1, min_pay: 0.01, max_pay: 100_000_000 }
   left_at = ads.Dollars.units(each(10_000_000_000 - Int(below_limit), 1 + Int(below_limit)))
   nurse = 100_000 + Int(rise) % 900_001
-  january = helpers.ad_file(["a 01 nurse 100000", "b 01 chief {left_at}"])
 
   var series = Series(limits)
-  series.add(feed.parse(january, in_2026(1), limits))
-  series.add(feed.parse(helpers.ad_file(["c 02 nurse {nurse}"]), in_2026(2), limits))
+  deliver(edit series, in_2026(1), ad_file(["a 01 nurse 100000", "b 01 chief {left_at}"]))
+  deliver(edit series, in_2026(2), ad_file(["c 02 nurse {nurse}"]))
   expect indexes(series)[1].units == 10 * nurse
 }
 
-// The vets never change, and are too few to stand alone.
-fn nurses_and_vets(month: Int, nurses: Int, salary: Int) -> AdFile {
-  lines = List.filled_by(nurses, id => "n{id} 0{month} nurse {salary}")
-    + List.filled_by(29, id => "v{id} 0{month} vet 100000")
-  file_for(month, lines.map(line => line[..]))
-}
-
-// The vets are left out in March and April. In a new series they count in March's link.
+// The vets never change, and are too few to stand alone. They're left out in March and April, and
+// in a new series they count in March's link.
 test "a rise that a pool diluted is made up, so a fall back isn't all that's counted" {
   (confines_making_up, march, april) =
     each((true, Index(109.4717), Index(99.5197)), (false, Index(110), Index(100)))
@@ -139,34 +130,42 @@ test "a rise that a pool diluted is made up, so a fall back isn't all that's cou
     remembered: Memory { keeps_firm_figures: true, confines_making_up },
   }
 
-  series.add(nurses_and_vets(1, 500, 100_000))
-  series.add(nurses_and_vets(2, 1, 110_000))
-  if each(false, true) { series.finalize(in_2026(2)) }
-  series.add(nurses_and_vets(3, 500, 110_000))
-  series.add(nurses_and_vets(4, 500, 100_000))
+  for (month, count, salary) in [
+    (1, 500, 100_000),
+    (2, 1, 110_000),
+    (3, 500, 110_000),
+    (4, 500, 100_000),
+  ] {
+    nurses = posting("n 0{month} nurse {salary}").times(count)
+    vets = posting("v 0{month} vet 100000").times(29)
+    deliver(edit series, in_2026(month), csv_of(nurses + vets))
+    if month == 2 and each(false, true) { series.finalize(in_2026(2)) }
+  }
+
   expect indexes(series) == [100, 100.3333, march, april]
 }
 
 test "a correction whose id ends in a non-breaking space isn't a second ad" {
-  var series = three_months()
+  var series = rising_by_tenths()
   series.add(file_for(4, ["c\u{a0} 03 nurse 125000", "d 04 nurse 140000"]))
   expect indexes(series) == [100, 110, 125, 140]
 }
 
 // Four cells have 30 ads at 100,000 in 2020-01. From then on the first pays 110,000, and their
 // numbers of ads go round in a cycle.
-fn after_one_rise(cells: [Str; 4], cycle: [[Int; 4]], months: Int) -> Series {
+fn after_one_rise(cells: [(Str, Str); 4], cycle: [[Int; 4]], months: Int) -> Series {
   var series = Series(Method {})
   for at in 0..=months {
     month = YearMonth { year: 2020, month: 1 }.plus_months(at) else panic("it's soon")
-    var text = "id,posted,occupation,region,salary\n"
-    for position, cell in cells {
+    var postings = List<Posting>()
+    for position, (occupation, region) in cells {
       count = if at == 0 { 30 } else { cycle[(at - 1) % cycle.size][position] }
-      salary = if at > 0 and position == 0 { 110_000 } else { 100_000 }
-      for id in 0..count { text += "{position}-{id},{month}-15,{cell},{salary}\n" }
+      salary = if at > 0 and position == 0 { "110000" } else { "100000" }
+      ad = Posting { id: "{position}-", month: "{month}", occupation, region, salary }
+      postings.append(ad.times(count))
     }
 
-    series.add(feed.parse(text, month, series.method))
+    deliver(edit series, month, csv_of(postings))
     series.finalize(month)
   }
 
@@ -175,7 +174,7 @@ fn after_one_rise(cells: [Str; 4], cycle: [[Int; 4]], months: Int) -> Series {
 
 test "after one rise, the index settles, though the numbers of ads go round for years" {
   series = after_one_rise(
-    ["nurse,wa", "nurse,nsw", "vet,wa", "chef,wa"],
+    [("nurse", "wa"), ("nurse", "nsw"), ("vet", "wa"), ("chef", "wa")],
     [[25, 5, 10, 20], [30, 0, 30, 20], [0, 30, 0, 25]],
     months: 84,
   )
@@ -185,7 +184,7 @@ test "after one rise, the index settles, though the numbers of ads go round for 
 
 test "so does an occupation's index" {
   series = after_one_rise(
-    ["vet,wa", "vet,nsw", "vet,qld", "vet,vic"],
+    [("vet", "wa"), ("vet", "nsw"), ("vet", "qld"), ("vet", "vic")],
     [[25, 25, 50, 0], [10, 25, 0, 40], [25, 50, 0, 5], [10, 15, 5, 40]],
     months: 84,
   )
@@ -196,15 +195,12 @@ test "so does an occupation's index" {
 
 test "a placeholder range doesn't count as pay, though its midpoint is within the limits" {
   var series = Series(Method {})
-  for month in [in_2026(1), in_2026(2)] {
-    var text = "id,posted,occupation,region,salary,salary_max\n"
-    for id in 0..30 { text += "{id},{month}-15,nurse,wa,100000,\n" }
-    if month.month == 2 {
-      text += "x,{month}-15,nurse,wa,{each("1,999999", "50000,1900000")}\n"
-    }
-
-    series.add(feed.parse(text, month, series.method))
-  }
+  (salary, top) = each(("1", "999999"), ("50000", "1900000"))
+  placeholder = Posting { id: "x", month: "2026-02", salary, extra: top }
+  january = posting("a 01 nurse 100000").times(30)
+  february = posting("a 02 nurse 100000").times(30) + [placeholder]
+  deliver(edit series, in_2026(1), csv_of(january, "salary_max"))
+  deliver(edit series, in_2026(2), csv_of(february, "salary_max"))
 
   expect indexes(series) == [100, 100]
   expect series.outcomes()[1].fates.last() == :excluded(:implausible_pay)

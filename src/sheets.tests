@@ -1,27 +1,11 @@
-import ./feed
-import ./helpers { in_2026 }
-import ./method { Method }
-
-// An ad's pay falls in February, and is then corrected to less still.
-fn revised_down(name: Text) -> Series {
-  var published = Series(Method { min_count: 1 })
-  for (month, salary) in [(1, "100000"), (2, "90000"), (2, "80000")] {
-    var file = csv.Writer.for_programs(',')
-    file.write_row(["id", "posted", "occupation", "region", "salary"])
-    file.write_row(["a", "2026-0{month}-15", name, name, salary])
-    parsed = feed.parse(file.take_text(), in_2026(month), published.method)
-    if published.has(in_2026(month)) { published.replace(parsed) } else { published.add(parsed) }
-  }
-
-  published
-}
+import ./helpers { revised_series }
 
 test "whatever an index is called, its name prints as in the groups, and its numbers plainly" (
   kind: Kind,
   rest: Text,
 ) {
   start = each("a", "=", "-5", "+61", "@", "a,-", "a;=", "\"", "\u{1b}")
-  published = revised_down(start + rest)
+  published = revised_series("a", start + rest, start + rest, [100_000, 90_000, 80_000])
   name = csv.rows(of_groups(published.outcomes()[1]), ',')[1][1]
   values = of_series_by(published, kind)
   revisions = of_revisions_by(published, kind)

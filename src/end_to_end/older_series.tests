@@ -1,11 +1,10 @@
 // Series that earlier releases saved.
 import server/scenarios { run_command, write_file }
-import ../helpers { ad_file }
+import ../helpers { ad_file, csv_of, posting }
 import ../main { expect_refusal, on_empty_machine, output_of, with_series }
 import ./occupations_and_regions { revisions_header }
 import ./refusals { changed_document_message, earlier_file_message, vets_out_of_range_message }
 import ./transcripts/untidy_files { write_untidy_files }
-import ./wrong_files { file_of_ranges }
 
 // January and February of with_series, both final, as the first release saved them.
 const first_release_series: [u8] = embed "../first_release/series.bin"
@@ -133,8 +132,8 @@ test "an older series that has an index out of range can be read and mended" wit
 test "an older series accepts any columns, until its latest month's are on record" with scenarios {
   with_series(() => {
     write_file("pay/series.bin", older_open_series)
-    write_file("feb", file_of_ranges("2026-02", "salary_max"))
-    write_file("apr", file_of_ranges("2026-04", "period"))
+    write_file("feb", csv_of([posting("b 02 nurse 100000")], "salary_max"))
+    write_file("apr", csv_of([posting("d 04 nurse 100000")], "period"))
     _ = output_of("add pay 2026-02 feb --replace")
     _ = output_of("add pay 2026-03 mar --replace")
     expect_refusal(

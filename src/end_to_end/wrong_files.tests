@@ -1,6 +1,6 @@
 // Files of ads that are refused, or that only look as if they should be.
 import server/scenarios { write_file }
-import ../helpers { ad_file }
+import ../helpers { Posting, ad_file, csv_of, posting }
 import ../main { expect_refusal, on_empty_machine, output_of, with_series }
 import ./refusals { earlier_file_message, later_file_message }
 
@@ -42,8 +42,8 @@ test "next month's file isn't taken for this month's because it has a late ad" w
 
 test "last month's file isn't taken for this month's because it has a stray row" with scenarios {
   with_series(() => {
-    lines = List.filled_by(40, id => "{id} 02 nurse 110000") + ["c 03 nurse 121000"]
-    write_file("again", ad_file(lines.map(line => line[..])))
+    last_month = posting("b 02 nurse 110000").times(40)
+    write_file("again", csv_of(last_month + [posting("c 03 nurse 121000")]))
     expect_refusal("add pay 2026-03 again", earlier_file_message("2026-03", 40, 1))
     expect_refusal("add pay 2026-03 again --dry-run", earlier_file_message("2026-03", 40, 1))
 
@@ -53,16 +53,11 @@ test "last month's file isn't taken for this month's because it has a stray row"
   })
 }
 
-pub fn file_of_ranges(month: Str, top_column: Str) -> Text {
-  var text = "id,posted,occupation,region,salary,{top_column}\n"
-  for id in 0..30 { text += "{id},{month}-15,nurse,wa,90000,110000\n" }
-  text
-}
-
 test "a renamed column isn't published as a fall in pay" with scenarios {
   on_empty_machine(() => {
-    write_file("jan", file_of_ranges("2026-01", "salary_max"))
-    write_file("feb", file_of_ranges("2026-02", "Salary Max"))
+    ranged = Posting { id: "a", month: "2026-01", salary: "90000", extra: "110000" }
+    write_file("jan", csv_of(ranged.times(30), "salary_max"))
+    write_file("feb", csv_of(Posting { ..ranged, month: "2026-02" }.times(30), "Salary Max"))
     _ = output_of("init pay")
     _ = output_of("add pay 2026-01 jan")
     if each(false, true) { _ = output_of("finalize pay 2026-01") }

@@ -1,25 +1,25 @@
 import server/scenarios { CommandResult, run_command, write_file }
+import /src/helpers { Posting, csv_of }
 import /src/main { on_empty_machine, output_of }
 import ../refusals { later_file_message }
 
 // Beside the nurses, there are always three vets and four drillers at 100,000.
-fn seasonal_file(month: Int, nurses: Int, salary: Int) -> Text {
-  var text = "id,posted,occupation,region,salary\n"
-  for id in 1..=nurses { text += "n{id},2026-0{month}-10,nurse,nsw,{salary}\n" }
-  for id in 1..=3 { text += "v{id},2026-0{month}-10,vet,nsw,100000\n" }
-  for id in 1..=4 { text += "d{id},2026-0{month}-10,driller,wa,100000\n" }
-  text
+fn with_nurses(month: Str, count: Int, salary: Str) -> Text {
+  nurse = Posting { id: "n", month, region: "nsw", salary }
+  vet = Posting { id: "v", month, occupation: "vet", region: "nsw", salary: "100000" }
+  driller = Posting { id: "d", month, occupation: "driller", salary: "100000" }
+  csv_of(nurse.times(count) + vet.times(3) + driller.times(4))
 }
 
 test "a series goes through a padded correction, a wrong file and two thin months" with scenarios {
   on_empty_machine(() => {
-    mistaken = seasonal_file(2, 6, 100_000)
-      .replace("v1,2026-02-10,vet,nsw,100000", "v1,2026-02-10,vet,nsw,90000")
+    mistaken = with_nurses("2026-02", 6, "100000")
+      .replace("v1,2026-02-15,vet,nsw,100000", "v1,2026-02-15,vet,nsw,90000")
     write_file("2026-02.csv", mistaken + "v1\u{a0},2026-02-11\u{a0},vet,nsw,\u{a0}100000\n")
-    write_file("2026-03.csv", seasonal_file(3, 1, 110_000))
-    write_file("2026-04.csv", seasonal_file(4, 2, 110_000))
-    write_file("2026-05.csv", seasonal_file(5, 6, 110_000))
-    write_file("2026-06.csv", seasonal_file(6, 6, 100_000))
+    write_file("2026-03.csv", with_nurses("2026-03", 1, "110000"))
+    write_file("2026-04.csv", with_nurses("2026-04", 2, "110000"))
+    write_file("2026-05.csv", with_nurses("2026-05", 6, "110000"))
+    write_file("2026-06.csv", with_nurses("2026-06", 6, "100000"))
     write_file(
       "next.csv",
       """
