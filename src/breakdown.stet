@@ -1,10 +1,11 @@
 // The indexes of all the occupations and regions. Only their final values are saved. Provisional
-// ones are worked out from the open months' ads, so a series that was saved without any has them
+// ones are worked out from the open months' ads, so a series saved before the breakdown has them
 // too.
 import bytes { Bytes }
 import time { YearMonth }
-import ./ads { Average, Cell, Count }
+import ./ads { Average, Cell }
 import ./chain { Index }
+import ./rules { Rules }
 import ./subindex { Change, Sample, Standing, Step }
 
 pub type Kind = occupation | region
@@ -50,9 +51,6 @@ fn SplitMonth.sample_of(self, subject: Subject) -> Sample {
   Sample { month: @month, averages: @by_subject.get(subject) else Map() }
 }
 
-// What these indexes take from their series.
-pub data Rules { min_count: Count, keeps_firm_figures: Bool, confines_making_up: Bool }
-
 pub data Value { subject: Subject, month: YearMonth, index: Index, ads: Int }
 
 pub data Revision {
@@ -82,9 +80,8 @@ pub Breakdown is Bytes
 
 pub fn Breakdown.new() -> Breakdown { Breakdown {} }
 
-fn Breakdown.standing_of(self, subject: Subject, rules: Rules) -> Standing {
-  @standings.get(subject)
-    else subindex.not_started(rules.keeps_firm_figures, rules.confines_making_up)
+fn Breakdown.standing_of(self, subject: Subject) -> Standing {
+  @standings.get(subject) else subindex.not_started
 }
 
 // An index's step in an open month. It depends on that index's own standing and samples alone.
@@ -95,8 +92,7 @@ pub spec fn Breakdown.step_at(
   at: Int,
   rules: Rules,
 ) -> Step? {
-  @standing_of(subject, rules)
-    .step_at(open.map(month => month.sample_of(subject)), at, rules.min_count)
+  @standing_of(subject).step_at(open.map(month => month.sample_of(subject)), at, rules)
 }
 
 pub spec fn Breakdown.value_at(
@@ -114,8 +110,9 @@ pub spec fn Breakdown.value_at(
 fn Breakdown.subjects(self, months: [SplitMonth], rules: Rules) -> Set<Subject> {
   claim every subject: Subject {
     result.has(subject)
-      == (@standings.has(subject)
-        or any month in months { month.sample_of(subject).can_start_an_index(rules.min_count) })
+      == (@standings.has(subject) or any month in months {
+        month.sample_of(subject).can_start_an_index(rules.min_count())
+      })
   }
 
   claim every subject: Subject {
@@ -124,17 +121,17 @@ fn Breakdown.subjects(self, months: [SplitMonth], rules: Rules) -> Set<Subject> 
     }
   } by {
     subindex.too_few_ads_start_nothing(
-      @standing_of(subject, rules),
+      @standing_of(subject),
       months.map(month => month.sample_of(subject)),
       at,
-      rules.min_count,
+      rules,
     )
   }
 
   var subjects = Set.of(@standings.keys())
   for month in months {
     for subject, _ in month.by_subject {
-      if month.sample_of(subject).can_start_an_index(rules.min_count) { subjects.add(subject) }
+      if month.sample_of(subject).can_start_an_index(rules.min_count()) { subjects.add(subject) }
     }
   }
 
@@ -149,7 +146,7 @@ fn Breakdown.steps_of(self, subject: Subject, months: [SplitMonth], rules: Rules
   }
 
   own = months.map(month => month.sample_of(subject))
-  steps = @standing_of(subject, rules).steps(own, rules.min_count)
+  steps = @standing_of(subject).steps(own, rules)
   if months.get(steps.size) is some(wild) { fail OutOfRange { subject, month: wild.month } }
   steps
 }
@@ -276,18 +273,18 @@ fn Breakdown.revisions_of(
     every at in 0..was.size { @is_reported(subject, at, was, now, rules, result) }
   }
 
-  start = @standing_of(subject, rules)
+  start = @standing_of(subject)
   old_ads = was.map(month => month.sample_of(subject))
 
-  // These only stop short in a series that an earlier release saved, which a file may yet mend.
-  old_steps = start.steps(old_ads, rules.min_count)
+  // These only stop short in a series saved before the breakdown, which a file may yet mend.
+  old_steps = start.steps(old_ads, rules)
   steps = @steps_of(subject, now, rules)
   var found = List<Revision>()
   for at, own in old_ads {
     invariant every done in 0..at { @is_reported(subject, done, was, now, rules, found) }
 
     before = steps.get(at - 1)?.next else start
-    compared = before.change(old_steps.get(at), own, steps[at], rules.min_count) catch _ {
+    compared = before.change(old_steps.get(at), own, steps[at], rules) catch _ {
       fail OutOfRange { subject, month: own.month }
     }
 
@@ -316,7 +313,7 @@ pub fn Breakdown.finalize(edit self, oldest: SplitMonth, rules: Rules) {
   claim if succeeds {
     every subject: Subject {
       if (old self).step_at(subject, [oldest], 0, rules) is some(step) {
-        identical(@standing_of(subject, rules), step.next)
+        identical(@standing_of(subject), step.next)
       }
     }
   }
@@ -337,7 +334,7 @@ pub fn Breakdown.finalize(edit self, oldest: SplitMonth, rules: Rules) {
       }
     }
 
-    step = @standing_of(subject, rules).known_step(oldest.sample_of(subject), rules.min_count)
+    step = @standing_of(subject).known_step(oldest.sample_of(subject), rules)
       else fail OutOfRange { subject, month: oldest.month }
     if step.value() is some(index) {
       finals.push(Value { subject, month: oldest.month, index, ads: step.ads })

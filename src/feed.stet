@@ -6,6 +6,7 @@ import unicode
 import ./ads { Ad, Cell, Pay }
 import ./method { Method }
 import ./rows { Content, Exclusion, Row }
+import ./rules { Edition, Rules }
 
 pub data Entry { posted: YearMonth?, row: Row }
 
@@ -51,9 +52,13 @@ fn Fields.get(self, column: Column) -> Str {
   unpadded(@cells[at])
 }
 
-fn Fields.name(self, column: Column, is_strict: Bool) -> Text {
+fn Fields.name(self, column: Column, edition: Edition) -> Text {
   typed = @get(column)
-  if is_strict { unicode.name_key(evenly_spaced(typed)) } else { unicode.name_key(typed) }
+  if edition.evens_spacing {
+    unicode.name_key(evenly_spaced(typed))
+  } else {
+    unicode.name_key(typed)
+  }
 }
 
 fn evenly_spaced(name: Str) -> Text {
@@ -81,9 +86,7 @@ table Period | in_a_year: Int {
 // With this many places, rounding an hourly rate costs a year's pay far less than a cent.
 type Rate = Decimal(8)
 
-// An older series isn't strict. It holds just a range's midpoint to the limits, and keeps the
-// spacing inside a name.
-pub fn parse(text: Str, file: YearMonth, limits: Method, is_strict: Bool = true) -> AdFile {
+pub fn parse(text: Str, file: YearMonth, rules: Rules) -> AdFile {
   claim if succeeds {
     result.header.file == file and every entry in result.entries { entry.row.file == file }
   }
@@ -98,7 +101,7 @@ pub fn parse(text: Str, file: YearMonth, limits: Method, is_strict: Bool = true)
 
     fields = Fields { cells: reader.row, positions }
     posted = time.Date.parse(fields.get(:posted)).map(date => date.year_month())
-    content = Content.ad(fields.ad(limits, is_strict)) catch reason { Content.excluded(reason) }
+    content = Content.ad(fields.ad(rules)) catch reason { Content.excluded(reason) }
     entries.push(Entry { posted, row: Row { file, line, id: fields.get(:id), content } })
   }
 
@@ -122,11 +125,14 @@ fn find_columns(names: [Text]) -> Map<Column, Size> {
   positions
 }
 
-fn Fields.ad(self, limits: Method, is_strict: Bool) -> Ad {
-  claim if succeeds { limits.min_pay <= result.pay <= limits.max_pay }
-  claim if succeeds and is_strict { @offer() returns offer and offer.is_within(limits) }
+fn Fields.ad(self, rules: Rules) -> Ad {
+  claim if succeeds { rules.method.min_pay <= result.pay <= rules.method.max_pay }
+  claim if succeeds and rules.edition.limits_both_ends {
+    @offer() returns offer and offer.is_within(rules.method)
+  }
 
-  cell = Cell { occupation: @name(:occupation, is_strict), region: @name(:region, is_strict) }
+  Rules { method: limits, edition } = rules
+  cell = Cell { occupation: @name(:occupation, edition), region: @name(:region, edition) }
 
   if @get(:id).is_empty() { fail Exclusion.no_id }
   if cell.occupation.is_empty() { fail Exclusion.no_occupation }
@@ -134,7 +140,10 @@ fn Fields.ad(self, limits: Method, is_strict: Bool) -> Ad {
 
   // A range counts as its midpoint, which can look like a salary even if an end is a placeholder.
   offer = @offer()
-  if is_strict and not offer.has_plausible_ends(limits) { fail Exclusion.implausible_pay }
+  if edition.limits_both_ends and not offer.has_plausible_ends(limits) {
+    fail Exclusion.implausible_pay
+  }
+
   pay = yearly_midpoint(offer.low, offer.high, offer.period) else fail Exclusion.implausible_pay
   if pay < limits.min_pay or pay > limits.max_pay { fail Exclusion.implausible_pay }
   Ad { cell, pay }

@@ -1,10 +1,11 @@
 import random
 
 const march = YearMonth { year: 2026, month: 3 }
+const newest = Rules.newest(Method {})
 const header = "id,posted,occupation,region,salary,salary_max,period\n"
 
 fn content_of(line: Str) -> Content {
-  parse("{header}{line}", march, Method {}).entries[0].row.content
+  parse("{header}{line}", march, newest).entries[0].row.content
 }
 
 fn paying(salary: Str) -> Content { content_of("1,2026-03-02,nurse,wa,{salary}") }
@@ -92,7 +93,7 @@ test "a row with a bad value is excluded, with the reason" {
 test "a spreadsheet's export is read, whatever its case, spaces and extra columns" {
   text = "\u{feff}Salary, Region,Title,Occupation,Posted,ID\r\n,,,,,\r\n"
     + "80000, WA ,\"RN, nights\",Nurse,2026-02-28, A1\r\n"
-  expect parse(text, march, Method {}).entries == [
+  expect parse(text, march, newest).entries == [
     Entry {
       posted: YearMonth { year: 2026, month: 2 },
       row: Row { file: march, line: 3, id: "A1", content: nurse(80_000) },
@@ -101,7 +102,7 @@ test "a spreadsheet's export is read, whatever its case, spaces and extra column
 }
 
 test "a date or a salary may have a non-breaking space beside it" {
-  expect parse("{header}1,2026-03-02\u{a0},nurse,wa,80000,,", march, Method {}).entries[0].posted
+  expect parse("{header}1,2026-03-02\u{a0},nurse,wa,80000,,", march, newest).entries[0].posted
     == march
   expect paying("\u{a0}80000,,") == nurse(80_000)
 }
@@ -128,14 +129,14 @@ test "padding around any cell changes nothing that's read" (seed: u64) {
     ",2026-03-02,nurse,wa,80000,,",
     ",,,,,,",
   )
-  plain = parse(header + line, march, Method {})
-  expect parse(header + padded(line, edit rng), march, Method {}) == plain
-  expect parse(padded(header, edit rng) + line, march, Method {}) == plain
+  plain = parse(header + line, march, newest)
+  expect parse(header + padded(line, edit rng), march, newest) == plain
+  expect parse(padded(header, edit rng) + line, march, newest) == plain
 }
 
 test "a space inside a value, or another kind around an id, still counts" {
   id = each("a\u{a0}1", "a1\u{2003}")
-  expect parse("{header}{id},2026-03-02,nurse,wa,80000,,", march, Method {}).entries[0].row.id == id
+  expect parse("{header}{id},2026-03-02,nurse,wa,80000,,", march, newest).entries[0].row.id == id
   expect paying("80\u{a0}000,,") == :excluded(:bad_salary)
 }
 
@@ -188,14 +189,14 @@ test "a name is its words with one space between each, however it was spaced" (
 }
 
 test "a date that doesn't exist isn't read" {
-  expect parse("{header}1,2026-02-30,nurse,wa,80000,,", march, Method {}).entries[0].posted is none
+  expect parse("{header}1,2026-02-30,nurse,wa,80000,,", march, newest).entries[0].posted is none
 }
 
 test "a file with a missing or repeated column, or a torn row, is refused" {
-  expect parse("id,posted\n1,2026-03-02\n", march, Method {}) fails BadHeader.missing(:occupation)
-  expect parse("Salary,{header}", march, Method {}) fails BadHeader.repeated(:salary)
-  expect parse("{header}1,2026-03-02,nur", march, Method {}) fails csv.ParseError { line: 2, .. }
-  expect parse("{header}1,2026-03-02,nurse,wa,80,000,,", march, Method {}) fails csv.ParseError {
+  expect parse("id,posted\n1,2026-03-02\n", march, newest) fails BadHeader.missing(:occupation)
+  expect parse("Salary,{header}", march, newest) fails BadHeader.repeated(:salary)
+  expect parse("{header}1,2026-03-02,nur", march, newest) fails csv.ParseError { line: 2, .. }
+  expect parse("{header}1,2026-03-02,nurse,wa,80,000,,", march, newest) fails csv.ParseError {
     line: 2,
     ..,
   }
@@ -233,7 +234,7 @@ test "a file is read just if it names each column that's needed once, and no opt
   names = columns.map(column => column.0.trim().lower_ascii())
   is_sound = needed.all(sought => names.count(name => name == sought) == 1)
     and ["salary_max", "period"].all(sought => names.count(name => name == sought) <= 1)
-  file = parse(text, march, Method {}) catch _ {
+  file = parse(text, march, newest) catch _ {
     expect not is_sound
     return
   }
@@ -246,5 +247,5 @@ test "a damaged file is read or refused, and never panics" (position: u16, new_b
   var input = copy "{header}1,2026-03-02,\"nurse\",wa,40.50,4e1,hour\n".bytes
   at = Int(position) % input.size
   if new_byte is some(byte) { input[at] = byte } else { input.truncate(at) }
-  _ = parse(input.utf8_lossy(), march, Method {}) catch _ { return }
+  _ = parse(input.utf8_lossy(), march, newest) catch _ { return }
 }

@@ -7,6 +7,7 @@ import ./chain { Index }
 import ./feed { AdFile }
 import ./intake
 import ./method { Method }
+import ./rules { Rules }
 import ./series { Series }
 
 pub fn in_2026(month: Int) -> YearMonth { YearMonth { year: 2026, month } }
@@ -55,7 +56,7 @@ pub fn csv_of(postings: [Posting], extra_column: Str? = none) -> Text {
 pub fn ad_file(lines: [Str]) -> Text { csv_of(lines.map(line => posting(line))) }
 
 pub fn file_for(month: Int, lines: [Str]) -> AdFile {
-  feed.parse(ad_file(lines), in_2026(month), Method {})
+  feed.parse(ad_file(lines), in_2026(month), Rules.newest(Method {}))
 }
 
 // Adds the month, or replaces its file, with none of the checks for a wrong file.
@@ -83,9 +84,11 @@ pub fn revised_series(id: Str, occupation: Str, region: Str, salaries: [Int; 3])
 
 pub fn indexes(published: Series) -> List<Index> { published.points().map(point => point.index) }
 
-// As it was saved before making up was confined, with a minimum count of 3 and no months.
-const older_series_file: [u8] = embed "before_confined_making_up/empty.bin"
+// It has a minimum count of 3, and no months.
+const saved_before_confined_making_up: [u8] =
+  embed "older_series/before_confined_making_up/empty.bin"
 
-pub fn older_series() -> Series {
-  bytes.try_decode<Series>(older_series_file[32..]) else panic("it follows its checksum")
+pub fn firm_figures_edition() -> Series {
+  bytes.try_decode<Series>(saved_before_confined_making_up[32..])
+    else panic("it follows its checksum")
 }

@@ -25,11 +25,9 @@ pub fn add_file(
   allow_empty: Bool = false,
 ) {
   // A file is read by its series' own rules.
-  claim before feed.parse(_, _, limits, is_strict) {
-    limits == (old published).method and is_strict == (old published).reads_strictly
-  }
+  claim before feed.parse(_, _, rules) { rules == (old published).rules }
 
-  file = feed.parse(text, month, published.method, published.reads_strictly)
+  file = feed.parse(text, month, published.rules)
   if not allow_empty { check(file, published.latest_header) }
   if replace { published.replace(file) } else { published.add(file) }
 }

@@ -120,17 +120,18 @@ fn content_in(take published: Series, cells: Str) -> rows.Content {
   published.provisional[0].rows[0].content
 }
 
-test "an older series holds just a range's midpoint to the limits" {
+test "an earlier edition holds just a range's midpoint to the limits" {
   expect content_in(Series(Method {}), "nurse,wa,1,999999") == :excluded(:implausible_pay)
-  expect content_in(helpers.older_series(), "nurse,wa,1,999999") is :ad(ad) and ad.pay == 500_000
-  expect content_in(helpers.older_series(), each("nurse,wa,0,999999", "nurse,wa,1,2000000"))
+  expect content_in(helpers.firm_figures_edition(), "nurse,wa,1,999999") is :ad(ad)
+    and ad.pay == 500_000
+  expect content_in(helpers.firm_figures_edition(), each("nurse,wa,0,999999", "nurse,wa,1,2000000"))
     == :excluded(:implausible_pay)
 }
 
-test "an older series keeps the spacing inside a name" {
+test "an earlier edition keeps the spacing inside a name" {
   cells = "Night  Nurse,W\u{200b}A,90000,"
   expect content_in(Series(Method {}), cells) is :ad(ad)
     and (ad.cell.occupation, ad.cell.region) == ("night nurse", "wa")
-  expect content_in(helpers.older_series(), cells) is :ad(ad)
+  expect content_in(helpers.firm_figures_edition(), cells) is :ad(ad)
     and (ad.cell.occupation, ad.cell.region) == ("night  nurse", "w\u{200b}a")
 }

@@ -50,11 +50,11 @@ claim before storage.save(folder, now) {
   last storage.load(folder) returned was and series.keeps_finals(was, now)
 }
 
-// Nor does one change the series' method, change a value without recording a revision, or save one
+// Nor does one change the series' rules, change a value without recording a revision, or save one
 // that isn't chained from the one before.
 claim before storage.save(folder, now) {
   last storage.load(folder) returned was
-    and now.has_rules_of(was)
+    and now.rules == was.rules
     and series.reports_changes(was, now)
     and if was.is_chained() { now.is_chained() }
 }

@@ -1,9 +1,11 @@
 // The figures and weights that are carried from one month to the next, and how a month is measured
 // against them.
+import bytes { Bytes }
 import time { YearMonth }
 import ./ads { Average, Cell, Count, Dollars, Pay }
 import ./chain { Index, LeftOut, Link, OutOfRange, Points }
 import ./pooling { Comparison, Group, Pooling }
+import ./rules { Rules }
 
 pub data Figure {
   average: Average,
@@ -13,13 +15,10 @@ pub data Figure {
   firm: Average? = none,
 }
 
-pub data Memory {
-  figures: Map<Cell, Figure> = Map(),
-  // False, for life, in a series that was started before there were firm figures.
-  keeps_firm_figures: Bool = false,
-  // False, for life, in a series that was started when left-out cells always followed the index.
-  confines_making_up: Bool = false,
-}
+pub data Memory { figures: Map<Cell, Figure> = Map() }
+
+// A series saved before editions has these flags in each Memory.
+pub Memory is Bytes { removed = ["keeps_firm_figures", "confines_making_up"] }
 
 pub data Measurement {
   pooling: Pooling,
@@ -61,19 +60,14 @@ pub spec fn Memory.no_pay_rose(self, averages: Map<Cell, Average>, min_count: Co
 pub spec fn Memory.only_making_up_changes(
   self,
   averages: Map<Cell, Average>,
-  min_count: Count,
+  rules: Rules,
 ) -> Bool {
   every cell, now in averages {
     if @figures.get(cell) is some(figure) {
-      now.pay == figure.due_for(now, min_count).pay
-        or (@confines_making_up and figure.is_made_up_by(now, min_count))
+      now.pay == figure.due_for(now, rules.min_count()).pay
+        or (rules.edition.confines_making_up and figure.is_made_up_by(now, rules.min_count()))
     }
   }
-}
-
-pub spec fn Memory.has_rules_of(self, other: Memory) -> Bool {
-  @keeps_firm_figures == other.keeps_firm_figures
-    and @confines_making_up == other.confines_making_up
 }
 
 // A figure lasts until a January that follows a year with no ads for it.
@@ -82,16 +76,12 @@ pub spec fn Memory.remembers(self, cell: Cell, month: YearMonth) -> Bool {
 }
 
 // Whether a comparison has the cell's own figure, and the weight that's in force that month.
-pub spec fn Memory.is_source_of(
-  self,
-  member: Comparison,
-  month: YearMonth,
-  min_count: Count,
-) -> Bool {
+pub spec fn Memory.is_source_of(self, member: Comparison, month: YearMonth, rules: Rules) -> Bool {
   @remembers(member.cell, month)
     and @figures.get(member.cell) is some(figure)
-    and member.remembered == figure.due_for(member.now, min_count)
-    and member.is_making_up == (@confines_making_up and figure.is_made_up_by(member.now, min_count))
+    and member.remembered == figure.due_for(member.now, rules.min_count())
+    and member.is_making_up
+      == (rules.edition.confines_making_up and figure.is_made_up_by(member.now, rules.min_count()))
     and member.weight == if month.month == 1 { figure.ads_this_year } else { figure.weight }
 }
 
@@ -170,19 +160,19 @@ pub fn Memory.measure(
   self,
   month: YearMonth,
   averages: Map<Cell, Average>,
-  min_count: Count,
+  rules: Rules,
 ) -> Measurement {
   // Only pay moves the index. This holds for any weights, old or renewed, and any mix of ads.
-  claim if succeeds and @no_pay_fell(averages, min_count) {
+  claim if succeeds and @no_pay_fell(averages, rules.min_count()) {
     result.link.after >= result.link.before
   }
 
-  claim if succeeds and @no_pay_rose(averages, min_count) {
+  claim if succeeds and @no_pay_rose(averages, rules.min_count()) {
     result.link.after <= result.link.before
   }
 
   claim if succeeds {
-    every group in result.pooling.groups { group.meets(min_count) }
+    every group in result.pooling.groups { group.meets(rules.min_count()) }
   }
 
   claim if succeeds and @figures.is_empty() { result.pooling.groups.is_empty() }
@@ -191,7 +181,7 @@ pub fn Memory.measure(
   claim if succeeds {
     every member: Comparison {
       (result.pooling.is_counted(member) or result.pooling.too_thin.has(member))
-        == (averages.get(member.cell) == member.now and @is_source_of(member, month, min_count))
+        == (averages.get(member.cell) == member.now and @is_source_of(member, month, rules))
     }
   }
 
@@ -203,15 +193,17 @@ pub fn Memory.measure(
     }
   }
 
-  claim if succeeds { pooling.comparable_ads(result.pooling.too_thin) < min_count }
+  claim if succeeds {
+    pooling.comparable_ads(result.pooling.too_thin) < rules.min_count()
+  }
 
-  // Left-out cells grow like the groups that aren't making up. If none is, as in an older series,
-  // the link is the groups' alone, and those cells follow it.
+  // Left-out cells grow like the groups that aren't making up. If none is, or the edition doesn't
+  // confine it, the link is the groups' alone, and those cells follow it.
   claim if succeeds {
     result.left_out.growth == chain.growth_apart_from_making_up(result.pooling.groups)
   }
 
-  claim if succeeds and @only_making_up_changes(averages, min_count) {
+  claim if succeeds and @only_making_up_changes(averages, rules) {
     result.left_out.growth.after == result.left_out.growth.before
   }
 
@@ -220,7 +212,7 @@ pub fn Memory.measure(
   }
 
   claim if succeeds
-      and (not @confines_making_up
+      and (not rules.edition.confines_making_up
         or not result.pooling.groups.any(group => group.is_making_up())) {
     result.link == chain.month_link(result.pooling.groups) and result.left_out.growth == result.link
   }
@@ -229,7 +221,7 @@ pub fn Memory.measure(
   claim if succeeds {
     every group in result.pooling.groups {
       group.is_well_named() and every member in group.members {
-        min(member.now.ads, member.remembered.ads) < min_count
+        min(member.now.ads, member.remembered.ads) < rules.min_count()
           or result.pooling.stands_alone(member)
       }
     }
@@ -251,19 +243,19 @@ pub fn Memory.measure(
     every cell: Cell { @carries_over(cell, month, averages.get(cell), result) }
   }
 
-  // So is every firm figure, unless it's forgotten with its cell. An older series never gets one.
-  claim if succeeds { result.next.has_rules_of(self) }
+  // So is every firm figure, unless it's forgotten with its cell. The original edition never sets
+  // one.
   claim if succeeds {
     every cell: Cell {
       was = if @remembers(cell, month) { @firm_figure(cell) } else { none }
       next = result.next.firm_figure(cell)
-      if @keeps_firm_figures {
+      if rules.edition.keeps_firm_figures {
         is_next_firm_figure(
           next,
           was,
           cell,
           averages.get(cell),
-          min_count,
+          rules.min_count(),
           result.pooling,
           result.left_out.growth,
         )
@@ -273,11 +265,13 @@ pub fn Memory.measure(
     }
   }
 
-  claim if succeeds and @firm_figures_meet(min_count) { result.next.firm_figures_meet(min_count) }
+  claim if succeeds and @firm_figures_meet(rules.min_count()) {
+    result.next.firm_figures_meet(rules.min_count())
+  }
 
   weighted = if renews_weights(month) { @renewed() } else { copy self }
-  compared = weighted.compare(averages, min_count)
-  pooled = pooling.pool(compared, min_count)
+  compared = weighted.compare(averages, rules)
+  pooled = pooling.pool(compared, rules.min_count())
   prove every member: Comparison { pooled.places_of(member) <= 1 } by {
     pooling.at_most_one_copy(compared, member)
   }
@@ -292,9 +286,9 @@ pub fn Memory.measure(
     group.members.first() is some(member) and compared.has(member)
   }
 
-  prove if @no_pay_fell(averages, min_count) { pooled.groups.all(chain.no_pay_fell) }
-  prove if @no_pay_rose(averages, min_count) { pooled.groups.all(chain.no_pay_rose) }
-  prove if @only_making_up_changes(averages, min_count) {
+  prove if @no_pay_fell(averages, rules.min_count()) { pooled.groups.all(chain.no_pay_fell) }
+  prove if @no_pay_rose(averages, rules.min_count()) { pooled.groups.all(chain.no_pay_rose) }
+  prove if @only_making_up_changes(averages, rules) {
     every group in pooled.groups {
       every member in group.members {
         member.is_making_up or member.now.pay == member.remembered.pay
@@ -305,8 +299,14 @@ pub fn Memory.measure(
   left_out = weighted.left_out_of(pooled.groups)
 
   // Left-out cells can only pull the link the way that some pay went.
-  prove if @no_pay_fell(averages, min_count) { left_out.growth.after >= left_out.growth.before }
-  prove if @no_pay_rose(averages, min_count) { left_out.growth.after <= left_out.growth.before }
+  prove if @no_pay_fell(averages, rules.min_count()) {
+    left_out.growth.after >= left_out.growth.before
+  }
+
+  prove if @no_pay_rose(averages, rules.min_count()) {
+    left_out.growth.after <= left_out.growth.before
+  }
+
   prove every cell, _ in averages {
     if weighted.figures.has(cell) { pooled.counts(cell) == not pooled.leaves_out(cell) }
   }
@@ -316,8 +316,8 @@ pub fn Memory.measure(
   }
 
   var next = weighted.updated(averages, pooled, left_out.growth)
-  if @keeps_firm_figures {
-    next.update_firm_figures(averages, min_count, pooled, left_out.growth)
+  if rules.edition.keeps_firm_figures {
+    next.update_firm_figures(averages, rules.min_count(), pooled, left_out.growth)
   }
 
   link = chain.month_link(pooled.groups).including(left_out)
@@ -330,18 +330,18 @@ pub fn same_pay_keeps_the_index(
   remembered: Memory,
   month: YearMonth,
   averages: Map<Cell, Average>,
-  min_count: Count,
+  rules: Rules,
   previous: Index,
 ) -> Bool {
   proved require every cell, now in averages {
     if remembered.figures.get(cell) is some(figure) {
-      now.pay == figure.due_for(now, min_count).pay
+      now.pay == figure.due_for(now, rules.min_count()).pay
     }
   }
 
   claim if succeeds { result }
 
-  remembered.measure(month, averages, min_count).link.extend(previous) == previous
+  remembered.measure(month, averages, rules).link.extend(previous) == previous
 }
 
 // Whether the figures of these cells, where they have any, are at this pay.
@@ -367,21 +367,21 @@ pub proof fn figures_catch_up(
   remembered: Memory,
   month: YearMonth,
   averages: Map<Cell, Average>,
-  min_count: Count,
+  rules: Rules,
 ) {
-  require remembered.firm_figures_meet(min_count)
-  claim if remembered.measure(month, averages, min_count) returns measured {
+  require remembered.firm_figures_meet(rules.min_count())
+  claim if remembered.measure(month, averages, rules) returns measured {
     every cell, now in averages {
-      if measured.pooling.counts(cell) or now.ads >= min_count {
+      if measured.pooling.counts(cell) or now.ads >= rules.min_count() {
         measured.next.figures.get(cell)?.average == now
       }
     }
   }
 
   // A difference from a firm figure is made up in full, since no pool dilutes it, and just once.
-  claim if remembered.measure(month, averages, min_count) returns measured {
+  claim if remembered.measure(month, averages, rules) returns measured {
     every cell, now in averages {
-      if now.ads >= min_count
+      if now.ads >= rules.min_count()
           and remembered.remembers(cell, month)
           and remembered.firm_figure(cell) is some(firm) {
         any group in measured.pooling.groups {
@@ -392,29 +392,28 @@ pub proof fn figures_catch_up(
     }
   }
 
-  claim if remembered.keeps_firm_figures
-      and remembered.measure(month, averages, min_count) returns measured {
-    measured.next.has_nothing_to_make_up(averages, min_count)
+  claim if rules.edition.keeps_firm_figures
+      and remembered.measure(month, averages, rules) returns measured {
+    measured.next.has_nothing_to_make_up(averages, rules.min_count())
   }
 
-  prove if remembered.measure(month, averages, min_count) returns measured {
+  prove if remembered.measure(month, averages, rules) returns measured {
     every member in measured.pooling.too_thin {
-      min(member.now.ads, member.remembered.ads) < min_count
+      min(member.now.ads, member.remembered.ads) < rules.min_count()
     }
   }
 
-  prove if remembered.measure(month, averages, min_count) returns measured {
+  prove if remembered.measure(month, averages, rules) returns measured {
     every group in measured.pooling.groups {
       every member in group.members {
-        averages.get(member.cell) == member.now
-          and remembered.is_source_of(member, month, min_count)
+        averages.get(member.cell) == member.now and remembered.is_source_of(member, month, rules)
       }
     }
   }
 
-  prove if remembered.measure(month, averages, min_count) returns measured {
+  prove if remembered.measure(month, averages, rules) returns measured {
     every cell, now in averages {
-      if now.ads >= min_count
+      if now.ads >= rules.min_count()
           and remembered.remembers(cell, month)
           and remembered.firm_figure(cell) is not none {
         measured.pooling.counts(cell)
@@ -429,10 +428,10 @@ pub proof fn making_up_moves_no_left_out_figure(
   remembered: Memory,
   month: YearMonth,
   averages: Map<Cell, Average>,
-  min_count: Count,
+  rules: Rules,
 ) {
-  require remembered.confines_making_up and remembered.only_making_up_changes(averages, min_count)
-  claim if remembered.measure(month, averages, min_count) returns measured {
+  require rules.edition.confines_making_up and remembered.only_making_up_changes(averages, rules)
+  claim if remembered.measure(month, averages, rules) returns measured {
     every cell, was in remembered.figures {
       if remembered.remembers(cell, month) and not measured.pooling.counts(cell) {
         now = averages.get(cell)
@@ -451,7 +450,7 @@ pub fn steady_pay_keeps_the_index(
   remembered: Memory,
   steady: Map<Cell, Pay>,
   months: [(YearMonth, Map<Cell, Average>)],
-  min_count: Count,
+  rules: Rules,
   start: Index,
 ) -> Bool {
   proved require remembered.agrees_with(steady)
@@ -460,7 +459,7 @@ pub fn steady_pay_keeps_the_index(
   }
 
   proved require every (_, averages) in months {
-    remembered.has_nothing_to_make_up(averages, min_count)
+    remembered.has_nothing_to_make_up(averages, rules.min_count())
   }
 
   claim if succeeds { result }
@@ -475,10 +474,12 @@ pub fn steady_pay_keeps_the_index(
     }
 
     prove every cell, now in averages {
-      if carried.figures.get(cell) is some(figure) { now.pay == figure.due_for(now, min_count).pay }
+      if carried.figures.get(cell) is some(figure) {
+        now.pay == figure.due_for(now, rules.min_count()).pay
+      }
     }
 
-    measured = carried.measure(month, averages, min_count)
+    measured = carried.measure(month, averages, rules)
     prove measured.left_out.growth.after == measured.left_out.growth.before
     prove every group in measured.pooling.groups {
       every member in group.members { member.now.pay == member.remembered.pay }
@@ -514,7 +515,6 @@ fn Memory.renewed(self) -> Memory {
   }
 
   claim every cell, was in @figures { result.figures.has(cell) == (was.ads_this_year > 0) }
-  claim result.has_rules_of(self)
 
   var figures = Map<Cell, Figure>()
   for cell, figure in @figures {
@@ -522,18 +522,19 @@ fn Memory.renewed(self) -> Memory {
     figures[cell] = Figure { ..figure, weight: figure.ads_this_year, ads_this_year: 0 }
   }
 
-  Memory { ..self, figures }
+  Memory { figures }
 }
 
 // A cell with no remembered figure has nothing to be compared with, and is left out.
-fn Memory.compare(self, averages: Map<Cell, Average>, min_count: Count) -> List<Comparison> {
+fn Memory.compare(self, averages: Map<Cell, Average>, rules: Rules) -> List<Comparison> {
   claim every member in result {
     averages.get(member.cell) == member.now
       and @figures.get(member.cell) is some(figure)
-      and figure.due_for(member.now, min_count) == member.remembered
+      and figure.due_for(member.now, rules.min_count()) == member.remembered
       and figure.weight == member.weight
       and member.is_making_up
-        == (@confines_making_up and figure.is_made_up_by(member.now, min_count))
+        == (rules.edition.confines_making_up
+          and figure.is_made_up_by(member.now, rules.min_count()))
   }
 
   claim every cell, now in averages {
@@ -541,9 +542,10 @@ fn Memory.compare(self, averages: Map<Cell, Average>, min_count: Count) -> List<
       result.has(Comparison {
         cell,
         now,
-        remembered: figure.due_for(now, min_count),
+        remembered: figure.due_for(now, rules.min_count()),
         weight: figure.weight,
-        is_making_up: @confines_making_up and figure.is_made_up_by(now, min_count),
+        is_making_up: rules.edition.confines_making_up
+          and figure.is_made_up_by(now, rules.min_count()),
       })
     }
   }
@@ -554,8 +556,13 @@ fn Memory.compare(self, averages: Map<Cell, Average>, min_count: Count) -> List<
 
   averages.filter_map((cell, now) => {
     figure = try @figures.get(cell)
-    remembered = if now.ads >= min_count { figure.firm else figure.average } else { figure.average }
-    is_making_up = @confines_making_up and remembered.pay != figure.average.pay
+    remembered = if now.ads >= rules.min_count() {
+      figure.firm else figure.average
+    } else {
+      figure.average
+    }
+
+    is_making_up = rules.edition.confines_making_up and remembered.pay != figure.average.pay
     Comparison { cell, now, remembered, weight: figure.weight, is_making_up }
   })
 }
@@ -632,8 +639,6 @@ fn Memory.updated(self, averages: Map<Cell, Average>, pooled: Pooling, supposed:
     }
   }
 
-  claim if succeeds { result.has_rules_of(self) }
-
   too_thin = Set.of(pooled.too_thin.map(member => member.cell))
   var figures = copy @figures
   prove every cell: Cell { too_thin.has(cell) == pooled.leaves_out(cell) }
@@ -682,7 +687,7 @@ fn Memory.updated(self, averages: Map<Cell, Average>, pooled: Pooling, supposed:
     figures[cell] = Figure { average: now, weight: now.ads, ads_this_year: now.ads }
   }
 
-  Memory { ..self, figures }
+  Memory { figures }
 }
 
 // A pool dilutes a thin cell's change in pay, yet the cell's own figure takes all of it, so that
@@ -695,7 +700,6 @@ fn Memory.update_firm_figures(
   pooled: Pooling,
   supposed: Link,
 ) {
-  claim @has_rules_of(old self)
   claim every cell: Cell { @figures.has(cell) == (old @figures).has(cell) }
   claim if succeeds {
     every cell, was in old @figures {

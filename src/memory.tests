@@ -1,4 +1,6 @@
 import random
+import ./method { Method }
+import ./rules { Edition }
 
 type Advertised = (Text, Count, Pay)
 
@@ -6,14 +8,16 @@ fn cell_of(occupation: Str) -> Cell { Cell { occupation, region: "wa" } }
 
 // An index that starts in October, with a minimum count of 10.
 type Run {
-  memory: Memory = Memory { keeps_firm_figures: true, confines_making_up: true },
+  edition: Edition = :confined_making_up,
+  memory: Memory = Memory {},
   month: YearMonth = YearMonth { year: 2026, month: 10 },
   index: Index = 100,
 }
 
 fn Run.add(edit self, advertised: [Advertised]) -> Index {
   averages = Map.of(advertised, ((job, count, pay)) => (cell_of(job), Average { ads: count, pay }))
-  measured = @memory.measure(@month, averages, 10)
+  measured =
+    @memory.measure(@month, averages, Rules { method: Method { min_count: 10 }, edition: @edition })
   @index = measured.link.extend(@index)
   @memory = measured.next
   @month = @month.plus_months(1) else panic("the tests end before 9999")
@@ -79,8 +83,8 @@ test "a cell that's left out holds still while another makes up, and counts in t
   }
 }
 
-test "in an older series, a left-out cell follows another's making up, and its pool takes it back" {
-  var run = Run { memory: Memory { keeps_firm_figures: true } }
+test "unconfined, a left-out cell follows another's making up, and its pool takes it back" {
+  var run = Run { edition: :firm_figures }
   _ = run.add([("nurse", 500, 100_000), ("vet", 9, 100_000)])
   _ = run.add([("nurse", 1, 110_000), ("vet", 9, 100_000)])
   expect run.add([("nurse", 500, 110_000), ("vet", 9, 100_000)]) == 110
@@ -88,8 +92,8 @@ test "in an older series, a left-out cell follows another's making up, and its p
   expect run.add([("nurse", 500, 110_000), ("vet", 9, 100_000)]) == 110
 }
 
-test "in an older series, a rise that a pool diluted isn't made up, though a fall counts in full" {
-  var run = Run { memory: Memory {} }
+test "with no firm figures, a rise that a pool diluted isn't made up, but a fall counts in full" {
+  var run = Run { edition: :original }
   _ = run.add([("nurse", 500, 100_000), ("vet", 9, 100_000)])
   expect run.add([("nurse", 1, 110_000), ("vet", 9, 100_000)]) == 101
   expect run.add([("nurse", 500, 110_000), ("vet", 9, 100_000)]) == 101

@@ -31,7 +31,7 @@ data Expected {
 
 type Model {
   min_count: Int,
-  is_older: Bool = false,  // its left-out cells always follow the index
+  confines_making_up: Bool = true,  // or else left-out cells always follow the index
   months: Int = 0,
   finals: Int = 0,
   adverts: List<Advert> = [],
@@ -142,7 +142,7 @@ fn Model.expected(self) -> List<Expected> {
     var making_up = List<Int>()
     for cell in 0..cells {
       if now[cell].ads < @min_count or firm[cell].ads == 0 { continue }
-      if not @is_older and firm[cell].cents != was[cell].cents { making_up.push(cell) }
+      if @confines_making_up and firm[cell].cents != was[cell].cents { making_up.push(cell) }
       was[cell] = firm[cell]
     }
 
@@ -255,20 +255,25 @@ fn deliver(edit real: Series, file: Int, adverts: [Advert]) {
   }
 
   month = month_at(file)
-  parsed = feed.parse(text, month, real.method)
+  parsed = feed.parse(text, month, real.rules)
   if real.has(month) { real.replace(parsed) } else { real.add(parsed) }
 }
 
 // Adds, replaces and finalizes months at random, and shows `look` the series around each step.
-fn play(seed: u64, pay_varies: Bool, look: fn(Series, Series, Model), is_older: Bool = false) {
+fn play(
+  seed: u64,
+  pay_varies: Bool,
+  look: fn(Series, Series, Model),
+  confines_making_up: Bool = true,
+) {
   var rng = random.new(seed)
-  var real = if is_older {
-    helpers.older_series()
-  } else {
+  var real = if confines_making_up {
     Series(Method { min_count: 1 + rng.below(5) })
+  } else {
+    helpers.firm_figures_edition()
   }
 
-  var model = Model { min_count: real.method.min_count, is_older }
+  var model = Model { min_count: real.rules.min_count(), confines_making_up }
   for _ in 0..rng.below(26) {
     was = copy real
     open = model.months - model.finals
@@ -305,13 +310,16 @@ test "the index and the counts of ads match the model" (seed: u64) {
   })
 }
 
-test "in an older series, every index's left-out cells still follow it" (seed: u64, kind: Kind) {
+test "in the firm_figures edition, every index's left-out cells still follow it" (
+  seed: u64,
+  kind: Kind,
+) {
   play(seed, pay_varies: true, (_, real, model) => {
     expect real.points().map(point => point.index.units)
       == model.expected().map(month => month.index)
     expect real.values_by(kind).map(value => value.index.units)
       == model.parts(kind).flat_map(own => own.expected()[own.start()..].map(month => month.index))
-  }, is_older: true)
+  }, confines_making_up: false)
 }
 
 test "a month's groups' points add up to its change, with those of left-out cells" (seed: u64) {
@@ -361,7 +369,7 @@ test "after any growth, steady pay only moves the index until each cell has been
     members = measured.pooling.groups.flat_map(group => group.members)
     counted = members.map(member => member.cell)
     thick = Set.of(
-      members.filter(member => member.now.ads >= real.method.min_count).map(member => member.cell)
+      members.filter(member => member.now.ads >= real.rules.min_count()).map(member => member.cell)
     )
     if counted.all(cell => caught_up.has(cell)) and not owing.has_any(thick) {
       expect real.points()[month].index == real.points()[month - 1].index

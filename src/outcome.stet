@@ -1,9 +1,10 @@
 // Measures a month from its rows, and accounts for every one of them.
 import time { YearMonth }
-import ./ads { Ad, Average, Cell, Count }
+import ./ads { Ad, Average, Cell }
 import ./memory { Measurement, Memory }
 import ./pooling { Comparison, Group, Pooling }
 import ./rows { Content, Exclusion, Row }
+import ./rules { Rules }
 
 pub type Fate = counted(group: Size) | excluded(Exclusion)
 
@@ -42,7 +43,7 @@ pub spec fn standing_ads(filed: [Row]) -> [Ad] {
     .filter_map(content => if content is :ad(ad) { ad } else { none })
 }
 
-pub fn work_out(month: YearMonth, filed: [Row], remembered: Memory, min_count: Count) -> Outcome {
+pub fn work_out(month: YearMonth, filed: [Row], remembered: Memory, rules: Rules) -> Outcome {
   // Every row has exactly one fate, and one that's counted is in a group that has its cell.
   claim if succeeds { result.fates.size == filed.size }
   claim if succeeds {
@@ -61,7 +62,7 @@ pub fn work_out(month: YearMonth, filed: [Row], remembered: Memory, min_count: C
   }
 
   claim if succeeds {
-    pooling.comparable_ads(result.measured.pooling.too_thin) < min_count
+    pooling.comparable_ads(result.measured.pooling.too_thin) < rules.min_count()
   }
 
   // Each cell is measured by its own rows, against its own figure.
@@ -70,20 +71,20 @@ pub fn work_out(month: YearMonth, filed: [Row], remembered: Memory, min_count: C
       if result.measured.pooling.is_counted(member)
           or result.measured.pooling.too_thin.has(member) {
         member.now.is_mean_of(ads.pays_in(standing_ads(filed), member.cell))
-          and remembered.is_source_of(member, month, min_count)
+          and remembered.is_source_of(member, month, rules)
       }
     }
   }
 
   claim if succeeds {
-    every group in result.measured.pooling.groups { group.meets(min_count) }
+    every group in result.measured.pooling.groups { group.meets(rules.min_count()) }
   }
 
   // So all that's claimed of `measure` holds for a month's rows.
   claim if succeeds {
     identical(
       result.measured,
-      remembered.measure(month, ads.average_by_cell(standing_ads(filed)), min_count),
+      remembered.measure(month, ads.average_by_cell(standing_ads(filed)), rules),
     )
   }
 
@@ -96,7 +97,7 @@ pub fn work_out(month: YearMonth, filed: [Row], remembered: Memory, min_count: C
   prove contents == range_list(0, filed.size).map(at => rows.standing(filed, at))
   prove usable == standing_ads(filed)
   averages = ads.average_by_cell(usable)
-  measured = remembered.measure(month, averages, min_count)
+  measured = remembered.measure(month, averages, rules)
   group_of = pooling.group_by_cell(measured.pooling.groups)
   too_thin = Set.of(measured.pooling.too_thin.map(member => member.cell))
   prove every ad in usable { group_of.has(ad.cell) == measured.pooling.counts(ad.cell) }

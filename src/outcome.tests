@@ -1,4 +1,6 @@
 import ./ads { Ad, Pay }
+import ./method { Method }
+import ./rules { Edition }
 
 const march = YearMonth { year: 2026, month: 3 }
 const april = YearMonth { year: 2026, month: 4 }
@@ -12,7 +14,8 @@ fn ad(id: Str, occupation: Str, pay: Pay) -> Row {
 // March had two nurses and a vet, and the minimum count is two.
 fn after_march(filed: [Row]) -> Outcome {
   first = [ad("1", "nurse", 80_000), ad("2", "nurse", 80_000), ad("3", "vet", 90_000)]
-  work_out(april, filed, work_out(march, first, Memory {}, 2).measured.next, 2)
+  rules = Rules { method: Method { min_count: 2 }, edition: each(Edition.all) }
+  work_out(april, filed, work_out(march, first, Memory {}, rules).measured.next, rules)
 }
 
 test "each row is counted or excluded" {

@@ -7,7 +7,7 @@ pub data Comparison {
   now: Average,
   remembered: Average,
   weight: Count,
-  is_making_up: Bool = false,  // only marked in a series that confines making up
+  is_making_up: Bool = false,  // only marked in an edition that confines making up
 }
 
 // A comparison is only as good as its thinner side: a thousand ads that are compared with one

@@ -1,18 +1,19 @@
 // The published series, and all that's needed to extend it. Only this module can change one.
-part series_rules, proofs/series
+part older_series, series_rules, proofs/series
 
 import bytes { Bytes }
 import time { YearMonth }
-import ./ads { Average, Count }
-import ./breakdown { Breakdown, Kind, Rules, SplitMonth, Value }
+import ./ads { Average, Cell }
+import ./breakdown { Breakdown, Kind, SplitMonth, Value }
 import ./chain { Index }
 import ./documents { Document }
 import ./feed { AdFile, Entry, Header }
-import ./memory { Memory }
+import ./memory { Figure, Memory }
 import ./method { Method }
 import ./outcome { Outcome }
 import ./revisions { Revision }
 import ./rows { Content, Row }
+import ./rules { Edition, Rules }
 
 pub data Point { month: YearMonth, index: Index, plain_average: Average? }
 pub type Status = provisional | final
@@ -24,7 +25,7 @@ pub data Provisional { point: Point, rows: List<Row> }
 pub data Seal { month: YearMonth, document: Document, checksum: [u8; 32] }
 
 pub type Series {
-  pub readonly method: Method,
+  pub readonly rules: Rules,
   pub readonly finals: List<Point> = [],
   pub readonly provisional: List<Provisional> = [],
   pub readonly revisions: List<Revision> = [],
@@ -33,16 +34,14 @@ pub type Series {
   // The late rows that final months list, while the file that they came in can still be replaced.
   settled: List<Entry> = [],
   pub readonly breakdown: Breakdown = Breakdown(),
-  // That of the latest month's file, unless an earlier release took that in.
+  // That of the latest month's file, unless it was saved before confined making up.
   pub readonly latest_header: Header? = none,
-  // False, for life, in a series that was started before files were read strictly.
-  pub readonly reads_strictly: Bool = false,
 }
   // A month marked final keeps its published value forever.
   claim every method { keeps_finals(old self, self) }
 
   // The other rules that every change keeps. Their terms are in series_rules.stet.
-  claim every method { @has_rules_of(old self) }
+  claim every method { @rules == old @rules }
   claim every method { reports_changes(old self, self) }
   claim every method {
     if (old self).is_chained() { @is_chained() }
@@ -51,7 +50,11 @@ pub type Series {
     if (old self).firm_figures_meet_minimum() { @firm_figures_meet_minimum() }
   }
 
-pub Series is Bytes { is_saved = true }
+pub Series is Bytes {
+  is_saved = true
+  version = 2
+  fn upgrade(take old: SeriesV1) -> Series { upgraded(old) }
+}
 
 pub type Refusal =
   | out_of_order(next: YearMonth)
@@ -73,14 +76,10 @@ pub Refusal is Shown {
 }
 
 pub fn Series.new(chosen: Method) -> Series {
-  claim result.method == chosen and result.is_chained()
-  claim result.has_every_rule() and result.firm_figures_meet_minimum()
+  claim result.rules.method == chosen and result.is_chained()
+  claim result.rules.edition.has_every_rule() and result.firm_figures_meet_minimum()
 
-  Series {
-    method: chosen,
-    remembered: Memory { keeps_firm_figures: true, confines_making_up: true },
-    reads_strictly: true,
-  }
+  Series { rules: Rules.newest(chosen) }
 }
 
 // Every published month, oldest first.
@@ -237,27 +236,25 @@ fn Series.take_in(edit self, file: YearMonth, entries: [Entry], open_months: [Ye
     }
 
     // The months that are done are chained, and the next starts from what the last one left.
-    invariant are_chained(updated, @finals.last()?.index else 100, @remembered, @method.min_count)
+    invariant are_chained(updated, @finals.last()?.index else 100, @remembered, @rules)
     invariant if at == 0 {
       identical(remembered, @remembered) and previous == (@finals.last()?.index else 100)
     } else {
-      outcome_at(updated, at - 1, @remembered, @method.min_count) is some(last)
+      outcome_at(updated, at - 1, @remembered, @rules) is some(last)
         and identical(last.measured.next, remembered)
         and previous == updated[at - 1].point.index
     }
 
     held = with_matching_ids(@provisional.get(at)?.rows else [], month, entries)
     filed = refile(held, file, arrived.get(month) else [])
-    worked = outcome.work_out(month, filed, remembered, @method.min_count)
-    prove identical(known_outcome(month, filed, remembered, @method.min_count), some(worked))
+    worked = outcome.work_out(month, filed, remembered, @rules)
+    prove identical(known_outcome(month, filed, remembered, @rules), some(worked))
     index = worked.measured.link.extend(previous)
     spec recorded = revised
     if @provisional.get(at) is some(was) {
-      old_ads = outcome.work_out(month, was.rows, remembered, @method.min_count).measured
-      prove known_outcome(month, was.rows, remembered, @method.min_count)?.measured.link
-        == old_ads.link
-      prove outcome_at(@provisional, at, @remembered, @method.min_count)?.measured.link
-        == old_links[at]
+      old_ads = outcome.work_out(month, was.rows, remembered, @rules).measured
+      prove known_outcome(month, was.rows, remembered, @rules)?.measured.link == old_ads.link
+      prove outcome_at(@provisional, at, @remembered, @rules)?.measured.link == old_links[at]
       effect = revisions.explain(was.point.index, old_links[at], previous, old_ads, worked.measured)
       revision = Revision {
         month,
@@ -284,14 +281,14 @@ fn Series.take_in(edit self, file: YearMonth, entries: [Entry], open_months: [Ye
     // Adding this month leaves the outcomes of those before it as they were.
     prove every earlier in 0..at {
       identical(
-        outcome_at(updated, earlier, @remembered, @method.min_count),
-        outcome_at(done, earlier, @remembered, @method.min_count),
+        outcome_at(updated, earlier, @remembered, @rules),
+        outcome_at(done, earlier, @remembered, @rules),
       )
     } by {
-      later_months_change_nothing(done, updated[at], earlier, @remembered, @method.min_count)
+      later_months_change_nothing(done, updated[at], earlier, @remembered, @rules)
     }
 
-    prove identical(outcome_at(updated, at, @remembered, @method.min_count), some(worked))
+    prove identical(outcome_at(updated, at, @remembered, @rules), some(worked))
     prove every revision in recorded[@revisions.size..] {
       any earlier in 0..at { @is_split_rightly(revision, earlier, updated) }
     } by {
@@ -304,7 +301,7 @@ fn Series.take_in(edit self, file: YearMonth, entries: [Entry], open_months: [Ye
     previous = index
   }
 
-  @breakdown.revise(file, old_months, new_months, @breakdown_rules())
+  @breakdown.revise(file, old_months, new_months, @rules)
   @provisional = updated
   @revisions = revised
 }
@@ -323,8 +320,8 @@ fn refile(take filed: List<Row>, file: YearMonth, arrived: [Row]) -> List<Row> {
   filed
 }
 
-// An earlier release saved ids with their non-breaking spaces. Such a row keeps its id, so that no
-// value moves without cause, until a file has another row for that ad.
+// A series saved before firm figures may have ids with non-breaking spaces. Such a row keeps its
+// id, so that no value moves without cause, until a file has another row for that ad.
 fn with_matching_ids(filed: [Row], month: YearMonth, entries: [Entry]) -> List<Row> {
   claim result.size == filed.size
   claim every at, row in result {
@@ -377,20 +374,20 @@ pub fn Series.outcomes(self) -> List<Outcome> {
   // So the groups that are printed are those behind the published values.
   claim if succeeds {
     result.size == @provisional.size and every at, worked in result {
-      identical(outcome_at(@provisional, at, @remembered, @method.min_count), some(worked))
+      identical(outcome_at(@provisional, at, @remembered, @rules), some(worked))
     }
   }
 
   claim if succeeds {
     every worked in result {
-      every group in worked.measured.pooling.groups { group.meets(@method.min_count) }
+      every group in worked.measured.pooling.groups { group.meets(@rules.min_count()) }
     }
   }
 
   var outcomes = List<Outcome>()
   for open in @provisional {
     remembered = outcomes.last()?.measured.next else @remembered
-    outcomes.push(outcome.work_out(open.point.month, open.rows, remembered, @method.min_count))
+    outcomes.push(outcome.work_out(open.point.month, open.rows, remembered, @rules))
   }
 
   outcomes
@@ -398,7 +395,7 @@ pub fn Series.outcomes(self) -> List<Outcome> {
 
 // The values of each occupation's index, or each region's, by name and then by month.
 pub fn Series.values_by(self, kind: Kind) -> List<Value> {
-  @breakdown.values(kind, @split_months(@outcomes()), @breakdown_rules())
+  @breakdown.values(kind, @split_months(@outcomes()), @rules)
 }
 
 fn Series.split_months(self, outcomes: [Outcome]) -> List<SplitMonth> {
@@ -406,14 +403,6 @@ fn Series.split_months(self, outcomes: [Outcome]) -> List<SplitMonth> {
     outcomes.size,
     at => breakdown.split(@provisional[at].point.month, outcomes[at].averages),
   )
-}
-
-fn Series.breakdown_rules(self) -> Rules {
-  Rules {
-    min_count: @method.min_count,
-    keeps_firm_figures: @remembered.keeps_firm_figures,
-    confines_making_up: @remembered.confines_making_up,
-  }
 }
 
 // Marks a month final, along with all those that it's chained onto. Their rows are dropped.
@@ -439,18 +428,18 @@ fn Series.finalize_oldest(edit self) {
   claim if succeeds { @provisional == (old @provisional)[1..] }
 
   oldest = @provisional[0]
-  worked = outcome.work_out(oldest.point.month, oldest.rows, @remembered, @method.min_count)
+  worked = outcome.work_out(oldest.point.month, oldest.rows, @remembered, @rules)
 
   // The months that stay open come out the same from the figures that this one leaves.
   prove every at in 0..@provisional.size - 1 {
     identical(
-      outcome_at(@provisional[1..], at, worked.measured.next, @method.min_count),
-      outcome_at(@provisional, at + 1, @remembered, @method.min_count),
+      outcome_at(@provisional[1..], at, worked.measured.next, @rules),
+      outcome_at(@provisional, at + 1, @remembered, @rules),
     )
   }
 
   month = oldest.point.month
-  @breakdown.finalize(breakdown.split(month, worked.averages), @breakdown_rules())
+  @breakdown.finalize(breakdown.split(month, worked.averages), @rules)
   @remembered = worked.measured.next
   @settled.retain(entry => entry.row.file > month)
   for row in oldest.rows {
@@ -462,7 +451,7 @@ fn Series.finalize_oldest(edit self) {
 
 pub fn Series.seal(edit self, seal: Seal) { @seals.push(seal) }
 
-// Returns none for a month that was marked final by the first release, which kept no checksums.
+// Returns none for a month that was already final in a series saved before checksums.
 pub fn Series.checksum_of(self, month: YearMonth, document: Document) -> [u8; 32]? {
   @seals.first_where(seal => seal.month == month and seal.document == document)?.checksum
 }

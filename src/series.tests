@@ -14,7 +14,7 @@ test "each link is chained onto the month before" {
 test "a month can't be skipped, repeated or put before the base" {
   var series = rising_by_tenths()
   expect series.add(file_for(5, [])) fails Refusal.out_of_order(_)
-  december = feed.parse(ad_file([]), YearMonth { year: 2025, month: 12 }, Method {})
+  december = feed.parse(ad_file([]), YearMonth { year: 2025, month: 12 }, series.rules)
   expect series.add(december) fails Refusal.out_of_order(_)
   expect series.add(file_for(3, [])) fails Refusal.already_added(_)
   expect series == rising_by_tenths()
@@ -121,15 +121,13 @@ test "whatever pay a cell was left at, a month is accepted in which the index gr
 }
 
 // The vets never change, and are too few to stand alone. They're left out in March and April, and
-// in a new series they count in March's link.
+// in the newest edition they count in March's link.
 test "a rise that a pool diluted is made up, so a fall back isn't all that's counted" {
-  (confines_making_up, march, april) =
-    each((true, Index(109.4717), Index(99.5197)), (false, Index(110), Index(100)))
-  var series = Series {
-    method: Method { min_count: 30 },
-    remembered: Memory { keeps_firm_figures: true, confines_making_up },
-  }
-
+  (edition, march, april) = each(
+    (Edition.confined_making_up, Index(109.4717), Index(99.5197)),
+    (Edition.firm_figures, Index(110), Index(100)),
+  )
+  var series = Series { rules: Rules { method: Method { min_count: 30 }, edition } }
   for (month, count, salary) in [
     (1, 500, 100_000),
     (2, 1, 110_000),

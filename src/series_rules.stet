@@ -3,19 +3,8 @@ part of series
 
 pub spec fn Series.history(self) -> [Point] { @finals + @provisional.map(open => open.point) }
 
-// Whether it has all the rules that an older series may go without.
-pub spec fn Series.has_every_rule(self) -> Bool {
-  @remembered.keeps_firm_figures and @remembered.confines_making_up and @reads_strictly
-}
-
-pub spec fn Series.has_rules_of(self, other: Series) -> Bool {
-  @method == other.method
-    and @reads_strictly == other.reads_strictly
-    and @remembered.has_rules_of(other.remembered)
-}
-
 pub spec fn Series.firm_figures_meet_minimum(self) -> Bool {
-  @remembered.firm_figures_meet(@method.min_count)
+  @remembered.firm_figures_meet(@rules.min_count())
 }
 
 pub spec fn keeps_finals(was: Series, now: Series) -> Bool {
@@ -35,20 +24,14 @@ spec fn keeps_final_breakdown(was: Series, now: Series) -> Bool {
 }
 
 // Each provisional value is the one before it times its month's link. That link is measured from
-// the month's own rows, against the figures that the month before left, by the series' own minimum
-// count.
+// the month's own rows, against the figures that the month before left, by the series' own rules.
 pub spec fn Series.is_chained(self) -> Bool {
-  are_chained(@provisional, @finals.last()?.index else 100, @remembered, @method.min_count)
+  are_chained(@provisional, @finals.last()?.index else 100, @remembered, @rules)
 }
 
-spec fn are_chained(
-  months: [Provisional],
-  start: Index,
-  remembered: Memory,
-  min_count: Count,
-) -> Bool {
+spec fn are_chained(months: [Provisional], start: Index, remembered: Memory, rules: Rules) -> Bool {
   every at, open in months {
-    outcome_at(months, at, remembered, min_count) is some(worked)
+    outcome_at(months, at, remembered, rules) is some(worked)
       and worked.measured.link.takes(
         if at == 0 { start } else { months[at - 1].point.index },
         open.point.index,
@@ -56,22 +39,17 @@ spec fn are_chained(
   }
 }
 
-spec fn outcome_at(
-  months: [Provisional],
-  at: Int,
-  remembered: Memory,
-  min_count: Count,
-) -> Outcome? {
+spec fn outcome_at(months: [Provisional], at: Int, remembered: Memory, rules: Rules) -> Outcome? {
   decreases at
 
   open = try months.get(at)
   figures = if at == 0 {
     remembered
   } else {
-    (try outcome_at(months, at - 1, remembered, min_count)).measured.next
+    (try outcome_at(months, at - 1, remembered, rules)).measured.next
   }
 
-  known_outcome(open.point.month, open.rows, figures, min_count)
+  known_outcome(open.point.month, open.rows, figures, rules)
 }
 
 // Every value that differs from what it was has a new revision, which the latest report will show.
@@ -101,13 +79,12 @@ pub spec fn is_reported(was: Point, now: Point, recorded: [Revision], latest: Ye
 
 // Whether a revision's causes are those by which the open month at `at` comes to be as in `now`.
 spec fn Series.is_split_rightly(self, revision: Revision, at: Int, now: [Provisional]) -> Bool {
-  min_count = @method.min_count
   earlier = @provisional.get(at) else return false
-  old_outcome = outcome_at(@provisional, at, @remembered, min_count) else return false
-  new_outcome = outcome_at(now, at, @remembered, min_count) else return false
+  old_outcome = outcome_at(@provisional, at, @remembered, @rules) else return false
+  new_outcome = outcome_at(now, at, @remembered, @rules) else return false
   new_month = now.get(at) else return false
-  figures = outcome_at(now, at - 1, @remembered, min_count)?.measured.next else @remembered
-  refigured = known_outcome(revision.month, earlier.rows, figures, min_count) else return false
+  figures = outcome_at(now, at - 1, @remembered, @rules)?.measured.next else @remembered
+  refigured = known_outcome(revision.month, earlier.rows, figures, @rules) else return false
   previous = now.get(at - 1)?.point.index else @finals.last()?.index else 100
   revision.month == earlier.point.month
     and revision.effect.was == earlier.point.index
@@ -118,8 +95,8 @@ spec fn Series.is_split_rightly(self, revision: Revision, at: Int, now: [Provisi
 }
 
 // For claims, whose recursions can't make a call that may fail.
-fn known_outcome(month: YearMonth, filed: [Row], remembered: Memory, min_count: Count) -> Outcome? {
-  outcome.work_out(month, filed, remembered, min_count) catch _ { return none }
+fn known_outcome(month: YearMonth, filed: [Row], remembered: Memory, rules: Rules) -> Outcome? {
+  outcome.work_out(month, filed, remembered, rules) catch _ { return none }
 }
 
 // The month that should list an entry, and the row that it should list.

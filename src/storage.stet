@@ -106,7 +106,8 @@ fn is_intact(text: Str, published: Series, point: Point, document: Document) -> 
     return sha256.sha256(text) == checksum
   }
 
-  // The first release kept no checksums, so all that can be checked is the value, in its wording.
+  // The month was final in a series saved before checksums, so all that can be checked is its
+  // value, in that release's wording.
   document is not :report
     or text.starts_with("Advertised pay index for {point.month}: {point.index} (final")
 }

@@ -4,6 +4,7 @@ import ./ads { Average, Cell, Count }
 import ./chain { Index, Link }
 import ./memory { Memory }
 import ./revisions { Effect }
+import ./rules { Rules }
 
 // One month of an index's own ads.
 pub data Sample { month: YearMonth, averages: Map<Cell, Average> }
@@ -15,12 +16,10 @@ pub fn Sample.can_start_an_index(self, min_count: Count) -> Bool {
 // Where an index stands at the end of a month.
 pub data Standing { has_started: Bool, index: Index, remembered: Memory }
 
-pub fn not_started(keeps_firm_figures: Bool, confines_making_up: Bool) -> Standing {
-  Standing {
-    has_started: false,
-    index: chain.base_index,
-    remembered: Memory { keeps_firm_figures, confines_making_up },
-  }
+pub const not_started = Standing {
+  has_started: false,
+  index: chain.base_index,
+  remembered: Memory {},
 }
 
 pub data Step {
@@ -38,11 +37,11 @@ pub spec fn Step.is_chained_onto(self, previous: Index) -> Bool {
   not @next.has_started or (@link.extend(previous) returns index and index == @next.index)
 }
 
-pub fn Standing.step(self, own: Sample, min_count: Count) -> Step {
+pub fn Standing.step(self, own: Sample, rules: Rules) -> Step {
   // It starts with the minimum count, and never stops. Until then, its ads leave no trace.
   claim if succeeds {
     result.next.has_started
-      == (@has_started or own.averages.values().sum(mean => mean.ads) >= min_count)
+      == (@has_started or own.averages.values().sum(mean => mean.ads) >= rules.min_count())
   }
 
   claim if succeeds and not result.next.has_started { identical(result.next, self) }
@@ -52,7 +51,7 @@ pub fn Standing.step(self, own: Sample, min_count: Count) -> Step {
 
   // From then on it's measured as the headline is, so all that's claimed of `measure` holds for it.
   claim if succeeds and result.next.has_started {
-    @remembered.measure(own.month, own.averages, min_count) returns measured
+    @remembered.measure(own.month, own.averages, rules) returns measured
       and result.link == measured.link
       and identical(result.next.remembered, measured.next)
       and result.ads
@@ -62,25 +61,27 @@ pub fn Standing.step(self, own: Sample, min_count: Count) -> Step {
   claim if succeeds { result.is_chained_onto(@index) }
 
   // Neither weights nor a handful of ads can move it.
-  claim if succeeds and @remembered.no_pay_fell(own.averages, min_count) {
+  claim if succeeds and @remembered.no_pay_fell(own.averages, rules.min_count()) {
     result.next.index >= @index
   }
 
-  claim if succeeds and @remembered.no_pay_rose(own.averages, min_count) {
+  claim if succeeds and @remembered.no_pay_rose(own.averages, rules.min_count()) {
     result.next.index <= @index
   }
 
-  claim if succeeds and result.ads < min_count { result.ads == 0 and result.next.index == @index }
+  claim if succeeds and result.ads < rules.min_count() {
+    result.ads == 0 and result.next.index == @index
+  }
 
-  if not @has_started and not own.can_start_an_index(min_count) {
+  if not @has_started and not own.can_start_an_index(rules.min_count()) {
     return Step { link: chain.no_change, ads: 0, next: self }
   }
 
-  measured = @remembered.measure(own.month, own.averages, min_count)
+  measured = @remembered.measure(own.month, own.averages, rules)
 
   // One group is enough to reach the minimum count.
   prove if measured.pooling.groups.first() is some(first) {
-    min_count
+    rules.min_count()
       <= first.members.sum(member => member.now.ads)
       <= measured.pooling.groups.sum(group => group.members.sum(member => member.now.ads))
   }
@@ -94,45 +95,40 @@ pub fn Standing.step(self, own: Sample, min_count: Count) -> Step {
 }
 
 // Returns none if the month takes the index out of range.
-pub fn Standing.known_step(self, own: Sample, min_count: Count) -> Step? {
-  @step(own, min_count) catch _ { return none }
+pub fn Standing.known_step(self, own: Sample, rules: Rules) -> Step? {
+  @step(own, rules) catch _ { return none }
 }
 
 // Each month's step is taken from where the one before it left the index.
-pub spec fn Standing.step_at(self, months: [Sample], at: Int, min_count: Count) -> Step? {
+pub spec fn Standing.step_at(self, months: [Sample], at: Int, rules: Rules) -> Step? {
   decreases at
 
   own = try months.get(at)
-  before = if at == 0 { self } else { (try @step_at(months, at - 1, min_count)).next }
-  before.known_step(own, min_count)
+  before = if at == 0 { self } else { (try @step_at(months, at - 1, rules)).next }
+  before.known_step(own, rules)
 }
 
-pub proof fn too_few_ads_start_nothing(
-  start: Standing,
-  months: [Sample],
-  at: Int,
-  min_count: Count,
-) {
+pub proof fn too_few_ads_start_nothing(start: Standing, months: [Sample], at: Int, rules: Rules) {
   claim if not start.has_started
-      and months.all(own => not own.can_start_an_index(min_count))
-      and start.step_at(months, at, min_count) is some(step) {
+      and months.all(own => not own.can_start_an_index(rules.min_count()))
+      and start.step_at(months, at, rules) is some(step) {
     identical(step.next, start)
   }
 
   decreases at
 
-  if at > 0 { too_few_ads_start_nothing(start, months, at - 1, min_count) }
+  if at > 0 { too_few_ads_start_nothing(start, months, at - 1, rules) }
 }
 
 // Returns a step for each month, but stops short at one that takes the index out of range.
-pub fn Standing.steps(self, months: [Sample], min_count: Count) -> List<Step> {
+pub fn Standing.steps(self, months: [Sample], rules: Rules) -> List<Step> {
   claim result.size <= months.size
-  claim every at in 0..months.size { identical(result.get(at), @step_at(months, at, min_count)) }
+  claim every at in 0..months.size { identical(result.get(at), @step_at(months, at, rules)) }
 
   var steps = List<Step>()
   for own in months {
     before = steps.last()?.next else self
-    step = before.known_step(own, min_count) else break
+    step = before.known_step(own, rules) else break
     steps.push(step)
   }
 
@@ -158,13 +154,13 @@ pub spec fn Change.leads(self, from: Index?, to: Index?) -> Bool {
 
 // How a month's value differs between two steps, or none if it doesn't. This standing is the
 // revised one from which `now` was taken, and `old_ads` are the ads that gave `was`.
-pub fn Standing.change(self, was: Step?, old_ads: Sample, now: Step, min_count: Count) -> Change? {
+pub fn Standing.change(self, was: Step?, old_ads: Sample, now: Step, rules: Rules) -> Change? {
   proved require now.is_chained_onto(@index)
   claim if succeeds { (result is none) == (was?.value() == now.value()) }
   claim if succeeds and result is some(change) { change.leads(was?.value(), now.value()) }
   claim if succeeds and result is some(:changed(effect)) {
     was is some(earlier)
-      and @known_step(old_ads, min_count) is some(refigured)
+      and @known_step(old_ads, rules) is some(refigured)
       and effect.is_split_by(@index, earlier.link, refigured.link, now.link)
   }
 
@@ -172,6 +168,6 @@ pub fn Standing.change(self, was: Step?, old_ads: Sample, now: Step, min_count: 
   if was is not some(earlier) or not earlier.next.has_started { return :created(now.next.index) }
   if not now.next.has_started { return :removed(earlier.next.index) }
 
-  refigured = @step(old_ads, min_count)
+  refigured = @step(old_ads, rules)
   :changed(revisions.split(earlier.next.index, earlier.link, @index, refigured.link, now.link))
 }

@@ -1,5 +1,8 @@
 import ./ads { Ad, Pay }
 import ./helpers { in_2026 }
+import ./method { Method }
+
+const two_or_more = Rules.newest(Method { min_count: 2 })
 
 // Each month lists its nurses' ads, by their region and pay. The first is January 2026.
 fn samples(months: [List<(Text, Pay)>]) -> List<Sample> {
@@ -13,8 +16,7 @@ fn samples(months: [List<(Text, Pay)>]) -> List<Sample> {
 }
 
 fn steps_of(months: [List<(Text, Pay)>]) -> List<Step> {
-  not_started(keeps_firm_figures: true, confines_making_up: true)
-    .steps(samples(months), min_count: 2)
+  not_started.steps(samples(months), two_or_more)
 }
 
 test "an index starts when all its regions have the minimum count, and earlier ads play no part" {
@@ -54,9 +56,8 @@ test "the steps stop at a month that takes the index out of range" {
 fn change_between(was: [List<(Text, Pay)>], now: [List<(Text, Pay)>]) -> Change? {
   last = was.size - 1
   steps = steps_of(now)
-  before =
-    steps.get(last - 1)?.next else not_started(keeps_firm_figures: true, confines_making_up: true)
-  before.change(steps_of(was).get(last), samples(was)[last], steps[last], min_count: 2)
+  before = steps.get(last - 1)?.next else not_started
+  before.change(steps_of(was).get(last), samples(was)[last], steps[last], two_or_more)
 }
 
 fn two_at(pay: Pay) -> List<(Text, Pay)> { [("wa", pay), ("wa", pay)] }

@@ -1,4 +1,4 @@
-// Series that earlier releases saved.
+// Opens each kind of saved series that ../older_series.stet lists.
 import server/scenarios { run_command, write_file }
 import ../helpers { ad_file, csv_of, posting }
 import ../main { expect_refusal, on_empty_machine, output_of, with_series }
@@ -6,36 +6,36 @@ import ./occupations_and_regions { revisions_header }
 import ./refusals { changed_document_message, earlier_file_message, vets_out_of_range_message }
 import ./transcripts/untidy_files { write_untidy_files }
 
-// January and February of with_series, both final, as the first release saved them.
-const first_release_series: [u8] = embed "../first_release/series.bin"
-const first_release_report: [u8] = embed "../first_release/2026-02-report.txt"
+// January and February of with_series, both final.
+const before_checksums: [u8] = embed "../older_series/before_checksums/series.bin"
+const report_before_checksums: [u8] = embed "../older_series/before_checksums/2026-02-report.txt"
 
-test "a series from the first release goes on, and its final values are checked" with scenarios {
+test "a series saved before checksums goes on, and its final values are checked" with scenarios {
   with_series(() => {
-    write_file("pay/series.bin", first_release_series)
-    write_file("pay/final/2026-02-report.txt", first_release_report)
+    write_file("pay/series.bin", before_checksums)
+    write_file("pay/final/2026-02-report.txt", report_before_checksums)
     expect output_of("add pay 2026-03 mar").contains("2026-03: 121.0000")
     _ = output_of("finalize pay 2026-03")
-    expect output_of("report pay 2026-02").bytes == first_release_report
+    expect output_of("report pay 2026-02").bytes == report_before_checksums
 
-    write_file("pay/final/2026-02-report.txt", first_release_report.replace("110.0", "150.0"))
+    write_file("pay/final/2026-02-report.txt", report_before_checksums.replace("110.0", "150.0"))
     expect_refusal("report pay 2026-02", changed_document_message("2026-02-report.txt"))
   })
 }
 
-// From before there were firm figures, with a minimum count of 2. One has no months. In the other,
+// These have a minimum count of 2. One has no months. In the other,
 // January has two nurses and a vet at 100,000, and February has the vet and one nurse at 110,000.
-const older_empty_series: [u8] = embed "../before_firm_figures/empty.bin"
-const older_thin_series: [u8] = embed "../before_firm_figures/thin.bin"
+const empty_before_firm_figures: [u8] = embed "../older_series/before_firm_figures/empty.bin"
+const thin_before_firm_figures: [u8] = embed "../older_series/before_firm_figures/thin.bin"
 
-test "a series that was started before there were firm figures never gets any" with scenarios {
+test "a series saved before firm figures never gets any" with scenarios {
   with_series(() => {
     write_file("jan", ad_file(["a 01 nurse 100000", "b 01 nurse 100000", "v 01 vet 100000"]))
     write_file("feb", ad_file(["a 02 nurse 110000", "v 02 vet 100000"]))
     write_file("mar", ad_file(["a 03 nurse 110000", "b 03 nurse 110000", "v 03 vet 100000"]))
     for folder in ["new", "empty", "thin"] { _ = output_of("init {folder} --min-count 2") }
-    write_file("empty/series.bin", older_empty_series)
-    write_file("thin/series.bin", older_thin_series)
+    write_file("empty/series.bin", empty_before_firm_figures)
+    write_file("thin/series.bin", thin_before_firm_figures)
     for folder in ["new", "empty"] {
       _ = output_of("add {folder} 2026-01 jan")
       _ = output_of("add {folder} 2026-02 feb")
@@ -51,17 +51,17 @@ test "a series that was started before there were firm figures never gets any" w
   })
 }
 
-// From before non-breaking spaces were ignored. January is final, and February's file was as below.
-const older_padded_series: [u8] = embed "../before_firm_figures/padded.bin"
+// January is final, and February's file was as below.
+const padded_before_firm_figures: [u8] = embed "../older_series/before_firm_figures/padded.bin"
 
 test "an id that was saved with a non-breaking space still names its ad" with scenarios {
   with_series(() => {
-    write_file("pay/series.bin", older_padded_series)
+    write_file("pay/series.bin", padded_before_firm_figures)
     write_file("feb", ad_file(["x\u{a0} 01 nurse 100000", "b\u{a0} 02 nurse 110000"]))
     _ = output_of("add pay 2026-02 feb --replace")
     expect output_of("ads pay").lines()[1..] == ["b,2026-02,3,nurse in wa,"]
 
-    write_file("pay/series.bin", older_padded_series)
+    write_file("pay/series.bin", padded_before_firm_figures)
     expect output_of("add pay 2026-03 mar").ends_with("No revisions.\n")
 
     id = each("b", "b\u{a0}")
@@ -70,14 +70,13 @@ test "an id that was saved with a non-breaking space still names its ad" with sc
   })
 }
 
-// From before there were indexes by occupation and region. It has the three months of with_series'
-// files, and January is final.
-const older_open_series: [u8] = embed "../before_breakdown/open.bin"
+// It has the three months of with_series' files, and January is final.
+const open_before_breakdown: [u8] = embed "../older_series/before_breakdown/open.bin"
 
-test "an older series has indexes from its oldest open month, and that's no revision"
+test "a series saved before the breakdown has indexes from its oldest open month, unrevised"
     with scenarios {
   with_series(() => {
-    write_file("pay/series.bin", older_open_series)
+    write_file("pay/series.bin", open_before_breakdown)
     for status in ["provisional", "final"] {
       expect output_of("series pay --by occupation").lines()[1..]
         == ["nurse,2026-02,100.0000,{status},0", "nurse,2026-03,110.0000,{status},1"]
@@ -86,7 +85,7 @@ test "an older series has indexes from its oldest open month, and that's no revi
     }
 
     // The first add only lists what it changes itself.
-    write_file("pay/series.bin", older_open_series)
+    write_file("pay/series.bin", open_before_breakdown)
     write_file("apr", ad_file(["c 03 nurse 132000", "d 04 nurse 132000"]))
     _ = output_of("add pay 2026-04 apr")
     expect output_of("revisions pay --by occupation").lines()[1..]
@@ -94,9 +93,9 @@ test "an older series has indexes from its oldest open month, and that's no revi
   })
 }
 
-test "an older series takes a base from before its indexes by occupation start" with scenarios {
+test "such a series takes a base from before its indexes by occupation start" with scenarios {
   with_series(() => {
-    write_file("pay/series.bin", older_open_series)
+    write_file("pay/series.bin", open_before_breakdown)
     expect output_of("series pay --base 2026-03").lines()[1..] == [
       "2026-01,82.6446,provisional", "2026-02,90.9091,provisional", "2026-03,100.0000,provisional",
     ]
@@ -106,11 +105,11 @@ test "an older series takes a base from before its indexes by occupation start" 
 }
 
 // Its one vet is at 100,000,000 in January and a cent in February, beside a nurse at 100,000.
-const older_wild_series: [u8] = embed "../before_breakdown/wild.bin"
+const wild_before_breakdown: [u8] = embed "../older_series/before_breakdown/wild.bin"
 
-test "an older series that has an index out of range can be read and mended" with scenarios {
+test "such a series that has an index out of range can be read and mended" with scenarios {
   with_series(() => {
-    write_file("pay/series.bin", older_wild_series)
+    write_file("pay/series.bin", wild_before_breakdown)
     for command in ["series pay", "report pay", "series pay --by region", "finalize pay 2026-01"] {
       _ = output_of(command)
     }
@@ -129,9 +128,9 @@ test "an older series that has an index out of range can be read and mended" wit
   })
 }
 
-test "an older series accepts any columns, until its latest month's are on record" with scenarios {
+test "a series with no header on record accepts any columns, until it has one" with scenarios {
   with_series(() => {
-    write_file("pay/series.bin", older_open_series)
+    write_file("pay/series.bin", open_before_breakdown)
     write_file("feb", csv_of([posting("b 02 nurse 100000")], "salary_max"))
     write_file("apr", csv_of([posting("d 04 nurse 100000")], "period"))
     _ = output_of("add pay 2026-02 feb --replace")
@@ -143,15 +142,15 @@ test "an older series accepts any columns, until its latest month's are on recor
   })
 }
 
-// From before making up was confined. It has February, which is final, and March of those files.
-const older_untidy_series: [u8] = embed "../before_confined_making_up/open.bin"
+// It has February, which is final, and March of the untidy files.
+const untidy_before_confining: [u8] = embed "../older_series/before_confined_making_up/open.bin"
 
 // These values are the ones that its own release gives.
-test "a series that was already started gives the values that it would have" with scenarios {
+test "a series saved before confined making up gives the values that it would have" with scenarios {
   on_empty_machine(() => {
     write_untidy_files()
     _ = output_of("init pay")
-    write_file("pay/series.bin", older_untidy_series)
+    write_file("pay/series.bin", untidy_before_confining)
     expect_refusal("add pay 2026-03 again.csv --replace", earlier_file_message("2026-03", 19, 1))
     for arguments in [
       "2026-03 2026-03.csv --replace",
@@ -169,13 +168,13 @@ test "a series that was already started gives the values that it would have" wit
 }
 
 // The same two months, in a series that has every rule.
-const untidy_series_with_every_rule: [u8] = embed "../before_editions/open.bin"
+const untidy_before_editions: [u8] = embed "../older_series/before_editions/open.bin"
 
-test "a series that was saved with every rule goes on just as a new one does" with scenarios {
+test "a series saved before editions goes on just as a new one does" with scenarios {
   on_empty_machine(() => {
     write_untidy_files()
     for folder in ["new", "saved"] { _ = output_of("init {folder} --min-count 3") }
-    write_file("saved/series.bin", untidy_series_with_every_rule)
+    write_file("saved/series.bin", untidy_before_editions)
     _ = output_of("add new 2026-02 2026-02.csv")
     _ = output_of("add new 2026-03 2026-03.csv")
     _ = output_of("finalize new 2026-02")

@@ -6,17 +6,17 @@ proof fn later_months_change_nothing(
   next: Provisional,
   at: Int,
   remembered: Memory,
-  min_count: Count,
+  rules: Rules,
 ) {
   require 0 <= at < months.size
   claim identical(
-    outcome_at(months + [next], at, remembered, min_count),
-    outcome_at(months, at, remembered, min_count),
+    outcome_at(months + [next], at, remembered, rules),
+    outcome_at(months, at, remembered, rules),
   )
   decreases at
 
   if at > 0 {
-    later_months_change_nothing(months, next, at - 1, remembered, min_count)
+    later_months_change_nothing(months, next, at - 1, remembered, rules)
   }
 }
 
