@@ -1,5 +1,7 @@
 // The figures and weights that are carried from one month to the next, and how a month is measured
-// against them.
+// against them. The claims' terms are in terms/memory.stet, and the theorems in proofs/memory.stet.
+part terms/memory, proofs/memory
+
 import bytes { Bytes }
 import time { YearMonth }
 import ./ads { Average, Cell, Count, Dollars, Pay }
@@ -32,129 +34,6 @@ pub fn Measurement.contribution(self, group: Group, previous: Index) -> Points {
 }
 
 pub fn renews_weights(month: YearMonth) -> Bool { month.month == 1 }
-
-// What a month's ads should be compared with.
-pub spec fn Figure.due_for(self, now: Average, min_count: Count) -> Average {
-  if @firm is some(firm) and now.ads >= min_count { firm } else { @average }
-}
-
-// Whether they're compared with a firm figure whose pay differs from the remembered figure's.
-pub spec fn Figure.is_made_up_by(self, now: Average, min_count: Count) -> Bool {
-  now.ads >= min_count and @firm is some(firm) and firm.pay != @average.pay
-}
-
-pub spec fn Memory.no_pay_fell(self, averages: Map<Cell, Average>, min_count: Count) -> Bool {
-  every cell, now in averages {
-    if @figures.get(cell) is some(figure) { now.pay >= figure.due_for(now, min_count).pay }
-  }
-}
-
-pub spec fn Memory.no_pay_rose(self, averages: Map<Cell, Average>, min_count: Count) -> Bool {
-  every cell, now in averages {
-    if @figures.get(cell) is some(figure) { now.pay <= figure.due_for(now, min_count).pay }
-  }
-}
-
-// Whether each cell is at the pay that it's compared with, apart from any whose making up is
-// confined.
-pub spec fn Memory.only_making_up_changes(
-  self,
-  averages: Map<Cell, Average>,
-  rules: Rules,
-) -> Bool {
-  every cell, now in averages {
-    if @figures.get(cell) is some(figure) {
-      now.pay == figure.due_for(now, rules.min_count()).pay
-        or (rules.edition.confines_making_up and figure.is_made_up_by(now, rules.min_count()))
-    }
-  }
-}
-
-// A figure lasts until a January that follows a year with no ads for it.
-pub spec fn Memory.remembers(self, cell: Cell, month: YearMonth) -> Bool {
-  @figures.get(cell) is some(figure) and (month.month != 1 or figure.ads_this_year > 0)
-}
-
-// Whether a comparison has the cell's own figure, and the weight that's in force that month.
-pub spec fn Memory.is_source_of(self, member: Comparison, month: YearMonth, rules: Rules) -> Bool {
-  @remembers(member.cell, month)
-    and @figures.get(member.cell) is some(figure)
-    and member.remembered == figure.due_for(member.now, rules.min_count())
-    and member.is_making_up
-      == (rules.edition.confines_making_up and figure.is_made_up_by(member.now, rules.min_count()))
-    and member.weight == if month.month == 1 { figure.ads_this_year } else { figure.weight }
-}
-
-// Whether `next` holds what README.md's steps 5 and 6 say that it should for one cell.
-pub spec fn Memory.carries_over(
-  self,
-  cell: Cell,
-  month: YearMonth,
-  now: Average?,
-  measured: Measurement,
-) -> Bool {
-  next = measured.next.figures.get(cell)
-  if @remembers(cell, month) and @figures.get(cell) is some(was) {
-    next is some(figure)
-      and figure.weight == (if month.month == 1 { was.ads_this_year } else { was.weight })
-      and figure.ads_this_year
-        == (if month.month == 1 { 0 } else { was.ads_this_year }) + (now?.ads else 0)
-      and if measured.pooling.counts(cell) or (now?.ads else 0) > was.average.ads {
-        figure.average == now
-      } else {
-        has_followed(figure.average, was.average, measured.left_out.growth)
-      }
-  } else {
-    is_first_figure(next, now)
-  }
-}
-
-pub spec fn is_first_figure(next: Figure?, now: Average?) -> Bool {
-  first = now else return next is none
-  next is some(figure)
-    and figure.average == first
-    and figure.weight == first.ads
-    and figure.ads_this_year == first.ads
-}
-
-pub spec fn has_followed(now: Average, was: Average, link: Link) -> Bool {
-  now.ads == was.ads
-    and chain.is_scaled(now.pay.units, was.pay.units, link.after.units, link.before.units)
-}
-
-pub spec fn Memory.firm_figure(self, cell: Cell) -> Average? { (try @figures.get(cell)).firm }
-
-pub spec fn Memory.firm_figures_meet(self, min_count: Count) -> Bool {
-  every cell: Cell {
-    if @firm_figure(cell) is some(firm) { firm.ads >= min_count }
-  }
-}
-
-// Whether `next` is the firm figure that README.md's step 7 gives a cell.
-pub spec fn is_next_firm_figure(
-  next: Average?,
-  was: Average?,
-  cell: Cell,
-  now: Average?,
-  min_count: Count,
-  pooled: Pooling,
-  supposed: Link,
-) -> Bool {
-  if now is some(mean) and mean.ads >= min_count { return next == mean }
-  firm = was else return next is none
-  moved = next else return false
-  if not pooled.counts(cell) { return has_followed(moved, firm, supposed) }
-  any group in pooled.groups {
-    group.members.any(member => member.cell == cell)
-      and moved.ads == firm.ads
-      and chain.is_scaled(
-        moved.pay.units,
-        firm.pay.units,
-        chain.matched_pay_now(group),
-        chain.matched_pay_before(group),
-      )
-  }
-}
 
 pub fn Memory.measure(
   self,
@@ -324,185 +203,6 @@ pub fn Memory.measure(
   Measurement { next, pooling: pooled, left_out, link }
 }
 
-// Changing the weights alone never makes the index jump, and nor does a change in the mix of ads.
-// `remembered` has any weights at all, and `month` may be one that renews them.
-pub fn same_pay_keeps_the_index(
-  remembered: Memory,
-  month: YearMonth,
-  averages: Map<Cell, Average>,
-  rules: Rules,
-  previous: Index,
-) -> Bool {
-  proved require every cell, now in averages {
-    if remembered.figures.get(cell) is some(figure) {
-      now.pay == figure.due_for(now, rules.min_count()).pay
-    }
-  }
-
-  claim if succeeds { result }
-
-  remembered.measure(month, averages, rules).link.extend(previous) == previous
-}
-
-// Whether the figures of these cells, where they have any, are at this pay.
-pub spec fn Memory.agrees_with(self, steady: Map<Cell, Pay>) -> Bool {
-  every cell, pay in steady {
-    if @figures.get(cell) is some(figure) { figure.average.pay == pay }
-  }
-}
-
-// Whether each cell that has the minimum count is at the pay of its firm figure, if it has one.
-pub spec fn Memory.has_nothing_to_make_up(
-  self,
-  averages: Map<Cell, Average>,
-  min_count: Count,
-) -> Bool {
-  every cell, now in averages {
-    if now.ads >= min_count and @firm_figure(cell) is some(firm) { firm.pay == now.pay }
-  }
-}
-
-// Whatever growth came before, a cell that's counted, or has enough ads, is remembered at its pay.
-pub proof fn figures_catch_up(
-  remembered: Memory,
-  month: YearMonth,
-  averages: Map<Cell, Average>,
-  rules: Rules,
-) {
-  require remembered.firm_figures_meet(rules.min_count())
-  claim if remembered.measure(month, averages, rules) returns measured {
-    every cell, now in averages {
-      if measured.pooling.counts(cell) or now.ads >= rules.min_count() {
-        measured.next.figures.get(cell)?.average == now
-      }
-    }
-  }
-
-  // A difference from a firm figure is made up in full, since no pool dilutes it, and just once.
-  claim if remembered.measure(month, averages, rules) returns measured {
-    every cell, now in averages {
-      if now.ads >= rules.min_count()
-          and remembered.remembers(cell, month)
-          and remembered.firm_figure(cell) is some(firm) {
-        any group in measured.pooling.groups {
-          group.scope == :cell(cell)
-            and group.members.any(member => member.now == now and member.remembered == firm)
-        }
-      }
-    }
-  }
-
-  claim if rules.edition.keeps_firm_figures
-      and remembered.measure(month, averages, rules) returns measured {
-    measured.next.has_nothing_to_make_up(averages, rules.min_count())
-  }
-
-  prove if remembered.measure(month, averages, rules) returns measured {
-    every member in measured.pooling.too_thin {
-      min(member.now.ads, member.remembered.ads) < rules.min_count()
-    }
-  }
-
-  prove if remembered.measure(month, averages, rules) returns measured {
-    every group in measured.pooling.groups {
-      every member in group.members {
-        averages.get(member.cell) == member.now and remembered.is_source_of(member, month, rules)
-      }
-    }
-  }
-
-  prove if remembered.measure(month, averages, rules) returns measured {
-    every cell, now in averages {
-      if now.ads >= rules.min_count()
-          and remembered.remembers(cell, month)
-          and remembered.firm_figure(cell) is not none {
-        measured.pooling.counts(cell)
-      }
-    }
-  }
-}
-
-// However much some cells make up, if no other pay changes then nor does a left-out cell's figure,
-// unless its own ads replace it.
-pub proof fn making_up_moves_no_left_out_figure(
-  remembered: Memory,
-  month: YearMonth,
-  averages: Map<Cell, Average>,
-  rules: Rules,
-) {
-  require rules.edition.confines_making_up and remembered.only_making_up_changes(averages, rules)
-  claim if remembered.measure(month, averages, rules) returns measured {
-    every cell, was in remembered.figures {
-      if remembered.remembers(cell, month) and not measured.pooling.counts(cell) {
-        now = averages.get(cell)
-        measured.next.figures.get(cell) is some(figure)
-          and (figure.average == was.average or figure.average == now)
-          and (figure.firm == was.firm or figure.firm == now)
-      }
-    }
-  }
-}
-
-// From then on, the index stands still for as long as those cells' pay does, however many months go
-// by, whichever of them advertise, and however often the weights are renewed. A cell may have a
-// difference from its firm figure to make up, so long as it stays below the minimum count.
-pub fn steady_pay_keeps_the_index(
-  remembered: Memory,
-  steady: Map<Cell, Pay>,
-  months: [(YearMonth, Map<Cell, Average>)],
-  rules: Rules,
-  start: Index,
-) -> Bool {
-  proved require remembered.agrees_with(steady)
-  proved require every (_, averages) in months {
-    every cell, now in averages { steady.get(cell) == now.pay }
-  }
-
-  proved require every (_, averages) in months {
-    remembered.has_nothing_to_make_up(averages, rules.min_count())
-  }
-
-  claim if succeeds { result }
-
-  var carried = copy remembered, index = start
-  for (month, averages) in months {
-    invariant index == start and carried.agrees_with(steady)
-    invariant every cell, pay in steady {
-      if carried.firm_figure(cell) is some(firm) {
-        firm.pay == pay or firm.pay == remembered.firm_figure(cell)?.pay
-      }
-    }
-
-    prove every cell, now in averages {
-      if carried.figures.get(cell) is some(figure) {
-        now.pay == figure.due_for(now, rules.min_count()).pay
-      }
-    }
-
-    measured = carried.measure(month, averages, rules)
-    prove measured.left_out.growth.after == measured.left_out.growth.before
-    prove every group in measured.pooling.groups {
-      every member in group.members { member.now.pay == member.remembered.pay }
-    }
-
-    prove every group in measured.pooling.groups {
-      chain.matched_pay_now(group) == chain.matched_pay_before(group)
-        and chain.matched_pay_before(group) > 0
-    }
-
-    prove every cell, _ in steady {
-      if measured.next.firm_figure(cell) is some(firm) {
-        averages.get(cell) == firm or firm.pay == carried.firm_figure(cell)?.pay
-      }
-    }
-
-    index = measured.link.extend(index)
-    carried = measured.next
-  }
-
-  index == start
-}
-
 // The year's ads become the weights, and a cell that had none all year is forgotten.
 fn Memory.renewed(self) -> Memory {
   // Renewing the weights changes no remembered pay.
@@ -598,28 +298,6 @@ fn Memory.left_out_of(self, groups: [Group]) -> LeftOut {
   }
 
   LeftOut { growth, cost }
-}
-
-spec fn cost_if_left_out(cell: Cell, figure: Figure, groups: [Group]) -> Int {
-  is_counted = any group in groups { group.members.any(member => member.cell == cell) }
-  if is_counted { 0 } else { figure.average.pay.units * figure.weight }
-}
-
-spec fn is_update_of(
-  figure: Figure,
-  was: Figure,
-  now: Average?,
-  is_left_out: Bool,
-  supposed: Link,
-) -> Bool {
-  figure.weight == was.weight
-    and figure.firm == was.firm
-    and figure.ads_this_year == was.ads_this_year + (now?.ads else 0)
-    and if now is some(mean) and (not is_left_out or mean.ads > was.average.ads) {
-      figure.average == mean
-    } else {
-      has_followed(figure.average, was.average, supposed)
-    }
 }
 
 fn Memory.updated(self, averages: Map<Cell, Average>, pooled: Pooling, supposed: Link) -> Memory {

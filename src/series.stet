@@ -1,5 +1,5 @@
 // The published series, and all that's needed to extend it. Only this module can change one.
-part older_series, series_rules, proofs/series
+part older_series, terms/series, proofs/series
 
 import bytes { Bytes }
 import time { YearMonth }
@@ -40,7 +40,7 @@ pub type Series {
   // A month marked final keeps its published value forever.
   claim every method { keeps_finals(old self, self) }
 
-  // The other rules that every change keeps. Their terms are in series_rules.stet.
+  // The other rules that every change keeps. Their terms are in terms/series.stet.
   claim every method { @rules == old @rules }
   claim every method { reports_changes(old self, self) }
   claim every method {
