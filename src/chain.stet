@@ -133,7 +133,7 @@ pub fn growth_apart_from_making_up(groups: [Group]) -> Link {
   month_link(groups.filter(group => not group.is_making_up()))
 }
 
-// The remembered cells that are in no group.
+// The remembered cells that are in no group, because they're absent or too thin.
 pub data LeftOut {
   growth: Link,  // what they're supposed to have grown by
   cost: Cost,    // what they count for in the link, which is 0 unless some cell makes up

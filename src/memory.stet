@@ -67,7 +67,7 @@ pub fn Memory.measure(
   claim if succeeds {
     every cell, _ in averages {
       if @remembers(cell, month) {
-        result.pooling.counts(cell) or result.pooling.leaves_out(cell)
+        result.pooling.counts(cell) or result.pooling.is_too_thin(cell)
       }
     }
   }
@@ -106,14 +106,14 @@ pub fn Memory.measure(
     }
   }
 
-  // No cell is in two groups, or both counted and left out.
+  // No cell is in two groups, or both counted and too thin.
   claim if succeeds {
     every member: Comparison { result.pooling.places_of(member) <= 1 }
   }
 
   claim if succeeds {
     every cell: Cell {
-      not (result.pooling.counts(cell) and result.pooling.leaves_out(cell))
+      not (result.pooling.counts(cell) and result.pooling.is_too_thin(cell))
     }
   }
 
@@ -136,7 +136,7 @@ pub fn Memory.measure(
           averages.get(cell),
           rules.min_count(),
           result.pooling,
-          result.left_out.growth,
+          result.left_out,
         )
       } else {
         next == was
@@ -187,16 +187,16 @@ pub fn Memory.measure(
   }
 
   prove every cell, _ in averages {
-    if weighted.figures.has(cell) { pooled.counts(cell) == not pooled.leaves_out(cell) }
+    if weighted.figures.has(cell) { pooled.counts(cell) == not pooled.is_too_thin(cell) }
   }
 
   prove every cell: Cell {
     if pooled.counts(cell) { averages.has(cell) }
   }
 
-  var next = weighted.updated(averages, pooled, left_out.growth)
+  var next = weighted.updated(averages, pooled, left_out)
   if rules.edition.keeps_firm_figures {
-    next.update_firm_figures(averages, rules.min_count(), pooled, left_out.growth)
+    next.update_firm_figures(averages, rules.min_count(), pooled, left_out)
   }
 
   link = chain.month_link(pooled.groups).including(left_out)
@@ -225,7 +225,7 @@ fn Memory.renewed(self) -> Memory {
   Memory { figures }
 }
 
-// A cell with no remembered figure has nothing to be compared with, and is left out.
+// A new cell has no remembered figure, and so gets no comparison.
 fn Memory.compare(self, averages: Map<Cell, Average>, rules: Rules) -> List<Comparison> {
   claim every member in result {
     averages.get(member.cell) == member.now
@@ -300,11 +300,16 @@ fn Memory.left_out_of(self, groups: [Group]) -> LeftOut {
   LeftOut { growth, cost }
 }
 
-fn Memory.updated(self, averages: Map<Cell, Average>, pooled: Pooling, supposed: Link) -> Memory {
+fn Memory.updated(
+  self,
+  averages: Map<Cell, Average>,
+  pooled: Pooling,
+  left_out: LeftOut,
+) -> Memory {
   claim if succeeds {
     every cell, was in @figures {
       result.figures.get(cell) is some(figure)
-        and is_update_of(figure, was, averages.get(cell), pooled.leaves_out(cell), supposed)
+        and is_update_of(figure, was, averages.get(cell), pooled.is_too_thin(cell), left_out)
     }
   }
 
@@ -319,7 +324,7 @@ fn Memory.updated(self, averages: Map<Cell, Average>, pooled: Pooling, supposed:
 
   too_thin = Set.of(pooled.too_thin.map(member => member.cell))
   var figures = copy @figures
-  prove every cell: Cell { too_thin.has(cell) == pooled.leaves_out(cell) }
+  prove every cell: Cell { too_thin.has(cell) == pooled.is_too_thin(cell) }
   for cell, edit figure in figures {
     invariant every other: Cell { figures.has(other) == @figures.has(other) }
     invariant every other, was in @figures {
@@ -327,21 +332,21 @@ fn Memory.updated(self, averages: Map<Cell, Average>, pooled: Pooling, supposed:
         and if _rest.has(other) {
           held == was
         } else {
-          is_update_of(held, was, averages.get(other), too_thin.has(other), supposed)
+          is_update_of(held, was, averages.get(other), too_thin.has(other), left_out)
         }
     }
 
     now = averages.get(cell) else {
-      figure.average = followed(figure.average, supposed)
+      figure.average = followed(figure.average, left_out.growth)
       continue
     }
 
     figure.ads_this_year += now.ads
 
-    // A cell that was left out keeps its figure, so that its growth is measured later. But it does
+    // A cell that's too thin keeps its figure, so that its growth is measured later. But it does
     // swap it for one that has more ads, or a thin figure could keep a busy cell out for good.
     if too_thin.has(cell) and now.ads <= figure.average.ads {
-      figure.average = followed(figure.average, supposed)
+      figure.average = followed(figure.average, left_out.growth)
     } else {
       figure.average = now
     }
@@ -376,7 +381,7 @@ fn Memory.update_firm_figures(
   averages: Map<Cell, Average>,
   min_count: Count,
   pooled: Pooling,
-  supposed: Link,
+  left_out: LeftOut,
 ) {
   claim every cell: Cell { @figures.has(cell) == (old @figures).has(cell) }
   claim if succeeds {
@@ -390,7 +395,7 @@ fn Memory.update_firm_figures(
           averages.get(cell),
           min_count,
           pooled,
-          supposed,
+          left_out,
         )
     }
   }
@@ -412,7 +417,7 @@ fn Memory.update_firm_figures(
             averages.get(other),
             min_count,
             pooled,
-            supposed,
+            left_out,
           )
         }
     }
@@ -420,7 +425,7 @@ fn Memory.update_firm_figures(
     if averages.get(cell) is some(now) and now.ads >= min_count {
       figure.firm = now
     } else if figure.firm is some(firm) {
-      growth = if group_of.get(cell) is some(group) { growths[group] } else { supposed }
+      growth = if group_of.get(cell) is some(group) { growths[group] } else { left_out.growth }
       figure.firm = followed(firm, growth)
     }
   }

@@ -24,7 +24,7 @@ data Sample { ads: Int = 0, cents: Int = 0 }
 data Expected {
   index: Int,
   link: (Int, Int),
-  supposed: (Int, Int),  // the growth of the cells that are in no group
+  left_out_growth: (Int, Int),  // of the cells that are in no group
   counted: Int,
   listed: Int,
 }
@@ -162,7 +162,7 @@ fn Model.expected(self) -> List<Expected> {
       }
     }
 
-    supposed = if others_before > 0 { (others_after, others_before) } else { (1, 1) }
+    left_out_growth = if others_before > 0 { (others_after, others_before) } else { (1, 1) }
     if not making_up.is_empty() {
       var left_out = 0
       for cell in 0..cells {
@@ -170,7 +170,7 @@ fn Model.expected(self) -> List<Expected> {
       }
 
       before += left_out
-      after += scaled(left_out, supposed.0, supposed.1)
+      after += scaled(left_out, left_out_growth.0, left_out_growth.1)
     }
 
     if before > 0 { index = scaled(index, after, before) }
@@ -180,20 +180,20 @@ fn Model.expected(self) -> List<Expected> {
       if groups.any(group => group.has(cell)) or now[cell].ads > was[cell].ads {
         was[cell] = now[cell]
       } else {
-        was[cell].cents = scaled(was[cell].cents, supposed.0, supposed.1)
+        was[cell].cents = scaled(was[cell].cents, left_out_growth.0, left_out_growth.1)
       }
 
       if now[cell].ads >= @min_count {
         firm[cell] = now[cell]
       } else if not groups.any(group => group.has(cell)) {
-        firm[cell].cents = scaled(firm[cell].cents, supposed.0, supposed.1)
+        firm[cell].cents = scaled(firm[cell].cents, left_out_growth.0, left_out_growth.1)
       }
     }
 
     expected.push(Expected {
       index,
       link: if before > 0 { (after, before) } else { (1, 1) },
-      supposed,
+      left_out_growth,
       counted: groups.sum(group => group.sum(cell => now[cell].ads)),
       listed: @adverts.count(advert => advert.posted == month)
         + @refused.count(advert => advert.file == month),
@@ -430,7 +430,8 @@ test "between two months with the minimum count, a cell's growths multiply to it
       printed[model.finals + at] = cells_of(sheets.of_groups(worked))
     }
 
-    supposed = model.expected().map(month => F64(month.supposed.0) / F64(month.supposed.1))
+    left_out_growth =
+      model.expected().map(month => F64(month.left_out_growth.0) / F64(month.left_out_growth.1))
     standing = List.filled_by(model.months, month => model.standing(month))
     for cell in 0..cells {
       // Its pay when it last had the minimum count, times each growth since.
@@ -444,7 +445,7 @@ test "between two months with the minimum count, a cell's growths multiply to it
         now = sample_of(standing[month], cell)
         ads_this_year += now.ads
         grown = grown.map(cents => {
-          cents * (printed_growth(printed[month], cell) else supposed[month])
+          cents * (printed_growth(printed[month], cell) else left_out_growth[month])
         })
 
         if now.ads < model.min_count { continue }

@@ -33,7 +33,7 @@ pub spec fn is_deserved(
     :excluded(reason) => fate == :excluded(reason)
     :ad(ad) if not remembered.remembers(ad.cell, month) => fate == :excluded(:no_figure)
     :ad(ad) if pooled.counts(ad.cell) => fate is :counted(_)
-    :ad(ad) => fate == :excluded(:too_thin) and pooled.leaves_out(ad.cell)
+    :ad(ad) => fate == :excluded(:too_thin) and pooled.is_too_thin(ad.cell)
   }
 }
 
@@ -102,7 +102,7 @@ pub fn work_out(month: YearMonth, filed: [Row], remembered: Memory, rules: Rules
   too_thin = Set.of(measured.pooling.too_thin.map(member => member.cell))
   prove every ad in usable { group_of.has(ad.cell) == measured.pooling.counts(ad.cell) }
   prove every ad in usable {
-    too_thin.has(ad.cell) == measured.pooling.leaves_out(ad.cell)
+    too_thin.has(ad.cell) == measured.pooling.is_too_thin(ad.cell)
   }
 
   // The next step needs a long search without this one.

@@ -101,11 +101,11 @@ pub spec fn Pooling.counts(self, cell: Cell) -> Bool {
   any group in @groups { group.members.any(member => member.cell == cell) }
 }
 
-pub spec fn Pooling.leaves_out(self, cell: Cell) -> Bool {
+pub spec fn Pooling.is_too_thin(self, cell: Cell) -> Bool {
   @too_thin.any(member => member.cell == cell)
 }
 
-// In how many places a cell is, among the groups and the cells that are left out.
+// In how many places a cell is, among the groups and the cells that are too thin.
 pub spec fn Pooling.places_of(self, sought: Comparison) -> Int {
   @groups.sum(group => copies(group.members, sought)) + copies(@too_thin, sought)
 }
@@ -129,7 +129,7 @@ pub proof fn counted_has_a_place(pooled: Pooling, sought: Comparison) {
 }
 
 // Puts each cell in the narrowest group that reaches the minimum count. A cell that's thick enough
-// is never drawn into a pool, so what's still too thin after the widest step is left out.
+// is never drawn into a pool, so what's still too thin after the widest step is in no group.
 pub fn pool(comparisons: [Comparison], min_count: Count) -> Pooling {
   // A group below the minimum count never stands alone.
   claim every group in result.groups { group.meets(min_count) }
@@ -142,7 +142,7 @@ pub fn pool(comparisons: [Comparison], min_count: Count) -> Pooling {
 
   claim every member in comparisons { result.is_counted(member) or result.too_thin.has(member) }
 
-  // Cells are only left out if they'd be too thin even all together.
+  // Cells are only called too thin if they'd be so even all together.
   claim comparable_ads(result.too_thin) < min_count
   claim every member in result.too_thin { comparisons.has(member) }
 

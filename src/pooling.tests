@@ -29,7 +29,7 @@ test "thin cells pool by occupation, then by region, then all together" {
   ]
 }
 
-test "what's still too thin in the widest pool is left out" {
+test "what's still too thin in the widest pool is in no group" {
   thin: List<Comparison> = [compared("chef", "sa", 4), compared("pilot", "nt", 5)]
   expect pool(thin, 10) == Pooling { groups: [], too_thin: thin }
 }

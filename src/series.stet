@@ -152,7 +152,7 @@ fn Series.settled_from(self, file: YearMonth) -> List<Entry> {
 // A final month can't give back a late row, so the new file's copy of it mustn't be listed as well.
 // Each settled row stands for just one copy, on any line.
 fn without_settled(entries: [Entry], settled: [Entry]) -> List<Entry> {
-  // A row is only left out if a final month lists one that says the same.
+  // A row is only skipped if a final month lists one that says the same.
   claim every sought: Statement {
     times_said(result, sought) == max(times_said(entries, sought) - times_said(settled, sought), 0)
   }

@@ -106,12 +106,12 @@ pub spec fn is_next_firm_figure(
   now: Average?,
   min_count: Count,
   pooled: Pooling,
-  supposed: Link,
+  left_out: LeftOut,
 ) -> Bool {
   if now is some(mean) and mean.ads >= min_count { return next == mean }
   firm = was else return next is none
   moved = next else return false
-  if not pooled.counts(cell) { return has_followed(moved, firm, supposed) }
+  if not pooled.counts(cell) { return has_followed(moved, firm, left_out.growth) }
   any group in pooled.groups {
     group.members.any(member => member.cell == cell)
       and moved.ads == firm.ads
@@ -151,15 +151,15 @@ spec fn is_update_of(
   figure: Figure,
   was: Figure,
   now: Average?,
-  is_left_out: Bool,
-  supposed: Link,
+  is_too_thin: Bool,
+  left_out: LeftOut,
 ) -> Bool {
   figure.weight == was.weight
     and figure.firm == was.firm
     and figure.ads_this_year == was.ads_this_year + (now?.ads else 0)
-    and if now is some(mean) and (not is_left_out or mean.ads > was.average.ads) {
+    and if now is some(mean) and (not is_too_thin or mean.ads > was.average.ads) {
       figure.average == mean
     } else {
-      has_followed(figure.average, was.average, supposed)
+      has_followed(figure.average, was.average, left_out.growth)
     }
 }
