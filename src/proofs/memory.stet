@@ -3,22 +3,23 @@ part of memory
 
 // Changing the weights alone never makes the index jump, and nor does a change in the mix of ads.
 // `remembered` has any weights at all, and `month` may be one that renews them.
-pub fn same_pay_keeps_the_index(
+pub proof fn same_pay_keeps_the_index(
   remembered: Memory,
   month: YearMonth,
   averages: Map<Cell, Average>,
   rules: Rules,
   previous: Index,
-) -> Bool {
-  proved require every cell, now in averages {
+) {
+  require every cell, now in averages {
     if remembered.figures.get(cell) is some(figure) {
       now.pay == figure.due_for(now, rules.min_count()).pay
     }
   }
 
-  claim if succeeds { result }
-
-  remembered.measure(month, averages, rules).link.extend(previous) == previous
+  claim if remembered.measure(month, averages, rules) returns measured
+      and measured.link.extend(previous) returns index {
+    index == previous
+  }
 }
 
 // Whatever growth came before, a cell that's counted, or has enough ads, is remembered at its pay.
@@ -102,43 +103,68 @@ pub proof fn making_up_moves_no_left_out_figure(
   }
 }
 
-// From then on, the index stands still for as long as those cells' pay does, however many months go
-// by, whichever of them advertise, and however often the weights are renewed. A cell may have a
-// difference from its firm figure to make up, so long as it stays below the minimum count.
-pub fn steady_pay_keeps_the_index(
+// Once cells' figures have caught up, the index stands still for as long as their pay does, however
+// many months go by, whichever of them advertise, and however often the weights are renewed. A cell
+// may have a difference from its firm figure to make up, so long as it stays below the minimum
+// count.
+pub proof fn steady_pay_keeps_the_index(
   remembered: Memory,
   steady: Map<Cell, Pay>,
   months: [(YearMonth, Map<Cell, Average>)],
   rules: Rules,
   start: Index,
-) -> Bool {
-  proved require remembered.agrees_with(steady)
-  proved require every (_, averages) in months {
+) {
+  require remembered.agrees_with(steady)
+  require every (_, averages) in months {
     every cell, now in averages { steady.get(cell) == now.pay }
   }
 
-  proved require every (_, averages) in months {
+  require every (_, averages) in months {
     remembered.has_nothing_to_make_up(averages, rules.min_count())
   }
 
-  claim if succeeds { result }
+  claim if remembered.index_after(months, rules, start) is some(index) { index == start }
+  decreases months.size
 
-  var carried = copy remembered, index = start
-  for (month, averages) in months {
-    invariant index == start and carried.agrees_with(steady)
-    invariant every cell, pay in steady {
-      if carried.firm_figure(cell) is some(firm) {
+  if months.first() is some((month, averages))
+      and remembered.known_month(month, averages, rules, start) is some((next, index)) {
+    steady_pay_keeps_the_figures(remembered, steady, month, averages, rules)
+    same_pay_keeps_the_index(remembered, month, averages, rules, start)
+    steady_pay_keeps_the_index(next, steady, months[1..], rules, index)
+  }
+}
+
+// The rest are lemmas, for those theorems and for the claims of `Memory.measure`.
+
+proof fn steady_pay_keeps_the_figures(
+  remembered: Memory,
+  steady: Map<Cell, Pay>,
+  month: YearMonth,
+  averages: Map<Cell, Average>,
+  rules: Rules,
+) {
+  require remembered.agrees_with(steady)
+  require every cell, now in averages { steady.get(cell) == now.pay }
+  require remembered.has_nothing_to_make_up(averages, rules.min_count())
+  claim if remembered.measure(month, averages, rules) returns measured {
+    measured.next.agrees_with(steady)
+  }
+
+  claim if remembered.measure(month, averages, rules) returns measured {
+    every cell, pay in steady {
+      if measured.next.firm_figure(cell) is some(firm) {
         firm.pay == pay or firm.pay == remembered.firm_figure(cell)?.pay
       }
     }
+  }
 
-    prove every cell, now in averages {
-      if carried.figures.get(cell) is some(figure) {
-        now.pay == figure.due_for(now, rules.min_count()).pay
-      }
+  prove every cell, now in averages {
+    if remembered.figures.get(cell) is some(figure) {
+      now.pay == figure.due_for(now, rules.min_count()).pay
     }
+  }
 
-    measured = carried.measure(month, averages, rules)
+  if remembered.measure(month, averages, rules) returns measured {
     prove measured.left_out.growth.after == measured.left_out.growth.before
     prove every group in measured.pooling.groups {
       every member in group.members { member.now.pay == member.remembered.pay }
@@ -151,13 +177,38 @@ pub fn steady_pay_keeps_the_index(
 
     prove every cell, _ in steady {
       if measured.next.firm_figure(cell) is some(firm) {
-        averages.get(cell) == firm or firm.pay == carried.firm_figure(cell)?.pay
+        averages.get(cell) == firm or firm.pay == remembered.firm_figure(cell)?.pay
       }
+    } by {
+      no_growth_keeps_a_firm_figure(
+        measured.next.firm_figure(cell),
+        if remembered.remembers(cell, month) { remembered.firm_figure(cell) } else { none },
+        cell,
+        averages.get(cell),
+        rules.min_count(),
+        measured,
+      )
     }
+  }
+}
 
-    index = measured.link.extend(index)
-    carried = measured.next
+proof fn no_growth_keeps_a_firm_figure(
+  next: Average?,
+  was: Average?,
+  cell: Cell,
+  now: Average?,
+  min_count: Count,
+  measured: Measurement,
+) {
+  require measured.left_out.growth.after == measured.left_out.growth.before
+  require every group in measured.pooling.groups {
+    chain.matched_pay_now(group) == chain.matched_pay_before(group)
+      and chain.matched_pay_before(group) > 0
   }
 
-  index == start
+  claim if is_next_firm_figure(
+    next, was, cell, now, min_count, measured.pooling, measured.left_out,
+  ) {
+    next == now or next == was
+  }
 }

@@ -142,6 +142,32 @@ pub spec fn Memory.has_nothing_to_make_up(
   }
 }
 
+// Where these months take the index, or none if one of them is refused.
+pub spec fn Memory.index_after(
+  self,
+  months: [(YearMonth, Map<Cell, Average>)],
+  rules: Rules,
+  start: Index,
+) -> Index? {
+  decreases months.size
+
+  (month, averages) = months.first() else return start
+  (next, index) = try @known_month(month, averages, rules, start)
+  next.index_after(months[1..], rules, index)
+}
+
+// The figures and the index after one month. A claim's recursion can't make a call that may fail.
+fn Memory.known_month(
+  self,
+  month: YearMonth,
+  averages: Map<Cell, Average>,
+  rules: Rules,
+  previous: Index,
+) -> (Memory, Index)? {
+  measured = @measure(month, averages, rules) catch _ { return none }
+  (measured.next, measured.link.extend(previous) catch _ { return none })
+}
+
 spec fn cost_if_left_out(cell: Cell, figure: Figure, groups: [Group]) -> Int {
   is_counted = any group in groups { group.members.any(member => member.cell == cell) }
   if is_counted { 0 } else { figure.average.pay.units * figure.weight }
