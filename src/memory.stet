@@ -149,57 +149,17 @@ pub fn Memory.measure(
   }
 
   weighted = if renews_weights(month) { @renewed() } else { copy self }
-  compared = weighted.compare(averages, rules)
-  pooled = pooling.pool(compared, rules.min_count())
-  prove every member: Comparison { pooled.places_of(member) <= 1 } by {
-    pooling.at_most_one_copy(compared, member)
-  }
-
-  prove every member in pooled.too_thin { not pooled.is_counted(member) } by {
-    pooling.counted_has_a_place(pooled, member)
-  }
-
-  // With no figures, there are no groups.
-  prove if compared.first() is some(member) { @figures.has(member.cell) }
-  prove if pooled.groups.first() is some(group) {
-    group.members.first() is some(member) and compared.has(member)
-  }
-
-  prove if @no_pay_fell(averages, rules.min_count()) { pooled.groups.all(chain.no_pay_fell) }
-  prove if @no_pay_rose(averages, rules.min_count()) { pooled.groups.all(chain.no_pay_rose) }
-  prove if @only_making_up_changes(averages, rules) {
-    every group in pooled.groups {
-      every member in group.members {
-        member.is_making_up or member.now.pay == member.remembered.pay
-      }
-    }
-  }
-
+  pooled = pooling.pool(weighted.compare(averages, rules), rules.min_count())
   left_out = weighted.left_out_of(pooled.groups)
-
-  // Left-out cells can only pull the link the way that some pay went.
-  prove if @no_pay_fell(averages, rules.min_count()) {
-    left_out.growth.after >= left_out.growth.before
-  }
-
-  prove if @no_pay_rose(averages, rules.min_count()) {
-    left_out.growth.after <= left_out.growth.before
-  }
-
-  prove every cell, _ in averages {
-    if weighted.figures.has(cell) { pooled.counts(cell) == not pooled.is_too_thin(cell) }
-  }
-
-  prove every cell: Cell {
-    if pooled.counts(cell) { averages.has(cell) }
-  }
-
+  link = chain.month_link(pooled.groups).including(left_out)
   var next = weighted.updated(averages, pooled, left_out)
   if rules.edition.keeps_firm_figures {
     next.update_firm_figures(averages, rules.min_count(), pooled, left_out)
   }
 
-  link = chain.month_link(pooled.groups).including(left_out)
+  proof each_compared_cell_has_one_place(weighted, averages, rules)
+  proof groups_move_as_their_cells_do(weighted, averages, rules)
+  proof renewal_changes_no_comparison(self, averages, rules)
   Measurement { next, pooling: pooled, left_out, link }
 }
 

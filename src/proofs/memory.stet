@@ -212,3 +212,57 @@ proof fn no_growth_keeps_a_firm_figure(
     next == now or next == was
   }
 }
+
+proof fn each_compared_cell_has_one_place(
+  weighted: Memory,
+  averages: Map<Cell, Average>,
+  rules: Rules,
+) {
+  spec compared = weighted.compare(averages, rules)
+  spec pooled = pooling.pool(compared, rules.min_count())
+  claim every member: Comparison { pooled.places_of(member) <= 1 } by {
+    pooling.at_most_one_copy(compared, member)
+  }
+
+  claim every member in pooled.too_thin { not pooled.is_counted(member) } by {
+    pooling.counted_has_a_place(pooled, member)
+  }
+
+  claim every cell, _ in averages {
+    if weighted.figures.has(cell) { pooled.counts(cell) == not pooled.is_too_thin(cell) }
+  }
+
+  claim every cell: Cell {
+    if pooled.counts(cell) { averages.has(cell) }
+  }
+
+  // So with no figures, there are no groups.
+  claim if pooled.groups.first() is some(group) {
+    group.members.first() is some(member)
+      and compared.has(member)
+      and weighted.figures.has(member.cell)
+  }
+}
+
+proof fn groups_move_as_their_cells_do(
+  weighted: Memory,
+  averages: Map<Cell, Average>,
+  rules: Rules,
+) {
+  spec groups = pooling.pool(weighted.compare(averages, rules), rules.min_count()).groups
+  claim if weighted.no_pay_fell(averages, rules.min_count()) { groups.all(chain.no_pay_fell) }
+  claim if weighted.no_pay_rose(averages, rules.min_count()) { groups.all(chain.no_pay_rose) }
+  claim if weighted.only_making_up_changes(averages, rules) {
+    groups.all(group => group.is_making_up() or chain.no_pay_fell(group))
+      and groups.all(group => group.is_making_up() or chain.no_pay_rose(group))
+  }
+}
+
+proof fn renewal_changes_no_comparison(was: Memory, averages: Map<Cell, Average>, rules: Rules) {
+  spec min_count = rules.min_count()
+  claim if was.no_pay_fell(averages, min_count) { was.renewed().no_pay_fell(averages, min_count) }
+  claim if was.no_pay_rose(averages, min_count) { was.renewed().no_pay_rose(averages, min_count) }
+  claim if was.only_making_up_changes(averages, rules) {
+    was.renewed().only_making_up_changes(averages, rules)
+  }
+}
