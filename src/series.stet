@@ -8,11 +8,12 @@ import ./breakdown { Breakdown, Kind, SplitMonth, Value }
 import ./chain { Index }
 import ./documents { Document }
 import ./feed { AdFile, Entry, Header }
+import ./filing
 import ./memory { Figure, Memory }
 import ./method { Method }
 import ./outcome { Outcome }
 import ./revisions { Revision }
-import ./rows { Content, Row }
+import ./rows { Row }
 import ./rules { Edition, Rules }
 
 pub data Point { month: YearMonth, index: Index, plain_average: Average? }
@@ -128,7 +129,7 @@ pub fn Series.replace(edit self, file: AdFile) {
     @has_filed(
       old self,
       file.month(),
-      without_settled(file.entries, (old self).settled_from(file.month())),
+      filing.without_settled(file.entries, (old self).settled_from(file.month())),
       (old self).open_months(),
     )
   }
@@ -141,56 +142,12 @@ pub fn Series.replace(edit self, file: AdFile) {
   month = file.month()
   if not @has(month) { fail Refusal.not_added(month) }
   if @status(month) is :final { fail Refusal.is_final(month) }
-  @take_in(month, without_settled(file.entries, @settled_from(month)), @open_months())
+  @take_in(month, filing.without_settled(file.entries, @settled_from(month)), @open_months())
   if @open_months().last() == month { @latest_header = file.header }
 }
 
 fn Series.settled_from(self, file: YearMonth) -> List<Entry> {
   @settled.filter(entry => entry.row.file == file)
-}
-
-// A final month can't give back a late row, so the new file's copy of it mustn't be listed as well.
-// Each settled row stands for just one copy, on any line.
-fn without_settled(entries: [Entry], settled: [Entry]) -> List<Entry> {
-  // A row is only skipped if a final month lists one that says the same.
-  claim every sought: Statement {
-    times_said(result, sought) == max(times_said(entries, sought) - times_said(settled, sought), 0)
-  }
-
-  var unmatched = Map<Statement, Int>(), kept = List<Entry>()
-  for at, entry in settled {
-    invariant every sought: Statement {
-      (unmatched.get(sought) else 0) == times_said(settled[..at], sought)
-    }
-
-    unmatched.increment(statement_of(entry))
-  }
-
-  for at, entry in entries {
-    invariant every sought: Statement {
-      spare = times_said(settled, sought) - times_said(entries[..at], sought)
-      (unmatched.get(sought) else 0) == max(spare, 0) and times_said(kept, sought) == max(-spare, 0)
-    }
-
-    if edit unmatched.get(statement_of(entry)) is some(left) and left > 0 {
-      left -= 1
-    } else {
-      kept.push(entry)
-    }
-  }
-
-  kept
-}
-
-// What a row says, wherever it stands in its file.
-data Statement { posted: YearMonth?, id: Text, content: Content }
-
-spec fn times_said(entries: [Entry], sought: Statement) -> Int {
-  entries.count(entry => statement_of(entry) == sought)
-}
-
-fn statement_of(entry: Entry) -> Statement {
-  Statement { posted: entry.posted, id: feed.unpadded(entry.row.id), content: entry.row.content }
 }
 
 pub fn Series.open_months(self) -> List<YearMonth> { @provisional.map(open => open.point.month) }
@@ -211,14 +168,14 @@ fn Series.take_in(edit self, file: YearMonth, entries: [Entry], open_months: [Ye
 
   claim if succeeds { @has_filed(old self, file, entries, open_months) }
 
-  arrived = file_by_month(entries, open_months)
+  refiled = filing.refiled_months(@provisional, file, entries, open_months)
   old_outcomes = @outcomes()
   old_links = old_outcomes.map(worked => worked.measured.link)
   old_months = @split_months(old_outcomes)
   reported_in = open_months.last() else panic("the file's own month is open")
   var updated = List<Provisional>(), revised = copy @revisions, new_months = List<SplitMonth>()
   var remembered = copy @remembered, previous = @finals.last()?.index else chain.base_index
-  for at, month in open_months {
+  for at, filed in take refiled {
     invariant updated.size == at and @revisions.is_prefix_of(revised)
     invariant every earlier, open in updated {
       if @provisional.get(earlier) is some(was) {
@@ -232,7 +189,14 @@ fn Series.take_in(edit self, file: YearMonth, entries: [Entry], open_months: [Ye
 
     invariant every earlier, open in updated {
       open.point.month == open_months[earlier]
-        and is_refiled(open, @provisional.get(earlier), file, entries, open_months)
+        and filing.is_refiled(
+          open.rows,
+          open.point.month,
+          @provisional.get(earlier),
+          file,
+          entries,
+          open_months,
+        )
     }
 
     // The months that are done are chained, and the next starts from what the last one left.
@@ -245,8 +209,7 @@ fn Series.take_in(edit self, file: YearMonth, entries: [Entry], open_months: [Ye
         and previous == updated[at - 1].point.index
     }
 
-    held = with_matching_ids(@provisional.get(at)?.rows else [], month, entries)
-    filed = refile(held, file, arrived.get(month) else [])
+    month = open_months[at]
     worked = outcome.work_out(month, filed, remembered, @rules)
     prove identical(known_outcome(month, filed, remembered, @rules), some(worked))
     index = worked.measured.link.extend(previous)
@@ -304,69 +267,6 @@ fn Series.take_in(edit self, file: YearMonth, entries: [Entry], open_months: [Ye
   @breakdown.revise(file, old_months, new_months, @rules)
   @provisional = updated
   @revisions = revised
-}
-
-// Swaps the rows that came in one file for new ones. They're kept in the files' order, so that a
-// later month's file has the last word on an ad, even if an earlier one is replaced after it.
-fn refile(take filed: List<Row>, file: YearMonth, arrived: [Row]) -> List<Row> {
-  claim every row: Row {
-    result.count_of(row)
-      == (if row.file != file { (old filed).count_of(row) } else { 0 }) + arrived.count_of(row)
-  }
-
-  filed.retain(row => row.file != file)
-  filed.extend(arrived)
-  filed.sort_by(row => row.file)
-  filed
-}
-
-// A series saved before firm figures may have ids with non-breaking spaces. Such a row keeps its
-// id, so that no value moves without cause, until a file has another row for that ad.
-fn with_matching_ids(filed: [Row], month: YearMonth, entries: [Entry]) -> List<Row> {
-  claim result.size == filed.size
-  claim every at, row in result {
-    row == filed[at] or row == Row { ..filed[at], id: feed.unpadded(filed[at].id) }
-  }
-
-  if filed.all(row => feed.unpadded(row.id) == row.id) { return copy filed }
-  named = Set.of(entries.filter(entry => entry.posted == month).map(entry => entry.row.id))
-  filed.map(row => {
-    id = feed.unpadded(row.id)
-    if id != "" and named.has(id) { Row { ..row, id } } else { row }
-  })
-}
-
-// A row goes to the month that it was posted in. If that isn't open, its file's month lists it.
-fn file_by_month(entries: [Entry], open_months: [YearMonth]) -> Map<YearMonth, List<Row>> {
-  claim result.values().sum(filed => filed.size) == entries.size
-  claim every month: YearMonth {
-    every row: Row {
-      (result.get(month)?.count_of(row) else 0)
-        == entries.count(entry => place_of(entry, open_months) == (month, row))
-    }
-  }
-
-  var by_month = Map<YearMonth, List<Row>>()
-  for at, entry in entries {
-    invariant every sought: YearMonth {
-      every listed: Row {
-        (by_month.get(sought)?.count_of(listed) else 0)
-          == entries[..at].count(done => place_of(done, open_months) == (sought, listed))
-      }
-    }
-
-    file = entry.row.file
-    (month, row) = match entry.posted {
-      none => (file, entry.row.excluded(:bad_date))
-      some(posted) if posted > file => (file, entry.row.excluded(:posted_later))
-      some(posted) if not open_months.has(posted) => (file, entry.row.excluded(:too_late))
-      some(posted) => (posted, entry.row)
-    }
-
-    by_month.get_or_insert(month, []).push(row)
-  }
-
-  by_month
 }
 
 // How each provisional month was measured.

@@ -99,17 +99,6 @@ fn known_outcome(month: YearMonth, filed: [Row], remembered: Memory, rules: Rule
   outcome.work_out(month, filed, remembered, rules) catch _ { return none }
 }
 
-// The month that should list an entry, and the row that it should list.
-pub spec fn place_of(entry: Entry, open_months: [YearMonth]) -> (YearMonth, Row) {
-  row = entry.row
-  posted = entry.posted else return (row.file, Row { ..row, content: :excluded(:bad_date) })
-  if posted <= row.file and open_months.has(posted) { return (posted, row) }
-  (
-    row.file,
-    Row { ..row, content: :excluded(if posted > row.file { :posted_later } else { :too_late }) },
-  )
-}
-
 pub spec fn Series.has_filed(
   self,
   was: Series,
@@ -119,26 +108,13 @@ pub spec fn Series.has_filed(
 ) -> Bool {
   @provisional.size == open_months.size and every at, open in @provisional {
     open.point.month == open_months[at]
-      and is_refiled(open, was.provisional.get(at), file, entries, open_months)
-  }
-}
-
-// The month has the rows that it had from other files, and this file's rows for it, once each.
-pub spec fn is_refiled(
-  now: Provisional,
-  was: Provisional?,
-  file: YearMonth,
-  entries: [Entry],
-  open_months: [YearMonth],
-) -> Bool {
-  every row: Row {
-    kept = if row.file != file and was is some(earlier) {
-      with_matching_ids(earlier.rows, now.point.month, entries).count_of(row)
-    } else {
-      0
-    }
-
-    now.rows.count_of(row)
-      == kept + entries.count(entry => place_of(entry, open_months) == (now.point.month, row))
+      and filing.is_refiled(
+        open.rows,
+        open_months[at],
+        was.provisional.get(at),
+        file,
+        entries,
+        open_months,
+      )
   }
 }
