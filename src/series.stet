@@ -5,7 +5,7 @@ import bytes { Bytes }
 import time { YearMonth }
 import ./ads { Average, Cell }
 import ./breakdown { Breakdown, Kind, SplitMonth, Value }
-import ./chain { Index }
+import ./chain { Index, Link }
 import ./documents { Document }
 import ./feed { AdFile, Entry, Header }
 import ./filing
@@ -169,115 +169,127 @@ fn Series.take_in(edit self, file: YearMonth, entries: [Entry], open_months: [Ye
   claim if succeeds { @has_filed(old self, file, entries, open_months) }
 
   refiled = filing.refiled_months(@provisional, file, entries, open_months)
-  old_outcomes = @outcomes()
-  old_links = old_outcomes.map(worked => worked.measured.link)
-  old_months = @split_months(old_outcomes)
-  reported_in = open_months.last() else panic("the file's own month is open")
-  var updated = List<Provisional>(), revised = copy @revisions, new_months = List<SplitMonth>()
-  var remembered = copy @remembered, previous = @finals.last()?.index else chain.base_index
+  (old_links, old_cells) = @links_and_cells()
+  (updated, outcomes) = @chained(open_months, refiled)
+  found = @revisions_to(updated, outcomes, old_links, file)
+  @breakdown.revise(file, old_cells, split_months(updated, outcomes), @rules)
+  @provisional = updated
+  @revisions.append(found)
+}
+
+// All that a revision needs of the outcomes as they were, which take much memory to keep whole.
+fn Series.links_and_cells(self) -> (List<Link>, List<SplitMonth>) {
+  claim if succeeds { @are_links(result.0) }
+
+  outcomes = @outcomes()
+  (outcomes.map(worked => worked.measured.link), split_months(@provisional, outcomes))
+}
+
+// Works out the open months from these rows, and chains them onto the last final value.
+fn Series.chained(
+  self,
+  open_months: [YearMonth],
+  take refiled: List<List<Row>>,
+) -> (List<Provisional>, List<Outcome>) {
+  require refiled.size == open_months.size
+  claim if succeeds {
+    (months, outcomes) = result
+    months.size == open_months.size
+      and (every at, open in months {
+        open.point.month == open_months[at] and open.rows == (old refiled)[at]
+      })
+      and @are_outcomes_of(outcomes, months)
+      and @are_chained(months)
+      and @are_extended_by(outcomes, months)
+  }
+
+  var months = List<Provisional>(), outcomes = List<Outcome>()
   for at, filed in take refiled {
-    invariant updated.size == at and @revisions.is_prefix_of(revised)
-    invariant every earlier, open in updated {
-      if @provisional.get(earlier) is some(was) {
-        is_reported(was.point, open.point, revised[@revisions.size..], reported_in)
-      }
-    }
-
-    invariant every revision in revised[@revisions.size..] {
-      any earlier in 0..at { @is_split_rightly(revision, earlier, updated) }
-    }
-
-    invariant every earlier, open in updated {
-      open.point.month == open_months[earlier]
-        and filing.is_refiled(
-          open.rows,
-          open.point.month,
-          @provisional.get(earlier),
-          file,
-          entries,
-          open_months,
-        )
-    }
-
-    // The months that are done are chained, and the next starts from what the last one left.
-    invariant are_chained(updated, @finals.last()?.index else 100, @remembered, @rules)
-    invariant if at == 0 {
-      identical(remembered, @remembered) and previous == (@finals.last()?.index else 100)
-    } else {
-      outcome_at(updated, at - 1, @remembered, @rules) is some(last)
-        and identical(last.measured.next, remembered)
-        and previous == updated[at - 1].point.index
+    invariant months.size == at and @are_outcomes_of(outcomes, months) and @are_chained(months)
+    invariant @are_extended_by(outcomes, months)
+    invariant every done, open in months {
+      open.point.month == open_months[done] and open.rows == (old refiled)[done]
     }
 
     month = open_months[at]
-    worked = outcome.work_out(month, filed, remembered, @rules)
-    prove identical(known_outcome(month, filed, remembered, @rules), some(worked))
-    index = worked.measured.link.extend(previous)
-    spec recorded = revised
-    if @provisional.get(at) is some(was) {
-      old_ads = outcome.work_out(month, was.rows, remembered, @rules).measured
-      prove known_outcome(month, was.rows, remembered, @rules)?.measured.link == old_ads.link
-      prove outcome_at(@provisional, at, @remembered, @rules)?.measured.link == old_links[at]
-      effect = revisions.explain(was.point.index, old_links[at], previous, old_ads, worked.measured)
-      revision = Revision {
-        month,
-        file,
-        reported_in,
-        ads: revisions.ad_changes(was.rows, filed),
-        effect,
-      }
-
-      spec explained = revision
-      prove explained.effect.was == was.point.index and explained.effect.now == index
-      if revision.is_news() { revised.push(revision) }
-      prove index == was.point.index or revised[@revisions.size..].has(explained)
-    }
-
+    worked = outcome.work_out(month, filed, @figures_before(outcomes, at), @rules)
+    index = worked.measured.link.extend(@index_before(months, at))
     point = Point { month, index, plain_average: worked.plain_average }
-    prove if @provisional.get(at) is some(was) {
-      is_reported(was.point, point, revised[@revisions.size..], reported_in)
-    }
-
-    spec done = updated
-    updated.push(Provisional { point, rows: filed })
-
-    // Adding this month leaves the outcomes of those before it as they were.
-    prove every earlier in 0..at {
-      identical(
-        outcome_at(updated, earlier, @remembered, @rules),
-        outcome_at(done, earlier, @remembered, @rules),
-      )
-    } by {
-      later_months_change_nothing(done, updated[at], earlier, @remembered, @rules)
-    }
-
-    prove identical(outcome_at(updated, at, @remembered, @rules), some(worked))
-    prove every revision in recorded[@revisions.size..] {
-      any earlier in 0..at { @is_split_rightly(revision, earlier, updated) }
-    } by {
-      split_stays_right(self, revision, done, updated[at])
-    }
-
-    prove if revised.size > recorded.size { @is_split_rightly(revised[recorded.size], at, updated) }
-    new_months.push(breakdown.split(month, worked.averages))
-    remembered = worked.measured.next
-    previous = index
+    proof one_more_month(self, months, outcomes, Provisional { point, rows: filed }, worked)
+    months.push(Provisional { point, rows: filed })
+    outcomes.push(worked)
   }
 
-  @breakdown.revise(file, old_months, new_months, @rules)
-  @provisional = updated
-  @revisions = revised
+  (months, outcomes)
+}
+
+// The figures that the open month at `at` is measured against.
+fn Series.figures_before(self, outcomes: [Outcome], at: Int) -> read Memory {
+  outcomes.get(at - 1)?.measured.next else @remembered
+}
+
+// The value that the open month at `at` is chained onto.
+fn Series.index_before(self, months: [Provisional], at: Int) -> Index {
+  months.get(at - 1)?.point.index else @finals.last()?.index else chain.base_index
+}
+
+// Explains how a file takes each provisional month to what it is in `updated`.
+fn Series.revisions_to(
+  self,
+  updated: [Provisional],
+  outcomes: [Outcome],
+  old_links: [Link],
+  file: YearMonth,
+) -> List<Revision> {
+  proved require @are_outcomes_of(outcomes, updated) and @are_links(old_links)
+  proved require @are_extended_by(outcomes, updated)
+  proved require every at, was in @provisional { updated.get(at)?.point.month == was.point.month }
+  claim if succeeds {
+    every at, was in @provisional {
+      is_reported(was.point, updated[at].point, result, updated.last()?.point.month)
+    }
+  }
+
+  claim if succeeds {
+    every revision in result {
+      any at in 0..@provisional.size { @is_split_rightly(revision, at, updated) }
+    }
+  }
+
+  var found = List<Revision>()
+  for at, was in @provisional {
+    invariant every done in 0..at {
+      is_reported(@provisional[done].point, updated[done].point, found, updated.last()?.point.month)
+    }
+
+    invariant every revision in found {
+      any done in 0..at { @is_split_rightly(revision, done, updated) }
+    }
+
+    month = was.point.month
+    old_ads = outcome.work_out(month, was.rows, @figures_before(outcomes, at), @rules).measured
+    previous = @index_before(updated, at)
+    new_ads = outcomes[at].measured
+    revision = Revision {
+      month,
+      file,
+      reported_in: updated[updated.size - 1].point.month,
+      ads: revisions.ad_changes(was.rows, updated[at].rows),
+      effect: revisions.explain(was.point.index, old_links[at], previous, old_ads, new_ads),
+    }
+
+    prove revision.effect.was == was.point.index and revision.effect.now == updated[at].point.index
+    prove @is_split_rightly(revision, at, updated)
+    if revision.is_news() { found.push(revision) }
+  }
+
+  found
 }
 
 // How each provisional month was measured.
 pub fn Series.outcomes(self) -> List<Outcome> {
   // So the groups that are printed are those behind the published values.
-  claim if succeeds {
-    result.size == @provisional.size and every at, worked in result {
-      identical(outcome_at(@provisional, at, @remembered, @rules), some(worked))
-    }
-  }
-
+  claim if succeeds { @are_outcomes_of(result, @provisional) }
   claim if succeeds {
     every worked in result {
       every group in worked.measured.pooling.groups { group.meets(@rules.min_count()) }
@@ -285,8 +297,8 @@ pub fn Series.outcomes(self) -> List<Outcome> {
   }
 
   var outcomes = List<Outcome>()
-  for open in @provisional {
-    remembered = outcomes.last()?.measured.next else @remembered
+  for at, open in @provisional {
+    remembered = @figures_before(outcomes, at)
     outcomes.push(outcome.work_out(open.point.month, open.rows, remembered, @rules))
   }
 
@@ -295,14 +307,11 @@ pub fn Series.outcomes(self) -> List<Outcome> {
 
 // The values of each occupation's index, or each region's, by name and then by month.
 pub fn Series.values_by(self, kind: Kind) -> List<Value> {
-  @breakdown.values(kind, @split_months(@outcomes()), @rules)
+  @breakdown.values(kind, split_months(@provisional, @outcomes()), @rules)
 }
 
-fn Series.split_months(self, outcomes: [Outcome]) -> List<SplitMonth> {
-  List.filled_by(
-    outcomes.size,
-    at => breakdown.split(@provisional[at].point.month, outcomes[at].averages),
-  )
+fn split_months(months: [Provisional], outcomes: [Outcome]) -> List<SplitMonth> {
+  List.filled_by(months.size, at => breakdown.split(months[at].point.month, outcomes[at].averages))
 }
 
 // Marks a month final, along with all those that it's chained onto. Their rows are dropped.

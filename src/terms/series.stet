@@ -25,17 +25,36 @@ spec fn keeps_final_breakdown(was: Series, now: Series) -> Bool {
 
 // Each provisional value is the one before it times its month's link. That link is measured from
 // the month's own rows, against the figures that the month before left, by the series' own rules.
-pub spec fn Series.is_chained(self) -> Bool {
-  are_chained(@provisional, @finals.last()?.index else 100, @remembered, @rules)
-}
+pub spec fn Series.is_chained(self) -> Bool { @are_chained(@provisional) }
 
-spec fn are_chained(months: [Provisional], start: Index, remembered: Memory, rules: Rules) -> Bool {
+spec fn Series.are_chained(self, months: [Provisional]) -> Bool {
   every at, open in months {
-    outcome_at(months, at, remembered, rules) is some(worked)
+    outcome_at(months, at, @remembered, @rules) is some(worked)
       and worked.measured.link.takes(
-        if at == 0 { start } else { months[at - 1].point.index },
+        if at == 0 { @finals.last()?.index else 100 } else { months[at - 1].point.index },
         open.point.index,
       )
+  }
+}
+
+pub spec fn Series.are_outcomes_of(self, outcomes: [Outcome], months: [Provisional]) -> Bool {
+  outcomes.size == months.size and every at, worked in outcomes {
+    identical(outcome_at(months, at, @remembered, @rules), some(worked))
+  }
+}
+
+spec fn Series.are_links(self, links: [Link]) -> Bool {
+  links.size == @provisional.size and every at, link in links {
+    outcome_at(@provisional, at, @remembered, @rules)?.measured.link == link
+  }
+}
+
+// This says more than `are_chained`, which leaves open which way an exact half is rounded.
+spec fn Series.are_extended_by(self, outcomes: [Outcome], months: [Provisional]) -> Bool {
+  every at, open in months {
+    outcomes.get(at) is some(worked)
+      and worked.measured.link.extend(@index_before(months, at)) returns index
+      and index == open.point.index
   }
 }
 
