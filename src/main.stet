@@ -8,6 +8,7 @@ import ./breakdown { Kind }
 import ./documents { Document }
 import ./intake
 import ./method { Method }
+import ./rebase { Base }
 import ./series
 import ./sheets
 import ./storage
@@ -105,10 +106,11 @@ fn show_series(folder: Path, options: SeriesOptions) -> Text {
   claim never uses files except [files.read]
 
   published = storage.load(folder)
+  base = options.base.map(month => Base(published, month))
   if options.kind is some(kind) {
-    sheets.of_series_by(published, kind, options.base)
+    sheets.of_series_by(published, kind, base)
   } else {
-    sheets.of_series(published, options.base)
+    sheets.of_series(published, base)
   }
 }
 

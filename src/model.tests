@@ -10,6 +10,7 @@ import ./feed
 import ./helpers
 import ./memory { Measurement }
 import ./method { Method }
+import ./rebase { Base }
 import ./series { Series }
 import ./sheets
 import ./chain
@@ -599,7 +600,7 @@ fn Model.on_base(self, base: Int) -> List<Text> {
 test "on another base, each printed index matches the model" (seed: u64, kind: Kind, drawn: u8) {
   play(seed, pay_varies: true, (_, real, model) => {
     base = Int(drawn) % model.months
-    expect sheets.of_series(real, month_at(base)).lines()[1..].join("\n")
+    expect sheets.of_series(real, Base(real, month_at(base))).lines()[1..].join("\n")
       == model.on_base(base).join("\n")
 
     var lines = List<Text>()
@@ -608,7 +609,7 @@ test "on another base, each printed index matches the model" (seed: u64, kind: K
       for at, line in own.on_base(base) { lines.push("{name},{line},{expected[at].counted}") }
     }
 
-    expect sheets.of_series_by(real, kind, month_at(base)).lines()[1..].join("\n")
+    expect sheets.of_series_by(real, kind, Base(real, month_at(base))).lines()[1..].join("\n")
       == lines.join("\n")
   })
 }
@@ -623,7 +624,7 @@ test "on any base, a line that's printed as final never changes" (
     points = was.points()
     if points.is_empty() { return }
 
-    base = points[Int(drawn) % points.size].month
+    base = Base(was, points[Int(drawn) % points.size].month)
     before = sheets.of_series(was, base) + sheets.of_series_by(was, kind, base)
     after = sheets.of_series(now, base) + sheets.of_series_by(now, kind, base)
     for line in before.lines() {

@@ -1,6 +1,6 @@
 // Puts published values on another base month. Nothing here is saved.
 import time { YearMonth }
-import ./breakdown { Value }
+import ./breakdown { Subject, Value }
 import ./chain { Index }
 import ./series { Point, Refusal, Series, Status }
 
@@ -41,57 +41,100 @@ pub proof fn growth_is_kept(from: Index, to: Index, base: Index) {
   claim -(from.units + to.units) <= 2 * gap <= from.units + to.units
 }
 
-// Returns a level for each of the headline's points.
-pub fn of_points(points: [Point], base_month: YearMonth) -> List<Level> {
-  claim fails == not points.any(point => point.month == base_month)
-  claim if succeeds {
-    result.size == points.size and any base in points {
-      base.month == base_month
-        and every at, point in points { result[at] == level(point.index, base.index) }
-    }
-  }
+// A month that's in the series. Only `Base.new` makes one.
+pub type Base { pub readonly month: YearMonth }
 
-  base =
-    points.first_where(point => point.month == base_month) else fail Refusal.not_added(base_month)
-  points.map(point => level(point.index, base.index))
+pub fn Base.new(published: Series, month: YearMonth) -> Base {
+  claim fails == not published.points().any(point => point.month == month)
+  claim if succeeds { result.month == month }
+
+  if not published.has(month) { fail Refusal.not_added(month) }
+  Base { month }
 }
 
-// Returns a level for each value, or none if its index has no value for the base month.
-pub fn of_values(values: [Value], base_month: YearMonth) -> List<Level?> {
-  claim result.size == values.size
-  claim every at, value in values {
-    (result[at] is not none)
-      == any base in values { base.subject == value.subject and base.month == base_month }
+// A published value of the headline, which has no subject, or of an occupation's or region's index.
+pub data Reading { subject: Subject?, month: YearMonth, index: Index }
+
+pub fn headline_readings(points: [Point]) -> List<Reading> {
+  claim result.size == points.size and every at, point in points {
+    result[at].subject is none
+      and result[at].month == point.month
+      and result[at].index == point.index
   }
 
-  claim every at, value in values {
-    result[at] is none or any base in values {
-      base.subject == value.subject
-        and base.month == base_month
-        and result[at] == level(value.index, base.index)
+  points.map(point => Reading { subject: none, month: point.month, index: point.index })
+}
+
+pub fn readings_of(values: [Value]) -> List<Reading> {
+  claim result.size == values.size and every at, value in values {
+    result[at].subject == value.subject
+      and result[at].month == value.month
+      and result[at].index == value.index
+  }
+
+  values.map(value => Reading { subject: value.subject, month: value.month, index: value.index })
+}
+
+// An index's own value for the base month.
+pub spec fn Base.divisor(self, readings: [Reading], subject: Subject?) -> Index? {
+  readings.first_where(reading => reading.subject == subject and reading.month == @month)?.index
+}
+
+// Returns a level for each reading, or none if its index has no value for the base month.
+pub fn Base.levels(self, readings: [Reading]) -> List<Level?> {
+  claim result.size == readings.size
+  claim every at, reading in readings {
+    if @divisor(readings, reading.subject) is some(divisor) {
+      result[at] == level(reading.index, divisor)
+    } else {
+      result[at] is none
     }
   }
 
-  bases =
-    Map.of(values.filter(value => value.month == base_month), value => (value.subject, value.index))
-  values.map(value => bases.get(value.subject).map(base => level(value.index, base)))
+  var divisors = Map<Subject?, Index>()
+  for at, reading in readings {
+    invariant every subject: Subject? { divisors.get(subject) == @divisor(readings[..at], subject) }
+
+    if reading.month == @month and not divisors.has(reading.subject) {
+      divisors[reading.subject] = reading.index
+    }
+  }
+
+  readings.map(
+    reading => divisors.get(reading.subject).map(divisor => level(reading.index, divisor))
+  )
 }
 
 // A level moves if either of its two values does, so it's only final once both months are.
-pub fn status(published: Series, month: YearMonth, base_month: YearMonth) -> Status {
+pub fn Base.status(self, published: Series, month: YearMonth) -> Status {
   claim (result is :final)
     == (published.finals.any(point => point.month == month)
-      and published.finals.any(point => point.month == base_month))
+      and published.finals.any(point => point.month == @month))
 
-  if published.status(base_month) is :final { published.status(month) } else { :provisional }
+  if published.status(@month) is :final { published.status(month) } else { :provisional }
 }
 
 // Whatever commands lead from one series to the other, a headline level that was final stands.
-pub proof fn a_final_level_stands(was: Series, now: Series, at: Int, base_month: YearMonth) {
+pub proof fn a_final_level_stands(was: Series, now: Series, at: Int, base: Base) {
   require series.keeps_finals(was, now), 0 <= at < was.finals.size
-  require status(was, was.finals[at].month, base_month) is :final
-  claim status(now, was.finals[at].month, base_month) is :final
-  claim of_points(was.points(), base_month) returns before
-    and of_points(now.points(), base_month) returns after
-    and before[at] == after[at]
+  require base.status(was, was.finals[at].month) is :final
+  claim base.status(now, was.finals[at].month) is :final
+
+  spec before = headline_readings(was.points())
+  spec after = headline_readings(now.points())
+  claim base.levels(before)[at] is not none
+      and base.levels(after)[at] == base.levels(before)[at] by {
+    later_readings_change_no_divisor(base, was.finals, before)
+    later_readings_change_no_divisor(base, was.finals, after)
+  }
+}
+
+proof fn later_readings_change_no_divisor(base: Base, finals: [Point], readings: [Reading]) {
+  require every at, point in finals {
+    readings.get(at) == Reading { subject: none, month: point.month, index: point.index }
+  }
+
+  claim if finals.first_where(point => point.month == base.month) is some(found) {
+    base.divisor(readings, none) == found.index
+  }
 }

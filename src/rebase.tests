@@ -25,28 +25,32 @@ fn nurses_then_vets() -> Series {
   series_of(1, [["a 01 nurse 80000"], ["a 02 nurse 100000"], ["b 03 vet 90000"]])
 }
 
+fn printed_levels(levels: [Level?]) -> Text {
+  levels.map(found => found.map(known => "{known}") else "none").join(" ")
+}
+
 test "the headline is divided by its value for the base month, which it has to have" {
-  points = nurses_then_vets().points()
-  expect of_points(points, in_2026(2)).map(found => "{found}")
-    == ["80.0000", "100.0000", "100.0000"]
-  expect of_points(points, in_2026(4)) fails Refusal.not_added(_)
+  published = nurses_then_vets()
+  levels = Base(published, in_2026(2)).levels(headline_readings(published.points()))
+  expect printed_levels(levels) == "80.0000 100.0000 100.0000"
+  expect Base(published, in_2026(4)) fails Refusal.not_added(_)
 }
 
 test "each index is divided by its own value, even a start or a carried one, if it has any" {
-  values = nurses_then_vets().values_by(:occupation)
+  published = nurses_then_vets()
   (month, expected) = each(
     (1, "100.0000 125.0000 125.0000 none"),
     (2, "80.0000 100.0000 100.0000 none"),
     (3, "80.0000 100.0000 100.0000 100.0000"),
   )
-  levels = of_values(values, in_2026(month))
-  expect levels.map(found => found.map(known => "{known}") else "none").join(" ") == expected
+  levels = Base(published, in_2026(month)).levels(readings_of(published.values_by(:occupation)))
+  expect printed_levels(levels) == expected
 }
 
 test "a level is only final if its own month and the base month are" {
   var published = nurses_then_vets()
   published.finalize(in_2026(2))
-  expect status(published, in_2026(1), base_month: in_2026(2)) == :final
-  expect status(published, in_2026(3), base_month: in_2026(2)) == :provisional
-  expect status(published, in_2026(1), base_month: in_2026(3)) == :provisional
+  expect Base(published, in_2026(2)).status(published, in_2026(1)) == :final
+  expect Base(published, in_2026(2)).status(published, in_2026(3)) == :provisional
+  expect Base(published, in_2026(3)).status(published, in_2026(1)) == :provisional
 }

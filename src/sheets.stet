@@ -1,46 +1,33 @@
 // The tables that are printed as CSV.
 import csv
 import printf
-import time { YearMonth }
 import ./breakdown { Kind }
 import ./outcome { Outcome }
-import ./rebase
+import ./rebase { Base, Reading }
 import ./rows { Row }
-import ./series { Refusal, Series }
+import ./series { Series, Status }
 import ./subindex { Change }
 
-pub fn of_series(published: Series, base: YearMonth? = none) -> Text {
+pub fn of_series(published: Series, base: Base? = none) -> Text {
   points = published.points()
-  indexes = match base {
-    none => points.map(point => "{point.index}")
-    some(month) => rebase.of_points(points, month).map(level => "{level}")
-  }
-
   var sheet = with_header(["month", "index", "status"])
-  for at, point in points {
-    add_row(edit sheet, ["{point.month}", indexes[at], status_of(published, point.month, base)])
+  for at, printed in printed_on(base, published, rebase.headline_readings(points)) {
+    add_row(edit sheet, ["{points[at].month}", printed.index, printed.status.name])
   }
 
   sheet.take_text()
 }
 
-pub fn of_series_by(published: Series, kind: Kind, base: YearMonth? = none) -> Text {
-  if base is some(month) and not published.has(month) { fail Refusal.not_added(month) }
-
+pub fn of_series_by(published: Series, kind: Kind, base: Base? = none) -> Text {
   values = published.values_by(kind)
-  indexes = match base {
-    none => values.map(value => "{value.index}")
-    some(month) =>
-      rebase.of_values(values, month).map(found => found.map(level => "{level}") else "")
-  }
-
   var sheet = with_header([kind.name, "month", "index", "status", "ads"])
-  for at, value in values {
+  for at, printed in printed_on(base, published, rebase.readings_of(values)) {
+    value = values[at]
     add_row(edit sheet, [
       value.subject.name,
       "{value.month}",
-      indexes[at],
-      status_of(published, value.month, base),
+      printed.index,
+      printed.status.name,
       "{value.ads}",
     ])
   }
@@ -48,11 +35,20 @@ pub fn of_series_by(published: Series, kind: Kind, base: YearMonth? = none) -> T
   sheet.take_text()
 }
 
-fn status_of(published: Series, month: YearMonth, base: YearMonth?) -> Text {
-  match base {
-    none => published.status(month).name
-    some(base_month) => rebase.status(published, month, base_month).name
-  }
+// The cells of a line that depend on the base.
+data Printed { index: Text, status: Status }
+
+fn printed_on(chosen: Base?, published: Series, readings: [Reading]) -> List<Printed> {
+  base = chosen else return readings.map(reading => Printed {
+    index: "{reading.index}",
+    status: published.status(reading.month),
+  })
+
+  levels = base.levels(readings)
+  List.filled_by(readings.size, at => Printed {
+    index: levels[at].map(level => "{level}") else "",
+    status: base.status(published, readings[at].month),
+  })
 }
 
 // Only the names are escaped, since the CSV writer puts quotes around every cell of a row that has

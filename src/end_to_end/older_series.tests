@@ -120,6 +120,7 @@ test "such a series that has an index out of range can be read and mended" with 
 
     _ = output_of("series pay --base 2026-01")
     expect_refusal("series pay --base 2026-01 --by occupation", vets_out_of_range_message)
+    expect_refusal("series pay --base 2026-03 --by occupation", "2026-03 isn't in the series")
 
     write_file("feb", ad_file(["a 02 vet 99000000", "b 02 nurse 100000"]))
     _ = output_of("add pay 2026-02 feb --replace")
