@@ -10,9 +10,9 @@ import ./subindex { Change }
 
 pub fn of_series(published: Series, base: Base? = none) -> Text {
   points = published.points()
-  var sheet = with_header(["month", "index", "status"])
+  var sheet = Sheet(["month", "index", "status"])
   for at, printed in printed_on(base, published, rebase.headline_readings(points)) {
-    add_row(edit sheet, ["{points[at].month}", printed.index, printed.status.name])
+    sheet.add_row(["{points[at].month}", printed.index, printed.status.name])
   }
 
   sheet.take_text()
@@ -20,10 +20,10 @@ pub fn of_series(published: Series, base: Base? = none) -> Text {
 
 pub fn of_series_by(published: Series, kind: Kind, base: Base? = none) -> Text {
   values = published.values_by(kind)
-  var sheet = with_header([kind.name, "month", "index", "status", "ads"])
+  var sheet = Sheet([kind.name, "month", "index", "status", "ads"])
   for at, printed in printed_on(base, published, rebase.readings_of(values)) {
     value = values[at]
-    add_row(edit sheet, [
+    sheet.add_row([
       value.subject.name,
       "{value.month}",
       printed.index,
@@ -51,17 +51,24 @@ fn printed_on(chosen: Base?, published: Series, readings: [Reading]) -> List<Pri
   })
 }
 
-// Only the names are escaped, since the CSV writer puts quotes around every cell of a row that has
-// a negative number.
 pub fn of_revisions_by(published: Series, kind: Kind) -> Text {
-  var text = "{kind.name},month,file,was,now,from_month_before,from_figures,from_ads\n"
+  var sheet = Sheet([
+    kind.name,
+    "month",
+    "file",
+    "was",
+    "now",
+    "from_month_before",
+    "from_figures",
+    "from_ads",
+  ])
   for revision in published.breakdown.revisions {
     if revision.subject.kind != kind { continue }
-    name = escaped(revision.subject.name)
-    text += "{name},{revision.month},{revision.file},{cells_of(revision.change).join(",")}\n"
+    months: List<Text> = ["{revision.month}", "{revision.file}"]
+    sheet.add_row([revision.subject.name], unquoted: months + cells_of(revision.change))
   }
 
-  text
+  sheet.take_text()
 }
 
 fn cells_of(change: Change) -> List<Text> {
@@ -81,12 +88,12 @@ fn cells_of(change: Change) -> List<Text> {
 // Has a line for each cell that was compared. That's all that's needed to work out the link by
 // hand, unless a cell makes up while others are left out.
 pub fn of_groups(worked: Outcome) -> Text {
-  var sheet = with_header([
+  var sheet = Sheet([
     "group", "occupation", "region", "weight", "remembered_ads", "remembered_pay", "ads", "pay",
   ])
   for group in worked.measured.pooling.groups {
     for member in group.members {
-      add_row(edit sheet, [
+      sheet.add_row([
         group.scope.title(),
         member.cell.occupation,
         member.cell.region,
@@ -103,33 +110,39 @@ pub fn of_groups(worked: Outcome) -> Text {
 }
 
 pub fn of_ads(filed: [Row], worked: Outcome) -> Text {
-  var sheet = with_header(["id", "file", "line", "group", "excluded"])
+  var sheet = Sheet(["id", "file", "line", "group", "excluded"])
   for at, row in filed {
     (group, excluded): (Text, Text) = match worked.fates[at] {
       :counted(position) => (worked.measured.pooling.groups[position].scope.title(), "")
       :excluded(reason) => ("", reason.description)
     }
 
-    add_row(edit sheet, [row.id, "{row.file}", "{row.line}", group, excluded])
+    sheet.add_row([row.id, "{row.file}", "{row.line}", group, excluded])
   }
 
   sheet.take_text()
 }
 
-// Advertisers write the ids and occupations, so no cell may run as a spreadsheet's formula.
-fn with_header(names: [Text]) -> csv.Writer {
-  var sheet = csv.Writer.for_people(',', line_ending: :lf)
-  sheet.write_row(names)
+// Every table is written through one of these.
+type Sheet {
+  finished: Text = "",  // the rows before those that the writer holds
+  // Advertisers write the ids and names, so no cell may run as a spreadsheet's formula.
+  writer: csv.Writer = csv.Writer.for_people(',', line_ending: :lf),
+}
+
+fn Sheet.new(header: [Text]) -> Sheet {
+  var sheet = Sheet {}
+  sheet.add_row(header)
   sheet
 }
 
-// Nor may one act on the terminal that it's printed to.
-fn add_row(edit sheet: csv.Writer, cells: [Text]) {
-  sheet.write_row(cells.map(cell => printf.replace_control_chars(cell)))
+// The writer puts quotes around every cell of a row that has a negative number. So a row may end in
+// `unquoted` cells, which go around it, and must never hold an advertiser's text.
+fn Sheet.add_row(edit self, cells: [Text], unquoted: [Text] = []) {
+  // No cell may act on the terminal that it's printed to.
+  @writer.write_row(cells.map(cell => printf.replace_control_chars(cell)))
+  if unquoted.is_empty() { return }
+  @finished += "{@writer.take_text().trim_suffix("\n")},{unquoted.join(",")}\n"
 }
 
-// Returns one cell as it's printed.
-fn escaped(cell: Text) -> Text {
-  var sheet = with_header([printf.replace_control_chars(cell)])
-  sheet.take_text().trim_suffix("\n")
-}
+fn Sheet.take_text(edit self) -> Text { replace(edit @finished, "") + @writer.take_text() }
