@@ -18,9 +18,9 @@ pub spec fn Subject.covers(self, cell: Cell) -> Bool {
 }
 
 // A month's cells, each listed under its occupation and again under its region.
-pub data SplitMonth { month: YearMonth, by_subject: Map<Subject, Map<Cell, Average>> }
+pub data MonthBySubject { month: YearMonth, by_subject: Map<Subject, Map<Cell, Average>> }
 
-pub fn split(month: YearMonth, averages: Map<Cell, Average>) -> SplitMonth {
+pub fn by_subject(month: YearMonth, averages: Map<Cell, Average>) -> MonthBySubject {
   // An index is given all of its own cells, and no others.
   claim result.month == month
   claim every subject: Subject {
@@ -44,10 +44,10 @@ pub fn split(month: YearMonth, averages: Map<Cell, Average>) -> SplitMonth {
     by_subject.get_or_insert(Subject { kind: :region, name: cell.region }, Map()).put(cell, mean)
   }
 
-  SplitMonth { month, by_subject }
+  MonthBySubject { month, by_subject }
 }
 
-fn SplitMonth.sample_of(self, subject: Subject) -> Sample {
+fn MonthBySubject.sample_of(self, subject: Subject) -> Sample {
   Sample { month: @month, averages: @by_subject.get(subject) else Map() }
 }
 
@@ -88,7 +88,7 @@ fn Breakdown.standing_of(self, subject: Subject) -> Standing {
 pub spec fn Breakdown.step_at(
   self,
   subject: Subject,
-  open: [SplitMonth],
+  open: [MonthBySubject],
   at: Int,
   rules: Rules,
 ) -> Step? {
@@ -98,7 +98,7 @@ pub spec fn Breakdown.step_at(
 pub spec fn Breakdown.value_at(
   self,
   subject: Subject,
-  open: [SplitMonth],
+  open: [MonthBySubject],
   at: Int,
   rules: Rules,
 ) -> Value? {
@@ -107,7 +107,7 @@ pub spec fn Breakdown.value_at(
 }
 
 // Those that have an index by the end of these months.
-fn Breakdown.subjects(self, months: [SplitMonth], rules: Rules) -> Set<Subject> {
+fn Breakdown.subjects(self, months: [MonthBySubject], rules: Rules) -> Set<Subject> {
   claim every subject: Subject {
     result.has(subject)
       == (@standings.has(subject) or any month in months {
@@ -139,7 +139,12 @@ fn Breakdown.subjects(self, months: [SplitMonth], rules: Rules) -> Set<Subject> 
 }
 
 // Returns a step for each of the months that follow the final ones.
-fn Breakdown.steps_of(self, subject: Subject, months: [SplitMonth], rules: Rules) -> List<Step> {
+fn Breakdown.steps_of(
+  self,
+  subject: Subject,
+  months: [MonthBySubject],
+  rules: Rules,
+) -> List<Step> {
   claim if succeeds {
     result.size == months.size
       and every at, step in result { identical(@step_at(subject, months, at, rules), some(step)) }
@@ -152,7 +157,7 @@ fn Breakdown.steps_of(self, subject: Subject, months: [SplitMonth], rules: Rules
 }
 
 // Every value, final or provisional, by name and then by month.
-pub fn Breakdown.values(self, kind: Kind, open: [SplitMonth], rules: Rules) -> List<Value> {
+pub fn Breakdown.values(self, kind: Kind, open: [MonthBySubject], rules: Rules) -> List<Value> {
   claim if succeeds {
     every value: Value {
       result.has(value)
@@ -180,7 +185,12 @@ pub fn Breakdown.values(self, kind: Kind, open: [SplitMonth], rules: Rules) -> L
   values
 }
 
-fn Breakdown.open_values(self, subject: Subject, open: [SplitMonth], rules: Rules) -> List<Value> {
+fn Breakdown.open_values(
+  self,
+  subject: Subject,
+  open: [MonthBySubject],
+  rules: Rules,
+) -> List<Value> {
   claim if succeeds {
     every value: Value {
       result.has(value) == any at in 0..open.size { @value_at(subject, open, at, rules) == value }
@@ -204,8 +214,8 @@ pub spec fn Breakdown.is_reported(
   self,
   subject: Subject,
   at: Int,
-  was: [SplitMonth],
-  now: [SplitMonth],
+  was: [MonthBySubject],
+  now: [MonthBySubject],
   rules: Rules,
   recorded: [Revision],
 ) -> Bool {
@@ -223,8 +233,8 @@ pub spec fn Breakdown.is_reported(
 pub fn Breakdown.revise(
   edit self,
   file: YearMonth,
-  was: [SplitMonth],
-  now: [SplitMonth],
+  was: [MonthBySubject],
+  now: [MonthBySubject],
   rules: Rules,
 ) {
   require was.size <= now.size
@@ -264,8 +274,8 @@ fn Breakdown.revisions_of(
   self,
   subject: Subject,
   file: YearMonth,
-  was: [SplitMonth],
-  now: [SplitMonth],
+  was: [MonthBySubject],
+  now: [MonthBySubject],
   rules: Rules,
 ) -> List<Revision> {
   require was.size <= now.size
@@ -297,7 +307,7 @@ fn Breakdown.revisions_of(
 }
 
 // Fixes the values of the oldest provisional month.
-pub fn Breakdown.finalize(edit self, oldest: SplitMonth, rules: Rules) {
+pub fn Breakdown.finalize(edit self, oldest: MonthBySubject, rules: Rules) {
   claim if fails { identical(self, old self) }
   claim @revisions == old @revisions and (old @finals).is_prefix_of(@finals)
   claim every value in @finals[(old @finals).size..] { value.month == oldest.month }

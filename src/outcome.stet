@@ -37,7 +37,7 @@ pub spec fn is_deserved(
   }
 }
 
-pub spec fn standing_ads(filed: [Row]) -> [Ad] {
+pub spec fn usable_ads(filed: [Row]) -> [Ad] {
   range_list(0, filed.size)
     .map(at => rows.standing(filed, at))
     .filter_map(content => if content is :ad(ad) { ad } else { none })
@@ -70,7 +70,7 @@ pub fn work_out(month: YearMonth, filed: [Row], remembered: Memory, rules: Rules
     every member: Comparison {
       if result.measured.pooling.is_counted(member)
           or result.measured.pooling.too_thin.has(member) {
-        member.now.is_mean_of(ads.pays_in(standing_ads(filed), member.cell))
+        member.now.is_mean_of(ads.pays_in(usable_ads(filed), member.cell))
           and remembered.is_source_of(member, month, rules)
       }
     }
@@ -84,18 +84,18 @@ pub fn work_out(month: YearMonth, filed: [Row], remembered: Memory, rules: Rules
   claim if succeeds {
     identical(
       result.measured,
-      remembered.measure(month, ads.average_by_cell(standing_ads(filed)), rules),
+      remembered.measure(month, ads.average_by_cell(usable_ads(filed)), rules),
     )
   }
 
   claim if succeeds {
-    identical(result.averages, ads.average_by_cell(standing_ads(filed)))
+    identical(result.averages, ads.average_by_cell(usable_ads(filed)))
   }
 
   contents = rows.without_repeats(filed)
   usable = contents.filter_map(content => if content is :ad(ad) { ad } else { none })
   prove contents == range_list(0, filed.size).map(at => rows.standing(filed, at))
-  prove usable == standing_ads(filed)
+  prove usable == usable_ads(filed)
   averages = ads.average_by_cell(usable)
   measured = remembered.measure(month, averages, rules)
   group_of = pooling.group_by_cell(measured.pooling.groups)

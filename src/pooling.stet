@@ -53,9 +53,9 @@ pub fn group_by_cell(groups: [Group]) -> Map<Cell, Size> {
 }
 
 // The steps by which a thin cell's pool is widened, narrowest first.
-type Level = cell | occupation | region | everywhere
+type Breadth = cell | occupation | region | everywhere
 
-fn Level.scope_of(self, cell: Cell) -> Scope {
+fn Breadth.scope_of(self, cell: Cell) -> Scope {
   match self {
     :cell => :cell(cell)
     :occupation => :occupation(cell.occupation)
@@ -154,7 +154,7 @@ pub fn pool(comparisons: [Comparison], min_count: Count) -> Pooling {
   claim every group in result.groups { group.is_well_named() }
 
   var pooling = Pooling { groups: [], too_thin: copy comparisons }
-  for at, level in Level.all {
+  for at, breadth in Breadth.all {
     invariant if at == 0 { pooling.too_thin == comparisons }
     invariant every member in comparisons {
       if at > 0 and min(member.now.ads, member.remembered.ads) >= min_count {
@@ -162,28 +162,28 @@ pub fn pool(comparisons: [Comparison], min_count: Count) -> Pooling {
       }
     }
 
-    pooling.widen(level, min_count)
+    pooling.widen(breadth, min_count)
   }
 
   pooling
 }
 
-fn Pooling.widen(edit self, level: Level, min_count: Count) {
+fn Pooling.widen(edit self, breadth: Breadth, min_count: Count) {
   claim if (old @groups).all(group => group.meets(min_count)) {
     every group in @groups { group.meets(min_count) }
   }
 
   claim every sought: Comparison { @places_of(sought) == (old self).places_of(sought) }
-  claim if level is :everywhere { comparable_ads(@too_thin) < min_count }
+  claim if breadth is :everywhere { comparable_ads(@too_thin) < min_count }
   claim (old @groups).is_prefix_of(@groups)
   claim every group in @groups { (old @groups).has(group) or group.is_well_named() }
   claim every member in old @too_thin {
-    if level is :cell and min(member.now.ads, member.remembered.ads) >= min_count {
+    if breadth is :cell and min(member.now.ads, member.remembered.ads) >= min_count {
       @stands_alone(member)
     }
   }
 
-  candidates = gather(@too_thin, level)
+  candidates = gather(@too_thin, breadth)
   @too_thin = []
   for at, group in candidates {
     invariant every sought: Comparison {
@@ -207,7 +207,7 @@ fn Group.is_thick(self, min_count: Count) -> Bool {
   @members.sum(member => member.matched_ads()) >= min_count
 }
 
-fn gather(comparisons: [Comparison], level: Level) -> List<Group> {
+fn gather(comparisons: [Comparison], breadth: Breadth) -> List<Group> {
   claim every sought: Comparison {
     result.sum(group => copies(group.members, sought)) == copies(comparisons, sought)
   }
@@ -215,26 +215,26 @@ fn gather(comparisons: [Comparison], level: Level) -> List<Group> {
   claim every group in result { group.is_well_named() }
   claim every member in comparisons {
     any group in result {
-      group.scope == level.scope_of(member.cell) and group.members.has(member)
+      group.scope == breadth.scope_of(member.cell) and group.members.has(member)
     }
   }
 
-  claim if level is :everywhere { result.size <= 1 }
+  claim if breadth is :everywhere { result.size <= 1 }
 
-  by_scope = comparisons.group_by(member => level.scope_of(member.cell))
+  by_scope = comparisons.group_by(member => breadth.scope_of(member.cell))
   prove every sought: Comparison {
     by_scope.entry_list().sum(entry => copies(entry.value, sought)) == copies(comparisons, sought)
   } by {
     sum_by_groups(
       comparisons,
-      member => level.scope_of(member.cell),
+      member => breadth.scope_of(member.cell),
       by_scope,
       member => if member == sought { 1 } else { 0 },
     )
   }
 
-  // The widest level has just one scope, so there can't be a second key.
-  prove if level is :everywhere {
+  // The widest breadth has just one scope, so there can't be a second key.
+  prove if breadth is :everywhere {
     every scope, _ in by_scope { scope == :everywhere }
   }
 

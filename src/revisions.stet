@@ -34,8 +34,8 @@ pub fn Revision.is_news(self) -> Bool { @effect.now != @effect.was or not @ads.i
 
 pub fn ad_changes(was: [Row], now: [Row]) -> AdChanges {
   if was == now { return AdChanges {} }
-  before = standing_ads(was)
-  after = standing_ads(now)
+  before = ads_by_id(was)
+  after = ads_by_id(now)
   AdChanges {
     added: after.count((id, _) => not before.has(id)),
     corrected: after.count((id, ad) => before.get(id) is some(earlier) and earlier != ad),
@@ -43,7 +43,7 @@ pub fn ad_changes(was: [Row], now: [Row]) -> AdChanges {
   }
 }
 
-fn standing_ads(filed: [Row]) -> Map<Text, Ad> {
+fn ads_by_id(filed: [Row]) -> Map<Text, Ad> {
   var by_id = Map<Text, Ad>()
   for at, content in rows.without_repeats(filed) {
     if content is :ad(ad) { by_id[filed[at].id] = ad }

@@ -4,7 +4,7 @@ part older_series, terms/series, proofs/series
 import bytes { Bytes }
 import time { YearMonth }
 import ./ads { Average, Cell }
-import ./breakdown { Breakdown, Kind, SplitMonth, Value }
+import ./breakdown { Breakdown, Kind, MonthBySubject, Value }
 import ./chain { Index, Link }
 import ./documents { Document }
 import ./feed { AdFile, Entry, Header }
@@ -172,17 +172,17 @@ fn Series.take_in(edit self, file: YearMonth, entries: [Entry], open_months: [Ye
   (old_links, old_cells) = @links_and_cells()
   (updated, outcomes) = @chained(open_months, refiled)
   found = @revisions_to(updated, outcomes, old_links, file)
-  @breakdown.revise(file, old_cells, split_months(updated, outcomes), @rules)
+  @breakdown.revise(file, old_cells, months_by_subject(updated, outcomes), @rules)
   @provisional = updated
   @revisions.append(found)
 }
 
 // All that a revision needs of the outcomes as they were, which take much memory to keep whole.
-fn Series.links_and_cells(self) -> (List<Link>, List<SplitMonth>) {
+fn Series.links_and_cells(self) -> (List<Link>, List<MonthBySubject>) {
   claim if succeeds { @are_links(result.0) }
 
   outcomes = @outcomes()
-  (outcomes.map(worked => worked.measured.link), split_months(@provisional, outcomes))
+  (outcomes.map(worked => worked.measured.link), months_by_subject(@provisional, outcomes))
 }
 
 // Works out the open months from these rows, and chains them onto the last final value.
@@ -307,11 +307,14 @@ pub fn Series.outcomes(self) -> List<Outcome> {
 
 // The values of each occupation's index, or each region's, by name and then by month.
 pub fn Series.values_by(self, kind: Kind) -> List<Value> {
-  @breakdown.values(kind, split_months(@provisional, @outcomes()), @rules)
+  @breakdown.values(kind, months_by_subject(@provisional, @outcomes()), @rules)
 }
 
-fn split_months(months: [Provisional], outcomes: [Outcome]) -> List<SplitMonth> {
-  List.filled_by(months.size, at => breakdown.split(months[at].point.month, outcomes[at].averages))
+fn months_by_subject(months: [Provisional], outcomes: [Outcome]) -> List<MonthBySubject> {
+  List.filled_by(
+    months.size,
+    at => breakdown.by_subject(months[at].point.month, outcomes[at].averages),
+  )
 }
 
 // Marks a month final, along with all those that it's chained onto. Their rows are dropped.
@@ -348,7 +351,7 @@ fn Series.finalize_oldest(edit self) {
   }
 
   month = oldest.point.month
-  @breakdown.finalize(breakdown.split(month, worked.averages), @rules)
+  @breakdown.finalize(breakdown.by_subject(month, worked.averages), @rules)
   @remembered = worked.measured.next
   @settled.retain(entry => entry.row.file > month)
   for row in oldest.rows {
