@@ -233,7 +233,7 @@ fn gather(comparisons: [Comparison], breadth: Breadth) -> List<Group> {
     )
   }
 
-  // The widest breadth has just one scope, so there can't be a second key.
+  // The widest step has just one scope, so there can't be a second key.
   prove if breadth is :everywhere {
     every scope, _ in by_scope { scope == :everywhere }
   }
