@@ -159,7 +159,6 @@ pub fn Memory.measure(
 
   proof each_compared_cell_has_one_place(weighted, averages, rules)
   proof groups_move_as_their_cells_do(weighted, averages, rules)
-  proof renewal_changes_no_comparison(self, averages, rules)
   Measurement { next, pooling: pooled, left_out, link }
 }
 

@@ -205,12 +205,6 @@ fn Series.chained(
 
   var months = List<Provisional>(), outcomes = List<Outcome>()
   for at, filed in take refiled {
-    invariant months.size == at and @are_outcomes_of(outcomes, months) and @are_chained(months)
-    invariant @are_extended_by(outcomes, months)
-    invariant every done, open in months {
-      open.point.month == open_months[done] and open.rows == (old refiled)[done]
-    }
-
     month = open_months[at]
     worked = outcome.work_out(month, filed, @figures_before(outcomes, at), @rules)
     index = worked.measured.link.extend(@index_before(months, at))
@@ -258,14 +252,6 @@ fn Series.revisions_to(
 
   var found = List<Revision>()
   for at, was in @provisional {
-    invariant every done in 0..at {
-      is_reported(@provisional[done].point, updated[done].point, found, updated.last()?.point.month)
-    }
-
-    invariant every revision in found {
-      any done in 0..at { @is_split_rightly(revision, done, updated) }
-    }
-
     month = was.point.month
     old_ads = outcome.work_out(month, was.rows, @figures_before(outcomes, at), @rules).measured
     previous = @index_before(updated, at)

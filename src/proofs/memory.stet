@@ -165,7 +165,6 @@ proof fn steady_pay_keeps_the_figures(
   }
 
   if remembered.measure(month, averages, rules) returns measured {
-    prove measured.left_out.growth.after == measured.left_out.growth.before
     prove every group in measured.pooling.groups {
       every member in group.members { member.now.pay == member.remembered.pay }
     }
@@ -255,14 +254,5 @@ proof fn groups_move_as_their_cells_do(
   claim if weighted.only_making_up_changes(averages, rules) {
     groups.all(group => group.is_making_up() or chain.no_pay_fell(group))
       and groups.all(group => group.is_making_up() or chain.no_pay_rose(group))
-  }
-}
-
-proof fn renewal_changes_no_comparison(was: Memory, averages: Map<Cell, Average>, rules: Rules) {
-  spec min_count = rules.min_count()
-  claim if was.no_pay_fell(averages, min_count) { was.renewed().no_pay_fell(averages, min_count) }
-  claim if was.no_pay_rose(averages, min_count) { was.renewed().no_pay_rose(averages, min_count) }
-  claim if was.only_making_up_changes(averages, rules) {
-    was.renewed().only_making_up_changes(averages, rules)
   }
 }

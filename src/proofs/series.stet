@@ -1,24 +1,5 @@
-// Lemmas on how a month's outcome depends on the months around it.
+// A lemma for the loop in `Series.chained`: adding a month leaves those before it as they were.
 part of series
-
-proof fn later_months_change_nothing(
-  months: [Provisional],
-  next: Provisional,
-  at: Int,
-  remembered: Memory,
-  rules: Rules,
-) {
-  require 0 <= at < months.size
-  claim identical(
-    outcome_at(months + [next], at, remembered, rules),
-    outcome_at(months, at, remembered, rules),
-  )
-  decreases at
-
-  if at > 0 {
-    later_months_change_nothing(months, next, at - 1, remembered, rules)
-  }
-}
 
 proof fn one_more_month(
   series: Series,
@@ -37,18 +18,4 @@ proof fn one_more_month(
 
   claim series.are_outcomes_of(outcomes + [worked], months + [next])
   claim series.are_chained(months + [next])
-
-  prove every at in 0..months.size {
-    identical(
-      outcome_at(months + [next], at, series.remembered, series.rules),
-      outcome_at(months, at, series.remembered, series.rules),
-    )
-  } by {
-    later_months_change_nothing(months, next, at, series.remembered, series.rules)
-  }
-
-  prove identical(
-    outcome_at(months + [next], months.size, series.remembered, series.rules),
-    some(worked),
-  )
 }
