@@ -4,7 +4,12 @@ import ./method { Method }
 
 pub data Rules { method: Method, edition: Edition }
 
-pub fn Rules.min_count(self) -> Count { @method.min_count }
+pub fn Rules.min_count(self) -> Count {
+  // The claims on groups call this too, so a slip here would otherwise get past them.
+  claim result == @method.min_count
+
+  @method.min_count
+}
 
 // The editions of the rules, oldest first. To change a rule, add a column and a row, so that no
 // series' values move. older_series.stet says which saved series have which edition.

@@ -35,7 +35,7 @@ pub type Series {
   // The late rows that final months list, while the file that they came in can still be replaced.
   settled: List<Entry> = [],
   pub readonly breakdown: Breakdown = Breakdown(),
-  // That of the latest month's file, unless it was saved before confined making up.
+  // That of the latest month's file, which a series saved before confined making up may lack.
   pub readonly latest_header: Header? = none,
 }
   // A month marked final keeps its published value forever.
